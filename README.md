@@ -1,0 +1,2 @@
+# Hidden Rules in Tables
+A TCP server that finds the keys, dependencies and links in undocumented tables.

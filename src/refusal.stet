@@ -1,0 +1,8 @@
+// Why a call was refused or had to stop.
+
+pub type Code = bad_request | bad_csv | too_large | name_taken | full | shutting_down | internal
+
+// Programs go by the code, and the message is for people.
+pub data Refusal { code: Code, message: Text }
+
+pub fn refusal(code: Code, message: Str) -> Refusal { Refusal { code, message } }

@@ -1,0 +1,42 @@
+// Reads what clients send. A request is a line of words, and the first is a tag that the client
+// chose, which each reply repeats.
+import ./refusal { refusal }
+
+pub const max_line_size = 4096
+
+// A tag, or a table's name.
+pub type Name = Text where 1 <= it.size <= 64 and it.bytes.all(byte => is_name_byte(byte))
+
+fn is_name_byte(byte: u8) -> Bool {
+  byte.is_letter() or byte.is_digit() or byte is '_' | '-' | '.'
+}
+
+pub type Command = upload(name: Name, size: Size) | tables
+
+pub data Request { tag: Name, command: Command }
+
+pub fn parse(line: [u8]) -> Request {
+  words = (line.utf8() else fail refusal(:bad_request, "a request has to be UTF-8")).words().list()
+  if words.size < 2 {
+    fail refusal(:bad_request, "a request is a tag and then a command")
+  }
+
+  Request { tag: parse_name(words[0]), command: parse_command(words[1..]) }
+}
+
+fn parse_command(words: [Str]) -> Command {
+  match words {
+    ["upload", name, size] => :upload(parse_name(name), parse_count(size))
+    ["tables"] => :tables
+    else => fail refusal(:bad_request, "no command has that name and those arguments")
+  }
+}
+
+fn parse_name(word: Str) -> Name {
+  Name.of(word) else fail refusal(:bad_request, "a name has up to 64 letters, digits, _, - and .")
+}
+
+fn parse_count(word: Str) -> Size {
+  number = word.parse_digits(10) else fail refusal(:bad_request, "{word} isn't a count")
+  Size.of(number) else fail refusal(:bad_request, "{word} is too large")
+}

@@ -1,0 +1,26 @@
+// The state that all connections share. A change runs on a draft, so if it fails or panics, the
+// state stays as it was and the other connections carry on.
+import shared_state { SharedState, Visitor }
+import ./refusal { refusal }
+import ./tables { Table }
+
+const max_tables = 1000
+
+pub shared port Shared = SharedState<State>
+
+pub type State { tables: shared_state.Table<Text, Frozen<Table>> = shared_state.Table() }
+
+fn State.visit_tables(edit self, edit visitor: Visitor) { @tables.visit(edit visitor) }
+
+pub fn new() -> SharedState<State> { shared_state.new(State {}, State.visit_tables) }
+
+pub fn State.add_table(edit self, take table: Frozen<Table>) {
+  name = copy table.name
+  if @tables.has(name) { fail refusal(:name_taken, "there's already a table {name}") }
+  if @tables.size() >= max_tables { fail refusal(:full, "the server has {max_tables} tables") }
+  @tables.put(name, table)
+}
+
+pub fn State.all_tables(self) -> List<Frozen<Table>> {
+  @tables.keys().sorted().map(name => @tables.at(name))
+}

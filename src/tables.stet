@@ -1,0 +1,74 @@
+// An uploaded table. It never changes, so what's been worked out about it is never stale.
+import codec
+import csv
+import sha256
+import ./refusal { refusal }
+
+pub const max_upload_size = 64 << 20
+pub const max_rows = 2_000_000
+pub const max_columns = 256
+
+// A row's position in its table. Clients count from 1, but these count from 0.
+pub type Row = u32
+
+// Each different text is kept once, and a row's code is the position of its text. So comparing two
+// cells of a column only takes their codes.
+pub type Column {
+  pub readonly name: Text,
+  pub readonly texts: Set<Text> = Set(),
+  pub readonly codes: List<u32> = [],
+}
+
+fn Column.push(edit self, text: Str) {
+  code = @texts.position(text) else @texts.size
+  if code == @texts.size { @texts.add(text) }
+  @codes.push(u32(code))
+}
+
+pub fn Column.cell(self, row: Int) -> Str { @texts.key_at(@codes[row]) }
+
+pub type Table {
+  pub readonly name: Text,
+  pub readonly version: Text,  // a hash of the upload, which tells apart tables that had one name
+  pub readonly columns: List<Column>,
+  pub readonly row_count: Size,
+}
+
+pub fn Table.cells(self, row: Int) -> List<Text> { @columns.map(column => column.cell(row)) }
+
+// Reads CSV whose first row names the columns.
+pub fn parse(name: Str, upload: [u8]) -> Table {
+  text = upload.utf8() else fail refusal(:bad_csv, "the upload isn't UTF-8")
+  (columns, row_count) = read_columns(text.trim_prefix("\u{feff}")) catch csv.ParseError(e) {
+    fail if e.kind is :too_many_cells {
+      refusal(:too_large, "a table may have {max_columns} columns")
+    } else {
+      refusal(:bad_csv, "{e}")
+    }
+  }
+
+  Table { name, version: codec.hex(sha256.sha256(upload)[..8]), columns, row_count }
+}
+
+fn read_columns(text: Str) -> (List<Column>, Size) {
+  // In a table of one column, a blank line is a row, so the reader mustn't skip it.
+  var reader = csv.reader_with_blank_lines(text, ',')
+  reader.max_cells = max_columns
+  if not reader.next() { fail refusal(:bad_csv, "the upload has no header") }
+  if reader.row.has("") or Set.of(reader.row).size < reader.row.size {
+    fail refusal(:bad_csv, "each column needs a name of its own")
+  }
+
+  var columns = reader.row.map(name => Column { name }), row_count: Size = 0
+  while reader.next() {
+    if reader.row.size != columns.size {
+      fail refusal(:bad_csv, "line {reader.line}: expected {columns.size} cells")
+    }
+
+    if row_count == max_rows { fail refusal(:too_large, "a table may have {max_rows} rows") }
+    for at in 0..columns.size { columns[at].push(reader.row[at]) }
+    row_count += 1
+  }
+
+  (columns, row_count)
+}
