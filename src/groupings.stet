@@ -5,6 +5,29 @@ import ./tables { Row, Table }
 // A row that agrees with an earlier one. `first` is the earliest, and so stands for their group.
 pub data Repeat { row: Row, first: Row }
 
+// Whether `first` is the earliest row that agrees with `row`.
+pub spec fn is_first_of(table: Table, columns: [Size], first: Int, row: Int) -> Bool {
+  table.agree(columns, first, row)
+    and every earlier in 0..first { not table.agree(columns, earlier, row) }
+}
+
+// Whether these are the repeats among the rows before `end`: all of them, each once, and no others.
+pub spec fn are_repeats(table: Table, columns: [Size], repeats: [Repeat], end: Int) -> Bool {
+  (every repeat in repeats {
+    repeat.first < repeat.row < end and is_first_of(table, columns, repeat.first, repeat.row)
+  })
+    and (every j in 0..repeats.size {
+      every i in 0..j { repeats[i].row < repeats[j].row }
+    })
+    and (every row in 0..end {
+      every earlier in 0..row {
+        if table.agree(columns, earlier, row) {
+          any repeat in repeats { repeat.row == row }
+        }
+      }
+    })
+}
+
 // It lists only the repeats, in order of row. A row that's alone in its group takes no room and no
 // time, so groupings get cheaper as their sets get larger.
 pub type Grouping {
@@ -12,34 +35,61 @@ pub type Grouping {
   pub readonly columns: List<Size>,
   pub readonly repeats: List<Repeat>,
 }
+  claim are_repeats(@table.value, @columns, @repeats, @table.row_count)
 
 // With no columns to tell them apart, all rows are in one group.
 pub fn of_no_columns(take table: Frozen<Table>) -> Grouping {
   var repeats = List<Repeat>()
-  for row in 1..table.row_count { repeats.push(Repeat { row: u32(row), first: 0 }) }
+  for row in 1..table.row_count {
+    invariant are_repeats(table.value, [], repeats, row)
+
+    repeats.push(Repeat { row: u32(row), first: 0 })
+  }
+
   Grouping { table, columns: [], repeats }
 }
 
 // Returns the grouping by these columns and one more.
 pub fn Grouping.split_by(self, column: Size) -> Grouping {
   require column < @table.columns.size
+  claim identical(result.table, @table) and result.columns == @columns + [column]
 
-  repeats = split(@repeats, @table.columns[column].codes)
-  Grouping { table: @table, columns: @columns + [column], repeats }
-}
-
-fn split(repeats: [Repeat], codes: [u32]) -> List<Repeat> {
-  var kept = List<Repeat>()
-  var new_firsts = Map<(Row, u32), Row>()  // by the group that they left, and their code
-  for repeat in repeats {
-    code = codes[repeat.row]
-    if code == codes[repeat.first] {
-      kept.push(repeat)
-    } else {
-      first = new_firsts.get_or_insert((repeat.first, code), repeat.row)
-      if first != repeat.row { kept.push(Repeat { row: repeat.row, first }) }
-    }
+  columns = @columns + [column]
+  codes = @table.columns[column].codes
+  prove every a in 0..codes.size, b in 0..codes.size {
+    @table.agree(columns, a, b) == (@table.agree(@columns, a, b) and codes[a] == codes[b])
   }
 
-  kept
+  var kept = List<Repeat>()
+  var new_firsts = Map<(Row, u32), Row>()  // by the group that they left, and their code
+  for at, repeat in @repeats {
+    invariant are_repeats(@table.value, columns, kept, @row_at(at))
+    invariant every key, first in new_firsts {
+      first < @row_at(at)
+        and codes[first] == key.1
+        and @table.agree(@columns, key.0, first)
+        and is_first_of(@table.value, columns, first, first)
+    }
+
+    invariant every done in @repeats[..at] {
+      codes[done.row] == codes[done.first] or new_firsts.has((done.first, codes[done.row]))
+    }
+
+    code = codes[repeat.row]
+    first = if code == codes[repeat.first] {
+      repeat.first
+    } else {
+      new_firsts.get_or_insert((repeat.first, code), repeat.row)
+    }
+
+    prove is_first_of(@table.value, columns, first, repeat.row)
+    if first != repeat.row { kept.push(Repeat { row: repeat.row, first }) }
+  }
+
+  Grouping { table: @table, columns, repeats: kept }
+}
+
+// The row of the repeat at this position, or the table's end if there are no more.
+spec fn Grouping.row_at(self, at: Int) -> Int {
+  if 0 <= at < @repeats.size { @repeats[at].row } else { @table.row_count }
 }

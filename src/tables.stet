@@ -18,8 +18,13 @@ pub type Column {
   pub readonly texts: Set<Text> = Set(),
   pub readonly codes: List<u32> = [],
 }
+  claim every code in @codes { code < @texts.size }
 
 fn Column.push(edit self, text: Str) {
+  claim @codes.size == old @codes.size + 1
+  claim @cell(old @codes.size) == text
+  claim every row in 0..old @codes.size { @cell(row) == (old self).cell(row) }
+
   code = @texts.position(text) else @texts.size
   if code == @texts.size { @texts.add(text) }
   @codes.push(u32(code))
@@ -27,11 +32,32 @@ fn Column.push(edit self, text: Str) {
 
 pub fn Column.cell(self, row: Int) -> Str { @texts.key_at(@codes[row]) }
 
+pub proof fn codes_stand_for_cells(column: Column, a: Size, b: Size) {
+  require a < column.codes.size, b < column.codes.size
+  claim (column.codes[a] == column.codes[b]) == (column.cell(a) == column.cell(b))
+}
+
 pub type Table {
   pub readonly name: Text,
   pub readonly version: Text,  // a hash of the upload, which tells apart tables that had one name
   pub readonly columns: List<Column>,
   pub readonly row_count: Size,
+}
+  claim @row_count <= max_rows
+  claim every column in @columns { column.codes.size == @row_count }
+
+// The code of a cell, or -1 outside the table.
+pub spec fn Table.code(self, column: Int, row: Int) -> Int {
+  if 0 <= column < @columns.size and 0 <= row < @columns[column].codes.size {
+    @columns[column].codes[row]
+  } else {
+    -1
+  }
+}
+
+// Whether rows `a` and `b` have the same cell in each of these columns.
+pub spec fn Table.agree(self, columns: [Size], a: Int, b: Int) -> Bool {
+  every column in columns { @code(column, a) == @code(column, b) }
 }
 
 pub fn Table.cells(self, row: Int) -> List<Text> { @columns.map(column => column.cell(row)) }
@@ -51,6 +77,11 @@ pub fn parse(name: Str, upload: [u8]) -> Table {
 }
 
 fn read_columns(text: Str) -> (List<Column>, Size) {
+  claim if succeeds { result.1 <= max_rows }
+  claim if succeeds {
+    every column in result.0 { column.codes.size == result.1 }
+  }
+
   // In a table of one column, a blank line is a row, so the reader mustn't skip it.
   var reader = csv.reader_with_blank_lines(text, ',')
   reader.max_cells = max_columns
@@ -61,12 +92,19 @@ fn read_columns(text: Str) -> (List<Column>, Size) {
 
   var columns = reader.row.map(name => Column { name }), row_count: Size = 0
   while reader.next() {
+    invariant every column in columns { column.codes.size == row_count }
+
     if reader.row.size != columns.size {
       fail refusal(:bad_csv, "line {reader.line}: expected {columns.size} cells")
     }
 
     if row_count == max_rows { fail refusal(:too_large, "a table may have {max_rows} rows") }
-    for at in 0..columns.size { columns[at].push(reader.row[at]) }
+    for at in 0..columns.size {
+      invariant every i, column in columns { column.codes.size == row_count + Int(i < at) }
+
+      columns[at].push(reader.row[at])
+    }
+
     row_count += 1
   }
 
