@@ -60,6 +60,8 @@ pub spec fn Table.agree(self, columns: [Size], a: Int, b: Int) -> Bool {
   every column in columns { @code(column, a) == @code(column, b) }
 }
 
+pub fn Table.id(self) -> Text { "{@name}@{@version}" }
+
 pub fn Table.cells(self, row: Int) -> List<Text> { @columns.map(column => column.cell(row)) }
 
 // Reads CSV whose first row names the columns.
