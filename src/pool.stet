@@ -1,0 +1,85 @@
+// Gets groupings for searches. They're made by workers that belong to the server, so no search's
+// cancel can reach them.
+import cores
+import shared_state { SharedState }
+import tasks
+import ./cache { Cache, GroupingId, Job, Ticket }
+import ./groupings { Grouping }
+import ./refusal { refusal }
+import ./tables { Table }
+
+const job_queued = tasks.Notify.new()
+const job_ended = tasks.Notify.new()
+
+pub shared port Groupings = SharedState<Cache>
+
+pub fn new(max_bytes: Size) -> SharedState<Cache> {
+  shared_state.new(Cache.new(max_bytes), Cache.visit_tables)
+}
+
+// A wait ended because its call was canceled.
+pub data Canceled {}
+
+// However a wait ends, even in a panic, its ticket is handed back.
+unique type Hold { id: GroupingId, ticket: Ticket } cleanup leave(id, ticket)
+
+fn leave(id: GroupingId, ticket: Ticket) {
+  shared_state.change(Groupings, (cache, _) => cache.leave(id, ticket))
+}
+
+// Returns the grouping by these columns, which have to be in rising order to be shared. It's the
+// caller's for as long as it likes, even if the cache evicts it.
+pub fn grouping(table: Frozen<Table>, columns: [Size]) -> Frozen<Grouping> {
+  if tasks.is_canceled() { fail Canceled {} }
+  id = GroupingId { table: table.id(), columns }
+  ticket = shared_state.change(Groupings, (cache, _) => cache.join(id)) else order(table, columns)
+  wait_for(Hold { id, ticket })
+}
+
+fn order(table: Frozen<Table>, columns: [Size]) -> Ticket {
+  job: Job = if columns.last() is some(last) {
+    :split(grouping(table, columns[..columns.size - 1]), last)
+  } else {
+    :start(table)
+  }
+
+  shared_state.change(Groupings, (cache, tx) => {
+    tx.wake_all(job_queued)
+    cache.order(job)
+  })
+}
+
+fn wait_for(take hold: Hold) -> Frozen<Grouping> {
+  _ = job_ended.wait_until(forever, () => {
+    shared_state.read(Groupings, cache => cache.work(hold.id) is :ready(_) | :failed)
+  })
+
+  work = shared_state.read(Groupings, cache => cache.work(hold.id))
+    else panic("work is kept while its ticket is out")
+  match work {
+    :ready(made) => made
+    :failed => fail refusal(:internal, "the server couldn't group the rows")
+    :queued(_) | :running => fail Canceled {}
+  }
+}
+
+// Runs jobs until it's canceled.
+pub fn run_workers() {
+  tasks.workers(
+    max_tasks: cores.count(),
+    () => job_queued.wait_for_item(
+      () => shared_state.change(Groupings, (cache, _) => cache.take_job())
+    ),
+    job => {
+      made = tasks.isolated(() => cores.compute(() => Frozen.of(job.run()))) catch why {
+        Log.line("a grouping was stopped: {why}")
+        none
+      }
+
+      shared_state.change(Groupings, (cache, tx) => {
+        cache.finish(job.id(), made)
+        tx.wake_all(job_ended)
+      })
+    },
+  )
+}
