@@ -34,3 +34,28 @@ pub fn repeats(rows: Rows, columns: [Size]) -> List<(Int, Int)> {
 
   found
 }
+
+// A rule is reported if it's within the bounds, and wouldn't be without one of its columns. An
+// exact rule is reported if it wouldn't be exact without one of them.
+fn is_reported(
+  columns: [Size],
+  max_columns: Int,
+  max_exceptions: Int,
+  count: fn([Size]) -> Int,
+) -> Bool {
+  allowed = if count(columns) == 0 { 0 } else { max_exceptions }
+  columns.size <= max_columns
+    and count(columns) <= allowed
+    and columns.all(dropped => count(columns.filter(column => column != dropped)) > allowed)
+}
+
+// Each key's columns, and its number of exceptions.
+pub fn keys(rows: Rows, max_columns: Int, max_exceptions: Int) -> List<(List<Size>, Int)> {
+  column_sets()
+    .filter(
+      set => is_reported(set, max_columns, max_exceptions, columns => repeats(rows, columns).size)
+    )
+    .map(set => (set, repeats(rows, set).size))
+}
+
+pub type Small = Int where 0 <= it <= 4

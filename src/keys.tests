@@ -1,0 +1,52 @@
+import tasks
+import ./model { Cell, Small }
+import ./pool { Groupings }
+
+// The cache has room for only a few groupings, so some have to be made again.
+with Groupings = pool.new(2000)
+
+// Returns each key's columns and its number of exceptions, in the order that they were reported.
+fn keys_of(csv: Str, bounds: Bounds) -> List<(List<Size>, Int)> {
+  var found = List<(List<Size>, Int)>()
+  table = Frozen.of(tables.parse("t", csv))
+  tasks.cancel_when(
+    () => search(table, bounds, event => {
+      if event is :found(Finding { rule: :key(key), exceptions }) {
+        found.push((key.columns, exceptions.size))
+      }
+    }),
+    pool.run_workers,
+  )
+  found
+}
+
+test "a near key doesn't hide the exact key that contains it" {
+  csv = "id,branch\n1,a\n2,a\n3,a\n3,b\n"
+  expect keys_of(csv, Bounds {}) == [([0, 1], 0)]
+  expect keys_of(csv, Bounds { max_exceptions: 1 }) == [([0], 1), ([0, 1], 0)]
+}
+
+test "a table of one row or none needs no column to identify a row" {
+  expect keys_of(each("a,b\n", "a,b\n1,2\n"), Bounds {}) == [([], 0)]
+}
+
+test "a table with two equal rows has no exact key" {
+  expect keys_of("a,b\n1,2\n3,4\n1,2\n", Bounds {}).is_empty()
+}
+
+test "a level that takes many batches is searched whole" {
+  // Each column marks one row of three, so any two that mark different rows are a key.
+  header = List.filled_by(21, at => "c{at}").join(",")
+  rows = List.filled_by(3, row => List.filled_by(21, at => "{at % 3 == row}").join(","))
+  expect keys_of("{header}\n{rows.join("\n")}", Bounds {}).size == 3 * 7 * 7
+}
+
+test "the keys are the model's, smallest first" (
+  cells: List<[Cell; 4]>,
+  max_columns: Small,
+  max_exceptions: Small,
+) {
+  rows = model.rows_of(cells)
+  expect keys_of(model.csv_of(rows), Bounds { max_columns, max_exceptions })
+    == model.keys(rows, max_columns, max_exceptions).sorted_by(((key, _)) => (key.size, key))
+}

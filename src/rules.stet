@@ -1,0 +1,19 @@
+// What a search finds.
+import ./groupings { Grouping }
+import ./tables { Row, Table }
+
+pub data Columns { table: Frozen<Table>, columns: List<Size> }
+
+pub type Rule = | key(Columns)
+
+// A row that spoils a rule, and the row that it can't stand beside.
+pub data Exception { row: Row, clashes_with: Row }
+
+// A rule with all of its exceptions, in order of row. It's exact if there are none.
+pub data Finding { rule: Rule, exceptions: List<Exception> }
+
+pub data Bounds { max_columns: Size = 3, max_exceptions: Size = 0 }
+
+pub fn columns_of(grouping: Grouping) -> Columns {
+  Columns { table: grouping.table, columns: grouping.columns }
+}
