@@ -2,14 +2,16 @@
 // race can be repeated.
 import json
 import tasks
-import server/scenarios { checkpoint, send_sigterm, write_bytes }
+import server/scenarios { checkpoint, send_sigterm, write_bytes, write_bytes_until }
 
 fn with_server(scenario: fn()) { scenarios.run(main, settings: ["--port", "8090"], scenario) }
 
 // Sends text on the named connection, which stays open, and returns the lines that arrive.
 fn send(connection: Str, text: Str) -> List<Text> {
-  write_bytes(connection, text, 1s).bytes().utf8_lossy().lines().map(line => line)
+  lines_of(write_bytes(connection, text, 1s).bytes())
 }
+
+fn lines_of(bytes: [u8]) -> List<Text> { bytes.utf8_lossy().lines().map(line => line) }
 
 fn upload(connection: Str, name: Str, csv: Str) -> List<Text> {
   send(connection, "u upload {name} {csv.size}\n{csv}")
@@ -45,6 +47,101 @@ test "of clients that upload under one name at once, just one succeeds" with sce
   with_server(() => {
     replies = simulate(only: [], () => tasks.map_index(3, i => upload("c{i}", "t", "id\n{i}\n")))
     expect outcomes(replies.flatten()).sorted() == ["name_taken", "name_taken", "uploaded"]
+  })
+}
+
+// ## Searches
+
+const accounts = "id,branch\n1,a\n2,a\n3,a\n3,b\n"
+
+// It has 147 keys, whose names are far more than the network and an outbox can hold. So a search of
+// this table stays running until its client reads them.
+fn wordy_table() -> Text {
+  header = List.filled_by(21, at => "{"c".repeat(4000)}{at}").join(",")
+  rows = List.filled_by(3, row => List.filled_by(21, at => "{at % 3 == row}").join(","))
+  "{header}\n{rows.join("\n")}"
+}
+
+// Sends text, and reads nothing.
+fn send_only(connection: Str, text: Str) { _ = write_bytes_until(connection, text, 0s, _ => true) }
+
+// Returns the lines that answer one call.
+fn of_call(tag: Str, lines: [Text]) -> List<Text> {
+  lines.filter(line => line.contains("\"call\":\"{tag}\""))
+}
+
+test "keys are streamed from small to large" with scenarios {
+  with_server(() => {
+    _ = upload("a", "t", accounts)
+    expect send("a", "s keys t max_exceptions=1\n") == [
+      `{"type":"progress","call":"s","columns":0}`,
+      `{"type":"key","call":"s","table":"t","columns":["id"],"exact":false,"exceptions":1}`,
+      `{"type":"progress","call":"s","columns":1}`,
+      `{"type":"key","call":"s","table":"t","columns":["id","branch"],"exact":true,"exceptions":0}`,
+      `{"type":"progress","call":"s","columns":2}`,
+      `{"type":"done","call":"s"}`,
+    ]
+  })
+}
+
+test "a search that can't start is refused, and the connection goes on" with scenarios {
+  with_server(() => {
+    _ = upload("a", "t", accounts)
+    expect outcomes(
+      send("a", "1 keys other\n2 keys t depth=1\n3 keys t max_columns=-1\n4 tables\n")
+    ) == ["unknown_table", "bad_request", "bad_request", "tables"]
+  })
+}
+
+test "a search gets all of its findings while others are canceled or cut off" with scenarios {
+  with_server(() => {
+    _ = upload("a", "t", accounts)
+    requests = ["x keys t\ns keys t\nx cancel\n", "s keys t\n", "s keys t\nnonsense\n"]
+    replies = simulate(only: [], () => tasks.map_index(3, i => send("c{i}", requests[i])))
+
+    alone = send("a", "s keys t\n")
+    expect of_call("s", replies[0]) == alone and replies[1] == alone
+    expect outcomes(of_call("x", replies[0])).count(it => it is "canceled" | "done") == 1
+  })
+}
+
+test "a client that stops reading holds up only its own search, which it can cancel"
+    with scenarios {
+  with_server(() => {
+    _ = upload("a", "t", wordy_table())
+    send_only("slow", "s keys t\n")
+    expect outcomes(send("a", "s keys t\n")).count(it => it == "key") == 147
+
+    received = outcomes(send("slow", "s cancel\n"))
+    expect received.last() == "canceled" and received.count(it => it == "key") < 40
+    expect send("slow", "s cancel\n").is_empty()
+  })
+}
+
+test "a connection may run 16 calls at once" with scenarios {
+  with_server(() => {
+    _ = upload("a", "t", wordy_table())
+    starts = List.filled_by(17, i => "{i} keys t\n").join("")
+    cancels = List.filled_by(17, i => "{i} cancel\n").join("")
+    lines = send("a", starts + cancels)
+    expect outcomes(of_call("16", lines)) == ["busy"]
+    expect outcomes(lines).count(it => it == "canceled") == 16
+  })
+}
+
+test "a running call's tag can't be used again" with scenarios {
+  with_server(() => {
+    _ = upload("a", "t", wordy_table())
+    expect outcomes(send("a", "s keys t\ns tables\n")).last() == "bad_request"
+  })
+}
+
+test "quit waits for the connection's calls" with scenarios {
+  with_server(() => {
+    _ = upload("a", "t", accounts)
+    reply = write_bytes("a", "s keys t max_columns=0\nq quit\n", 1s)
+    expect outcomes(lines_of(reply.bytes())) == ["progress", "done", "bye"]
+    expect reply.is_closed()
   })
 }
 

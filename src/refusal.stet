@@ -1,6 +1,15 @@
 // Why a call was refused or had to stop.
 
-pub type Code = bad_request | bad_csv | too_large | name_taken | full | shutting_down | internal
+pub type Code =
+  | bad_request
+  | bad_csv
+  | too_large
+  | name_taken
+  | unknown_table
+  | busy
+  | full
+  | shutting_down
+  | internal
 
 // Programs go by the code, and the message is for people.
 pub data Refusal { code: Code, message: Text }

@@ -2,14 +2,26 @@
 import format { Flat }
 import json { Json }
 import ./refusal { Code, Refusal }
+import ./rules { Columns, Finding }
 import ./tables { Table }
 
-pub type Reply = uploaded(TableInfo) | tables(TableList) | error(Problem)
+pub type Reply =
+  | uploaded(TableInfo)
+  | tables(TableList)
+  | key(KeyFound)
+  | progress(Progress)
+  | done
+  | canceled
+  | bye
+  | error(Problem)
 
 pub Reply is Json { tag = :member("type") }
 
 pub data TableInfo { name: Text, rows: Int, columns: List<Text> }
 pub data TableList { tables: List<TableInfo> }
+pub data KeyFound { table: Text, columns: List<Text>, evidence: Flat<Evidence> }
+pub data Evidence { exact: Bool, exceptions: Int }
+pub data Progress { columns: Int }
 pub data Problem { code: Code, message: Text }
 
 data Envelope is Json { call: Text?, reply: Flat<Reply> }
@@ -21,6 +33,18 @@ pub fn line(tag: Str?, reply: Reply) -> Text {
 
 pub fn table_info(table: Table) -> TableInfo {
   TableInfo { name: table.name, rows: table.row_count, columns: table.columns.map(it => it.name) }
+}
+
+pub fn finding(finding: Finding) -> Reply {
+  evidence =
+    Flat(Evidence { exact: finding.exceptions.is_empty(), exceptions: finding.exceptions.size })
+  match finding.rule {
+    :key(key) => :key(KeyFound { table: key.table.name, columns: names_of(key), evidence })
+  }
+}
+
+fn names_of(set: Columns) -> List<Text> {
+  set.columns.map(column => set.table.columns[column].name)
 }
 
 pub fn error(refusal: Refusal) -> Reply {

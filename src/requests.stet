@@ -1,6 +1,7 @@
 // Reads what clients send. A request is a line of words, and the first is a tag that the client
 // chose, which each reply repeats.
-import ./refusal { refusal }
+import ./refusal { Refusal, refusal }
+import ./rules { Bounds }
 
 pub const max_line_size = 4096
 
@@ -11,7 +12,13 @@ fn is_name_byte(byte: u8) -> Bool {
   byte.is_letter() or byte.is_digit() or byte is '_' | '-' | '.'
 }
 
-pub type Command = upload(name: Name, size: Size) | tables
+pub type Command =
+  | upload(name: Name, size: Size)
+  | tables
+  | keys(Name, Bounds)
+  | cancel
+  | quit
+  | refused(Refusal)  // a command that was understood, but has a bad option
 
 pub data Request { tag: Name, command: Command }
 
@@ -28,8 +35,27 @@ fn parse_command(words: [Str]) -> Command {
   match words {
     ["upload", name, size] => :upload(parse_name(name), parse_count(size))
     ["tables"] => :tables
+    ["keys", name, ..] => {
+      table = parse_name(name)
+      Command.keys(table, parse_bounds(words[2..])) catch e { :refused(e) }
+    }
+    ["cancel"] => :cancel
+    ["quit"] => :quit
     else => fail refusal(:bad_request, "no command has that name and those arguments")
   }
+}
+
+fn parse_bounds(words: [Str]) -> Bounds {
+  var bounds = Bounds {}
+  for word in words {
+    match word.cut('=') {
+      ("max_columns", some(count)) => bounds.max_columns = parse_count(count)
+      ("max_exceptions", some(count)) => bounds.max_exceptions = parse_count(count)
+      else => fail refusal(:bad_request, "{word} isn't max_columns=N or max_exceptions=N")
+    }
+  }
+
+  bounds
 }
 
 fn parse_name(word: Str) -> Name {

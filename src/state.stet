@@ -1,6 +1,7 @@
 // The state that all connections share. A change runs on a draft, so if it fails or panics, the
 // state stays as it was and the other connections carry on.
 import shared_state { SharedState, Visitor }
+import ./calls { Calls }
 import ./refusal { refusal }
 import ./tables { Table }
 
@@ -8,9 +9,15 @@ const max_tables = 1000
 
 pub shared port Shared = SharedState<State>
 
-pub type State { tables: shared_state.Table<Text, Frozen<Table>> = shared_state.Table() }
+pub type State {
+  tables: shared_state.Table<Text, Frozen<Table>> = shared_state.Table(),
+  pub calls: Calls = Calls(),
+}
 
-fn State.visit_tables(edit self, edit visitor: Visitor) { @tables.visit(edit visitor) }
+fn State.visit_tables(edit self, edit visitor: Visitor) {
+  @tables.visit(edit visitor)
+  @calls.visit_tables(edit visitor)
+}
 
 pub fn new() -> SharedState<State> { shared_state.new(State {}, State.visit_tables) }
 
@@ -19,6 +26,10 @@ pub fn State.add_table(edit self, take table: Frozen<Table>) {
   if @tables.has(name) { fail refusal(:name_taken, "there's already a table {name}") }
   if @tables.size() >= max_tables { fail refusal(:full, "the server has {max_tables} tables") }
   @tables.put(name, table)
+}
+
+pub fn State.table(self, name: Str) -> Frozen<Table> {
+  @tables.get(name) else fail refusal(:unknown_table, "there's no table {name}")
 }
 
 pub fn State.all_tables(self) -> List<Frozen<Table>> {

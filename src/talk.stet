@@ -1,50 +1,127 @@
-// Handles one connection: it reads each request, and sends the replies.
+// Handles one connection. It answers quick requests in order, starts the others as calls, and
+// passes on what those calls say.
 import cores
 import net
 import shared_state
 import server/config
 import server/listener
+import ./calls { CallId, ClientId, Task }
 import ./refusal { Refusal, refusal }
 import ./replies { Reply, TableList }
-import ./requests { Request }
-import ./state { Shared }
+import ./requests { Command, Request }
+import ./state { Shared, State }
 import ./tables
 
 pub const options: listener.Options = listener.Options {
   shutdown_timeout: 4s,
+  read_timeout: 60s,
   files_per_connection: 0,
+  memory_per_connection: 128 << 10,
 }
 
 // A table of short, distinct cells takes up to this many times the memory of its CSV.
 const memory_per_uploaded_byte = 16
 
+// However the connection ends, even in a panic, its calls are canceled.
+unique type Client { id: ClientId } cleanup disconnect(id)
+
+fn disconnect(client: ClientId) {
+  shared_state.change(Shared, (state, tx) => state.calls.disconnect(edit tx, client))
+}
+
 pub fn handle_connection(edit connection: listener.Connection) {
+  client = Client { id: shared_state.change(Shared, (state, _) => state.calls.connect()) }
   loop {
-    connection.mark_idle()
-    line = connection.read_line(requests.max_line_size)
+    send_output(edit connection, client.id)
+    line = connection.read_line_or(
+      requests.max_line_size,
+      calls.news_of(client.id),
+      () => has_output(client.id),
+    ) else continue
 
     // A bad line closes the connection, since what follows it may be an upload's rows.
-    request = requests.parse(line) catch e {
+    Request { tag, command } = requests.parse(line) catch e {
       return connection.send(replies.line(none, replies.error(e)))
     }
 
-    if request.command is :upload(_, size) and size > tables.max_upload_size {
-      too_large = refusal(:too_large, "an upload may have {tables.max_upload_size} bytes")
-      return connection.send(replies.line(request.tag, replies.error(too_large)))
+    id = CallId { client: client.id, tag }
+    if reason_to_close(id, command) is some(why) {
+      return connection.send(replies.line(none, replies.error(why)))
     }
 
-    reply = answer(edit connection, request) catch Refusal(e) { replies.error(e) }
-    connection.send(replies.line(request.tag, reply))
+    connection.idle_timeout = forever  // A search may be long. TCP keepalive drops a dead client.
+    reply = answer(edit connection, id, command) catch Refusal(e) { replies.error(e) }
+    if reply is some(last) { post(client.id, replies.line(tag, last)) }
+    if command is :quit { return send_output(edit connection, client.id) }
   }
 }
 
-fn answer(edit connection: listener.Connection, request: Request) -> Reply {
-  match request.command {
+fn reason_to_close(id: CallId, command: Command) -> Refusal? {
+  if command is :upload(_, size) and size > tables.max_upload_size {
+    refusal(:too_large, "an upload may have {tables.max_upload_size} bytes")
+  } else if command is not :cancel
+      and shared_state.read(Shared, state => state.calls.is_running(id)) {
+    refusal(:bad_request, "a running call has the tag {id.tag}")
+  } else {
+    none
+  }
+}
+
+fn has_output(client: ClientId) -> Bool {
+  shared_state.read(Shared, state => state.calls.has_output(client))
+}
+
+fn post(client: ClientId, line: Str) {
+  shared_state.change(Shared, (state, tx) => state.calls.post(edit tx, client, line))
+}
+
+fn send_output(edit connection: listener.Connection, client: ClientId) {
+  if has_output(client) {
+    connection.send(
+      shared_state.change(Shared, (state, tx) => state.calls.take_output(edit tx, client))
+    )
+  }
+
+  connection.mark_idle()  // A shutdown doesn't wait for searches, which could take hours.
+}
+
+// Returns none if a running call will reply.
+fn answer(edit connection: listener.Connection, id: CallId, command: Command) -> Reply? {
+  match command {
     :upload(name, size) => upload(name, connection.read_exact(size))
     :tables => {
       all = shared_state.read(Shared, state => state.all_tables())
       :tables(TableList { tables: all.map(table => replies.table_info(table.value)) })
     }
+    :keys(name, bounds) => start(id, state => :keys(state.table(name), bounds))
+    :cancel => {
+      shared_state.change(Shared, (state, tx) => state.calls.cancel(edit tx, id))
+      none
+    }
+    :quit => {
+      wait_for_calls(edit connection, id.client)
+      :bye
+    }
+    :refused(why) => fail why
+  }
+}
+
+fn start(id: CallId, task_for: pure fn(State) -> Task fails Refusal) -> Reply? {
+  shared_state.change(Shared, (state, tx) => {
+    task = task_for(state)
+    state.calls.start(edit tx, id, task)
+  })
+
+  none
+}
+
+// It goes on even if the client closes its sending side, as a script's does.
+fn wait_for_calls(edit connection: listener.Connection, client: ClientId) {
+  while shared_state.read(Shared, state => state.calls.count_for(client)) > 0 {
+    if listener.is_draining() { fail listener.EndReason.draining }
+    send_output(edit connection, client)
+    connection.flush()
+    _ = connection.wait_for(calls.news_of(client), 500ms, () => has_output(client))
   }
 }
 

@@ -1,0 +1,69 @@
+// Runs the calls that clients have started, each in a task of its own.
+import shared_state
+import tasks
+import ./calls { CallId, Task }
+import ./keys
+import ./levels { Event }
+import ./pool { Canceled }
+import ./refusal { Refusal, refusal }
+import ./replies { Progress, Reply }
+import ./state { Shared }
+
+// Runs calls until it's canceled.
+pub fn run_calls() {
+  tasks.workers(
+    max_tasks: calls.max_calls,
+    () => calls.call_queued.wait_for_item(
+      () => shared_state.change(Shared, (state, _) => state.calls.take_queued())
+    ),
+    ((id, task)) => {
+      last_line = tasks.isolated(
+        () => replies.line(id.tag, run_until_canceled(id, task))
+      ) catch why {
+        Log.line("a call was stopped: {why}")
+        replies.line(id.tag, replies.error(refusal(:internal, "the call was stopped")))
+      }
+
+      shared_state.change(Shared, (state, tx) => state.calls.end(edit tx, id, last_line))
+    },
+  )
+}
+
+// Returns the call's last reply.
+fn run_until_canceled(id: CallId, task: Task) -> Reply {
+  tasks.cancel_when(() => run(id, task), () => wait_for_cancel(id)) catch e {
+    match e {
+      Canceled(_) => :canceled
+      Refusal(why) => replies.error(why)
+    }
+  }
+}
+
+fn wait_for_cancel(id: CallId) {
+  _ = calls.news_of(id.client).wait_until(forever, () => {
+    shared_state.read(Shared, state => state.calls.is_canceled(id))
+  })
+}
+
+fn run(id: CallId, task: Task) -> Reply {
+  match task {
+    :keys(table, bounds) => keys.search(table, bounds, event => report(id, event))
+  }
+
+  :done
+}
+
+fn report(id: CallId, event: Event) {
+  _ = calls.news_of(id.client).wait_until(forever, () => {
+    shared_state.read(Shared, state => state.calls.has_room(id.client))
+  })
+
+  if tasks.is_canceled() { fail Canceled {} }
+
+  line = replies.line(id.tag, match event {
+    :found(finding) => replies.finding(finding)
+    :finished_level(columns) => :progress(Progress { columns })
+  })
+
+  shared_state.change(Shared, (state, tx) => state.calls.post(edit tx, id.client, line))
+}
