@@ -2,8 +2,9 @@
 // own task writes to its socket, so a slow client holds up nothing but its own calls.
 import shared_state { Queue, Tx, Visitor }
 import tasks
+import ./pages { Limit }
 import ./refusal { refusal }
-import ./rules { Bounds }
+import ./rules { Bounds, Rule }
 import ./tables { Table }
 
 pub const max_calls = 64
@@ -16,7 +17,7 @@ const client_changed = tasks.Notify.new()
 pub type ClientId = Int
 pub data CallId { client: ClientId, tag: Text }
 
-pub type Task = | keys(Frozen<Table>, Bounds)
+pub type Task = keys(Frozen<Table>, Bounds) | page(Rule, Size, Limit)
 
 data Call { task: Task, is_canceled: Bool = false }
 

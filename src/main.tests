@@ -75,9 +75,12 @@ test "keys are streamed from small to large" with scenarios {
     _ = upload("a", "t", accounts)
     expect send("a", "s keys t max_exceptions=1\n") == [
       `{"type":"progress","call":"s","columns":0}`,
-      `{"type":"key","call":"s","table":"t","columns":["id"],"exact":false,"exceptions":1}`,
+      `{"type":"key","call":"s","table":"t","columns":["id"],"exact":false,"exceptions":1,`
+        + `"handle":"key/t@308c21e8e383d9b9/0","sample":[{"row":4,"cells":["3","b"],`
+        + `"clashes_with":{"row":3,"cells":["3","a"]}}]}`,
       `{"type":"progress","call":"s","columns":1}`,
-      `{"type":"key","call":"s","table":"t","columns":["id","branch"],"exact":true,"exceptions":0}`,
+      `{"type":"key","call":"s","table":"t","columns":["id","branch"],"exact":true,"exceptions":0,`
+        + `"handle":"key/t@308c21e8e383d9b9/0,1","sample":[]}`,
       `{"type":"progress","call":"s","columns":2}`,
       `{"type":"done","call":"s"}`,
     ]
@@ -142,6 +145,38 @@ test "quit waits for the connection's calls" with scenarios {
     reply = write_bytes("a", "s keys t max_columns=0\nq quit\n", 1s)
     expect outcomes(lines_of(reply.bytes())) == ["progress", "done", "bye"]
     expect reply.is_closed()
+  })
+}
+
+// ## Exceptions
+
+// Returns the handles of the findings among these lines.
+fn handles_in(lines: [Text]) -> List<Text> {
+  lines.filter_map(line => json.parse(line).at("handle").opt_text())
+}
+
+// Follows a handle through all of its pages, and returns the numbers of each page's rows.
+fn pages_of(connection: Str, handle: Str, limit: Int) -> List<List<Int>> {
+  var found = List<List<Int>>(), offset = 0
+  loop {
+    [line] = send(connection, "p exceptions {handle} offset={offset} limit={limit}\n")
+      else panic("a page is one line")
+    page = json.parse(line)
+    found.push(page.at("rows").items().map(it => it.at("row").int()))
+    offset = page.at("next").opt_int() else return found
+  }
+}
+
+test "a handle pages through the exceptions, on any connection" with scenarios {
+  with_server(() => {
+    _ = upload("a", "t", "id\n1\n2\n1\n3\n2\n2\n4\n4\n1\n")
+    handle = handles_in(send("a", "s keys t max_exceptions=5\nq quit\n"))[0]
+    expect pages_of("b", handle, 2) == [[3, 5], [6, 8], [9]]
+    expect pages_of("b", handle, 5) == [[3, 5, 6, 8, 9]]
+    expect send("b", "p exceptions {handle} offset=99\n")
+      == [`{"type":"page","call":"p","total":5,"rows":[]}`]
+    expect outcomes(send("b", "1 exceptions {handle} limit=0\n2 exceptions nonsense\n"))
+      == ["bad_request", "bad_request"]
   })
 }
 

@@ -1,15 +1,20 @@
 // Writes what the server sends. Each reply is a JSON object on a line of its own.
 import format { Flat }
 import json { Json }
+import ./handles
+import ./pages { Page, ShownException }
 import ./refusal { Code, Refusal }
 import ./rules { Columns, Finding }
 import ./tables { Table }
+
+const sample_size = 3  // A finding comes with this many of its exceptions.
 
 pub type Reply =
   | uploaded(TableInfo)
   | tables(TableList)
   | key(KeyFound)
   | progress(Progress)
+  | page(Page)
   | done
   | canceled
   | bye
@@ -20,7 +25,7 @@ pub Reply is Json { tag = :member("type") }
 pub data TableInfo { name: Text, rows: Int, columns: List<Text> }
 pub data TableList { tables: List<TableInfo> }
 pub data KeyFound { table: Text, columns: List<Text>, evidence: Flat<Evidence> }
-pub data Evidence { exact: Bool, exceptions: Int }
+pub data Evidence { exact: Bool, exceptions: Int, handle: Text, sample: List<ShownException> }
 pub data Progress { columns: Int }
 pub data Problem { code: Code, message: Text }
 
@@ -35,9 +40,20 @@ pub fn table_info(table: Table) -> TableInfo {
   TableInfo { name: table.name, rows: table.row_count, columns: table.columns.map(it => it.name) }
 }
 
+fn evidence_of(finding: Finding) -> Evidence {
+  claim result.exact == finding.exceptions.is_empty()
+  claim result.exceptions == finding.exceptions.size
+
+  Evidence {
+    exact: finding.exceptions.is_empty(),
+    exceptions: finding.exceptions.size,
+    handle: handles.of(finding.rule),
+    sample: pages.page(finding, 0, sample_size).rows,
+  }
+}
+
 pub fn finding(finding: Finding) -> Reply {
-  evidence =
-    Flat(Evidence { exact: finding.exceptions.is_empty(), exceptions: finding.exceptions.size })
+  evidence = Flat(evidence_of(finding))
   match finding.rule {
     :key(key) => :key(KeyFound { table: key.table.name, columns: names_of(key), evidence })
   }

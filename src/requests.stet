@@ -1,5 +1,6 @@
 // Reads what clients send. A request is a line of words, and the first is a tag that the client
 // chose, which each reply repeats.
+import ./pages { Limit }
 import ./refusal { Refusal, refusal }
 import ./rules { Bounds }
 
@@ -16,6 +17,7 @@ pub type Command =
   | upload(name: Name, size: Size)
   | tables
   | keys(Name, Bounds)
+  | exceptions(handle: Text, offset: Size, limit: Limit)
   | cancel
   | quit
   | refused(Refusal)  // a command that was understood, but has a bad option
@@ -39,6 +41,7 @@ fn parse_command(words: [Str]) -> Command {
       table = parse_name(name)
       Command.keys(table, parse_bounds(words[2..])) catch e { :refused(e) }
     }
+    ["exceptions", handle, ..] => parse_page(handle, words[2..]) catch e { :refused(e) }
     ["cancel"] => :cancel
     ["quit"] => :quit
     else => fail refusal(:bad_request, "no command has that name and those arguments")
@@ -56,6 +59,22 @@ fn parse_bounds(words: [Str]) -> Bounds {
   }
 
   bounds
+}
+
+fn parse_page(handle: Str, words: [Str]) -> Command {
+  var offset: Size = 0, limit: Limit = 100
+  for word in words {
+    match word.cut('=') {
+      ("offset", some(count)) => offset = parse_count(count)
+      ("limit", some(count)) => {
+        limit = Limit.of(parse_count(count))
+          else fail refusal(:bad_request, "a page has from 1 to {pages.max_page_rows} rows")
+      }
+      else => fail refusal(:bad_request, "{word} isn't offset=N or limit=N")
+    }
+  }
+
+  :exceptions(handle, offset, limit)
 }
 
 fn parse_name(word: Str) -> Name {

@@ -6,6 +6,13 @@ pub data Columns { table: Frozen<Table>, columns: List<Size> }
 
 pub type Rule = | key(Columns)
 
+// The table whose rows can be the rule's exceptions.
+pub fn Rule.table(self) -> Frozen<Table> {
+  match self {
+    :key(key) => key.table
+  }
+}
+
 // A row that spoils a rule, and the row that it can't stand beside.
 pub data Exception { row: Row, clashes_with: Row }
 

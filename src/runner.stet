@@ -1,12 +1,15 @@
 // Runs the calls that clients have started, each in a task of its own.
+import cores
 import shared_state
 import tasks
 import ./calls { CallId, Task }
 import ./keys
+import ./pages
 import ./levels { Event }
 import ./pool { Canceled }
 import ./refusal { Refusal, refusal }
 import ./replies { Progress, Reply }
+import ./rules { Finding, Rule }
 import ./state { Shared }
 
 // Runs calls until it's canceled.
@@ -48,18 +51,39 @@ fn wait_for_cancel(id: CallId) {
 fn run(id: CallId, task: Task) -> Reply {
   match task {
     :keys(table, bounds) => keys.search(table, bounds, event => report(id, event))
+    :page(rule, offset, limit) => {
+      finding = check(rule)
+      wait_for_room(id)
+      return :page(pages.page(finding, offset, limit))
+    }
   }
 
   :done
 }
 
-fn report(id: CallId, event: Event) {
+// Finds all of a rule's exceptions again, from the same grouping as its search if that's still
+// kept.
+fn check(rule: Rule) -> Finding {
+  finding = match rule {
+    :key(key) => {
+      grouping = pool.grouping(key.table, key.columns)
+      cores.compute(() => keys.finding(grouping.value))
+    }
+  }
+
+  finding else fail Canceled {}
+}
+
+fn wait_for_room(id: CallId) {
   _ = calls.news_of(id.client).wait_until(forever, () => {
     shared_state.read(Shared, state => state.calls.has_room(id.client))
   })
 
   if tasks.is_canceled() { fail Canceled {} }
+}
 
+fn report(id: CallId, event: Event) {
+  wait_for_room(id)
   line = replies.line(id.tag, match event {
     :found(finding) => replies.finding(finding)
     :finished_level(columns) => :progress(Progress { columns })

@@ -6,6 +6,7 @@ import shared_state
 import server/config
 import server/listener
 import ./calls { CallId, ClientId, Task }
+import ./handles
 import ./refusal { Refusal, refusal }
 import ./replies { Reply, TableList }
 import ./requests { Command, Request }
@@ -94,6 +95,9 @@ fn answer(edit connection: listener.Connection, id: CallId, command: Command) ->
       :tables(TableList { tables: all.map(table => replies.table_info(table.value)) })
     }
     :keys(name, bounds) => start(id, state => :keys(state.table(name), bounds))
+    :exceptions(handle, offset, limit) => {
+      start(id, state => :page(handles.parse(handle, name => state.table(name)), offset, limit))
+    }
     :cancel => {
       shared_state.change(Shared, (state, tx) => state.calls.cancel(edit tx, id))
       none

@@ -1,0 +1,50 @@
+// A page shows some of a finding's exceptions, with their rows' cells.
+import json { Json }
+import ./rules { Finding }
+
+pub const max_page_rows = 1000
+const max_page_bytes = 1 << 20
+
+pub type Limit = Int where 1 <= it <= max_page_rows
+
+// Rows are numbered from 1, not counting the header.
+pub data ShownRow { row: Int, cells: List<Text> }
+pub data ShownException { row: Int, cells: List<Text>, clashes_with: ShownRow }
+
+// `next` is the offset of the next page, if there is one.
+pub data Page { total: Int, rows: List<ShownException>, next: Int? }
+
+pub Page is Json
+
+// A page of very long rows stops short of `limit`, but always has one row if any is left.
+pub fn page(finding: Finding, offset: Size, limit: Limit) -> Page {
+  claim result.total == finding.exceptions.size
+  claim every at, shown in result.rows {
+    offset + at < result.total and shown.row == finding.exceptions[offset + at].row + 1
+  }
+
+  claim if offset < result.total { 1 <= result.rows.size <= limit }
+  claim if offset + result.rows.size < result.total {
+    result.next is some(next) and next == offset + result.rows.size
+  } else {
+    result.next is none
+  }
+
+  table = finding.rule.table()
+  total = finding.exceptions.size
+  var rows = List<ShownException>(), bytes = 0
+  while offset + rows.size < total and rows.size < limit and bytes < max_page_bytes {
+    exception = finding.exceptions[offset + rows.size]
+    cells = table.cells(exception.row)
+    other = ShownRow {
+      row: Int(exception.clashes_with) + 1,
+      cells: table.cells(exception.clashes_with),
+    }
+
+    bytes += cells.sum(cell => cell.size) + other.cells.sum(cell => cell.size)
+    rows.push(ShownException { row: Int(exception.row) + 1, cells, clashes_with: other })
+  }
+
+  end = offset + rows.size
+  Page { total, rows, next: if end < total { end } else { none } }
+}
