@@ -17,7 +17,10 @@ const client_changed = tasks.Notify.new()
 pub type ClientId = Int
 pub data CallId { client: ClientId, tag: Text }
 
-pub type Task = keys(Frozen<Table>, Bounds) | page(Rule, Size, Limit)
+pub type Task =
+  | keys(Frozen<Table>, Bounds)
+  | dependencies(Frozen<Table>, Bounds)
+  | page(Rule, Size, Limit)
 
 data Call { task: Task, is_canceled: Bool = false }
 

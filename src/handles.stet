@@ -7,6 +7,7 @@ import ./tables { Table }
 pub fn of(rule: Rule) -> Text {
   match rule {
     :key(key) => "key/{text_of(key)}"
+    :dependency(from, target) => "dependency/{text_of(from)}/{target}"
   }
 }
 
@@ -17,6 +18,10 @@ fn text_of(set: Columns) -> Text {
 pub fn parse(handle: Str, table_named: fn(Str) -> Frozen<Table> fails Refusal) -> Rule {
   match handle.split('/').list() {
     ["key", id, columns] => :key(parse_set(id, columns, table_named))
+    ["dependency", id, columns, target] => {
+      from = parse_set(id, columns, table_named)
+      :dependency(from, parse_column(from.table.value, target))
+    }
     else => fail bad_handle()
   }
 }

@@ -6,12 +6,23 @@ fn table_named(name: Str) -> Frozen<Table> fails Refusal {
 fn spelled(handle: Str) -> Text { handle.replace("T", table_named("t").id()) }
 
 test "a handle reads back as its rule" {
-  handle = spelled(each("key/T/", "key/T/0,1"))
+  handle = spelled(each("key/T/", "key/T/0,1", "dependency/T//0", "dependency/T/1/0"))
   expect of(parse(handle, table_named)) == handle
 }
 
 test "a damaged handle is refused" {
-  handle = spelled(each("", "key/T", "key/T/2", "key/T/0,0", "key/T/0,", "key/T/-1", "key/T/0/1"))
+  handle = spelled(
+    each(
+      "",
+      "key/T",
+      "key/T/2",
+      "key/T/0,0",
+      "key/T/0,",
+      "key/T/-1",
+      "key/T/0/1",
+      "dependency/T/0/2",
+    )
+  )
   expect parse(handle, table_named) fails Refusal { code: :bad_request, .. }
 }
 

@@ -180,6 +180,20 @@ test "a handle pages through the exceptions, on any connection" with scenarios {
   })
 }
 
+test "a dependency is streamed with the rows that spoil it" with scenarios {
+  with_server(() => {
+    _ = upload("a", "t", "postcode,town\nLS1,Leds\nLS1,Leeds\nLS1,Leeds\nYO1,York\nYO1,York\n")
+    lines = send("a", "s dependencies t max_exceptions=1\n")
+    expect outcomes(lines)
+      == ["progress", "dependency", "dependency", "progress", "progress", "done"]
+    expect lines[1].contains(
+      `"columns":["postcode"],"determines":"town","exact":false,"exceptions":1`
+    )
+    expect lines[1].contains(`[{"row":1,"cells":["LS1","Leds"],"clashes_with":{"row":2,`)
+    expect handles_in(lines).map(handle => pages_of("a", handle, 10)) == [[[1]], [[]]]
+  })
+}
+
 // ## Connections
 
 test "a request that can't be followed closes the connection" with scenarios {

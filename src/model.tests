@@ -58,4 +58,40 @@ pub fn keys(rows: Rows, max_columns: Int, max_exceptions: Int) -> List<(List<Siz
     .map(set => (set, repeats(rows, set).size))
 }
 
+// Each row without the most common target among the rows that agree with it, and the earliest of
+// those that has it.
+fn outvoted(rows: Rows, from: [Size], target: Size) -> List<(Int, Int)> {
+  var found = List<(Int, Int)>()
+  for at, row in rows {
+    group = List.filled_by(rows.size, i => i).filter(i => pick(rows[i], from) == pick(row, from))
+    winner = group.min_by(i => (-group.count(j => rows[j][target] == rows[i][target]), i))
+      else panic("a row is in its own group")
+    if rows[winner][target] != row[target] { found.push((at, winner)) }
+  }
+
+  found
+}
+
+// The columns, the column that they determine, and the exceptions.
+pub type Dependency = (List<Size>, Size, List<(Int, Int)>)
+
+pub fn dependencies(rows: Rows, max_columns: Int, max_exceptions: Int) -> List<Dependency> {
+  var found = List<Dependency>()
+  for set in column_sets() {
+    for target in 0..4 {
+      if not set.has(target)
+          and is_reported(
+            set,
+            max_columns,
+            max_exceptions,
+            from => outvoted(rows, from, target).size,
+          ) {
+        found.push((set, target, outvoted(rows, set, target)))
+      }
+    }
+  }
+
+  found
+}
+
 pub type Small = Int where 0 <= it <= 4

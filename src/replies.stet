@@ -13,6 +13,7 @@ pub type Reply =
   | uploaded(TableInfo)
   | tables(TableList)
   | key(KeyFound)
+  | dependency(DependencyFound)
   | progress(Progress)
   | page(Page)
   | done
@@ -25,6 +26,14 @@ pub Reply is Json { tag = :member("type") }
 pub data TableInfo { name: Text, rows: Int, columns: List<Text> }
 pub data TableList { tables: List<TableInfo> }
 pub data KeyFound { table: Text, columns: List<Text>, evidence: Flat<Evidence> }
+
+pub data DependencyFound {
+  table: Text,
+  columns: List<Text>,
+  determines: Text,
+  evidence: Flat<Evidence>,
+}
+
 pub data Evidence { exact: Bool, exceptions: Int, handle: Text, sample: List<ShownException> }
 pub data Progress { columns: Int }
 pub data Problem { code: Code, message: Text }
@@ -56,6 +65,12 @@ pub fn finding(finding: Finding) -> Reply {
   evidence = Flat(evidence_of(finding))
   match finding.rule {
     :key(key) => :key(KeyFound { table: key.table.name, columns: names_of(key), evidence })
+    :dependency(from, target) => :dependency(DependencyFound {
+      table: from.table.name,
+      columns: names_of(from),
+      determines: from.table.columns[target].name,
+      evidence,
+    })
   }
 }
 

@@ -17,10 +17,11 @@ pub type Command =
   | upload(name: Name, size: Size)
   | tables
   | keys(Name, Bounds)
+  | dependencies(Name, Bounds)
   | exceptions(handle: Text, offset: Size, limit: Limit)
   | cancel
   | quit
-  | refused(Refusal)  // a command that was understood, but has a bad option
+  | refused(Refusal)  // a command that was understood, but has a bad argument
 
 pub data Request { tag: Name, command: Command }
 
@@ -37,14 +38,19 @@ fn parse_command(words: [Str]) -> Command {
   match words {
     ["upload", name, size] => :upload(parse_name(name), parse_count(size))
     ["tables"] => :tables
-    ["keys", name, ..] => {
-      table = parse_name(name)
-      Command.keys(table, parse_bounds(words[2..])) catch e { :refused(e) }
-    }
-    ["exceptions", handle, ..] => parse_page(handle, words[2..]) catch e { :refused(e) }
     ["cancel"] => :cancel
     ["quit"] => :quit
-    else => fail refusal(:bad_request, "no command has that name and those arguments")
+    else => (parse_call(words) catch e { return :refused(e) })
+      else fail refusal(:bad_request, "no command has that name and those arguments")
+  }
+}
+
+fn parse_call(words: [Str]) -> Command? {
+  match words {
+    ["keys", name, ..] => :keys(parse_name(name), parse_bounds(words[2..]))
+    ["dependencies", name, ..] => :dependencies(parse_name(name), parse_bounds(words[2..]))
+    ["exceptions", handle, ..] => parse_page(handle, words[2..])
+    else => none
   }
 }
 

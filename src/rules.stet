@@ -4,12 +4,12 @@ import ./tables { Row, Table }
 
 pub data Columns { table: Frozen<Table>, columns: List<Size> }
 
-pub type Rule = | key(Columns)
+pub type Rule = key(Columns) | dependency(from: Columns, target: Size)
 
 // The table whose rows can be the rule's exceptions.
 pub fn Rule.table(self) -> Frozen<Table> {
   match self {
-    :key(key) => key.table
+    :key(from) | :dependency(from, _) => from.table
   }
 }
 

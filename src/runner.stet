@@ -3,6 +3,7 @@ import cores
 import shared_state
 import tasks
 import ./calls { CallId, Task }
+import ./dependencies
 import ./keys
 import ./pages
 import ./levels { Event }
@@ -51,6 +52,7 @@ fn wait_for_cancel(id: CallId) {
 fn run(id: CallId, task: Task) -> Reply {
   match task {
     :keys(table, bounds) => keys.search(table, bounds, event => report(id, event))
+    :dependencies(table, bounds) => dependencies.search(table, bounds, event => report(id, event))
     :page(rule, offset, limit) => {
       finding = check(rule)
       wait_for_room(id)
@@ -68,6 +70,10 @@ fn check(rule: Rule) -> Finding {
     :key(key) => {
       grouping = pool.grouping(key.table, key.columns)
       cores.compute(() => keys.finding(grouping.value))
+    }
+    :dependency(from, target) => {
+      grouping = pool.grouping(from.table, from.columns)
+      cores.compute(() => dependencies.finding(grouping.value, target))
     }
   }
 

@@ -95,6 +95,7 @@ fn answer(edit connection: listener.Connection, id: CallId, command: Command) ->
       :tables(TableList { tables: all.map(table => replies.table_info(table.value)) })
     }
     :keys(name, bounds) => start(id, state => :keys(state.table(name), bounds))
+    :dependencies(name, bounds) => start(id, state => :dependencies(state.table(name), bounds))
     :exceptions(handle, offset, limit) => {
       start(id, state => :page(handles.parse(handle, name => state.table(name)), offset, limit))
     }

@@ -1,0 +1,47 @@
+import tasks
+import ./model { Cell, Small }
+import ./pool { Groupings }
+
+with Groupings = pool.new(2000)
+
+fn dependencies_of(csv: Str, bounds: Bounds) -> List<model.Dependency> {
+  var found = List<model.Dependency>()
+  table = Frozen.of(tables.parse("t", csv))
+  tasks.cancel_when(
+    () => search(table, bounds, event => {
+      if event is :found(Finding { rule: :dependency(from, target), exceptions }) {
+        found.push(
+          (from.columns, target, exceptions.map(it => (Int(it.row), Int(it.clashes_with))))
+        )
+      }
+    }),
+    pool.run_workers,
+  )
+
+  found
+}
+
+test "the odd row out is the exception, even if it comes first" {
+  csv = "postcode,town\nLS1,Leds\nLS1,Leeds\nLS1,Leeds\nYO1,York\nYO1,York\n"
+  expect dependencies_of(csv, Bounds { max_exceptions: 1 }) == [([0], 1, [(0, 1)]), ([1], 0, [])]
+}
+
+test "in a tie, the later value is the exception" {
+  expect dependencies_of("a\nx\ny\ny\nx\n", Bounds { max_exceptions: 2 })
+    == [([], 0, [(1, 0), (2, 0)])]
+}
+
+test "a constant column needs no other to determine it" {
+  expect dependencies_of("id,bank\n1,b\n2,b\n", Bounds {}) == [([], 1, [])]
+}
+
+test "the dependencies and their exceptions are the model's, smallest first" (
+  cells: List<[Cell; 4]>,
+  max_columns: Small,
+  max_exceptions: Small,
+) {
+  rows = model.rows_of(cells)
+  expect dependencies_of(model.csv_of(rows), Bounds { max_columns, max_exceptions })
+    == model.dependencies(rows, max_columns, max_exceptions)
+      .sorted_by(((from, target, _)) => (from.size, from, target))
+}
