@@ -20,6 +20,7 @@ pub data CallId { client: ClientId, tag: Text }
 pub type Task =
   | keys(Frozen<Table>, Bounds)
   | dependencies(Frozen<Table>, Bounds)
+  | links(from: Frozen<Table>, to: Frozen<Table>, bounds: Bounds)
   | page(Rule, Size, Limit)
 
 data Call { task: Task, is_canceled: Bool = false }

@@ -9,9 +9,13 @@ fn dependencies_of(csv: Str, bounds: Bounds) -> List<model.Dependency> {
   table = Frozen.of(tables.parse("t", csv))
   tasks.cancel_when(
     () => search(table, bounds, event => {
-      if event is :found(Finding { rule: :dependency(from, target), exceptions }) {
+      if event is :found(Finding { rule: :dependency(from, target), exceptions, .. }) {
         found.push(
-          (from.columns, target, exceptions.map(it => (Int(it.row), Int(it.clashes_with))))
+          (
+            from.columns,
+            target,
+            exceptions.map(it => (Int(it.row), Int(it.clashes_with else panic("no clash")))),
+          )
         )
       }
     }),

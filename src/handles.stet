@@ -8,6 +8,7 @@ pub fn of(rule: Rule) -> Text {
   match rule {
     :key(key) => "key/{text_of(key)}"
     :dependency(from, target) => "dependency/{text_of(from)}/{target}"
+    :link(from, to) => "link/{text_of(from)}/{text_of(to)}"
   }
 }
 
@@ -21,6 +22,12 @@ pub fn parse(handle: Str, table_named: fn(Str) -> Frozen<Table> fails Refusal) -
     ["dependency", id, columns, target] => {
       from = parse_set(id, columns, table_named)
       :dependency(from, parse_column(from.table.value, target))
+    }
+    ["link", from_id, from_columns, to_id, to_columns] => {
+      from = parse_set(from_id, from_columns, table_named)
+      to = parse_set(to_id, to_columns, table_named)
+      if from.columns.size != to.columns.size { fail bad_handle() }
+      :link(from, to)
     }
     else => fail bad_handle()
   }

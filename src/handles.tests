@@ -6,7 +6,8 @@ fn table_named(name: Str) -> Frozen<Table> fails Refusal {
 fn spelled(handle: Str) -> Text { handle.replace("T", table_named("t").id()) }
 
 test "a handle reads back as its rule" {
-  handle = spelled(each("key/T/", "key/T/0,1", "dependency/T//0", "dependency/T/1/0"))
+  handle =
+    spelled(each("key/T/", "key/T/0,1", "dependency/T//0", "dependency/T/1/0", "link/T/1,0/T/0,1"))
   expect of(parse(handle, table_named)) == handle
 }
 
@@ -21,6 +22,7 @@ test "a damaged handle is refused" {
       "key/T/-1",
       "key/T/0/1",
       "dependency/T/0/2",
+      "link/T/0/T/0,1",
     )
   )
   expect parse(handle, table_named) fails Refusal { code: :bad_request, .. }

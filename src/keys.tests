@@ -11,7 +11,7 @@ fn keys_of(csv: Str, bounds: Bounds) -> List<(List<Size>, Int)> {
   table = Frozen.of(tables.parse("t", csv))
   tasks.cancel_when(
     () => search(table, bounds, event => {
-      if event is :found(Finding { rule: :key(key), exceptions }) {
+      if event is :found(Finding { rule: :key(key), exceptions, .. }) {
         found.push((key.columns, exceptions.size))
       }
     }),

@@ -194,6 +194,21 @@ test "a dependency is streamed with the rows that spoil it" with scenarios {
   })
 }
 
+test "a link is streamed with the rows that point nowhere" with scenarios {
+  with_server(() => {
+    _ = upload("a", "people", "name,id\nAnn,1\nAnn,2\nAnn,3\n")
+    _ = upload("a", "accounts", "owner\n1\n9\n\n1\n")
+    lines = send("a", "s links accounts people max_exceptions=1\n")
+    expect outcomes(lines) == ["progress", "link", "progress", "done"]
+    expect lines[1].contains(
+      `"table":"accounts","columns":["owner"],"to_table":"people","to_columns":["id"]`
+    )
+    expect lines[1].contains(`"blank_rows":1,"exact":false,"exceptions":1`)
+    expect lines[1].contains(`"sample":[{"row":2,"cells":["9"]}]`)
+    expect pages_of("a", handles_in(lines)[0], 10) == [[2]]
+  })
+}
+
 // ## Connections
 
 test "a request that can't be followed closes the connection" with scenarios {

@@ -94,4 +94,42 @@ pub fn dependencies(rows: Rows, max_columns: Int, max_exceptions: Int) -> List<D
   found
 }
 
+// Every list of this many different columns.
+fn arrangements(size: Int) -> List<List<Size>> {
+  var found: List<List<Size>> = [[]]
+  for _ in 0..size {
+    var longer = List<List<Size>>()
+    for start in found {
+      for column in 0..4 {
+        if not start.has(column) { longer.push(start + [column]) }
+      }
+    }
+
+    found = longer
+  }
+
+  found
+}
+
+// The columns, the key that they point to, the exceptions and the number of blank rows.
+pub type Link = (List<Size>, List<Size>, List<Int>, Int)
+
+pub fn links(from: Rows, to: Rows, max_columns: Int, max_exceptions: Int) -> List<Link> {
+  var found = List<Link>()
+  for (key, _) in keys(to, max_columns, max_exceptions) {
+    for columns in arrangements(key.size) {
+      filled = List
+        .filled_by(from.size, i => i)
+        .filter(i => pick(from[i], columns).any(cell => cell != ""))
+      missing = filled.filter(i => not to.any(row => pick(row, key) == pick(from[i], columns)))
+      is_itself = from == to and columns == key
+      if missing.size <= max_exceptions and missing.size < filled.size and not is_itself {
+        found.push((columns, key, missing, from.size - filled.size))
+      }
+    }
+  }
+
+  found
+}
+
 pub type Small = Int where 0 <= it <= 4

@@ -9,7 +9,7 @@ pub type Limit = Int where 1 <= it <= max_page_rows
 
 // Rows are numbered from 1, not counting the header.
 pub data ShownRow { row: Int, cells: List<Text> }
-pub data ShownException { row: Int, cells: List<Text>, clashes_with: ShownRow }
+pub data ShownException { row: Int, cells: List<Text>, clashes_with: ShownRow? }
 
 // `next` is the offset of the next page, if there is one.
 pub data Page { total: Int, rows: List<ShownException>, next: Int? }
@@ -36,12 +36,9 @@ pub fn page(finding: Finding, offset: Size, limit: Limit) -> Page {
   while offset + rows.size < total and rows.size < limit and bytes < max_page_bytes {
     exception = finding.exceptions[offset + rows.size]
     cells = table.cells(exception.row)
-    other = ShownRow {
-      row: Int(exception.clashes_with) + 1,
-      cells: table.cells(exception.clashes_with),
-    }
-
-    bytes += cells.sum(cell => cell.size) + other.cells.sum(cell => cell.size)
+    other =
+      exception.clashes_with.map(row => ShownRow { row: Int(row) + 1, cells: table.cells(row) })
+    bytes += cells.sum(cell => cell.size) + (other?.cells.sum(cell => cell.size) else 0)
     rows.push(ShownException { row: Int(exception.row) + 1, cells, clashes_with: other })
   }
 

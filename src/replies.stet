@@ -14,6 +14,7 @@ pub type Reply =
   | tables(TableList)
   | key(KeyFound)
   | dependency(DependencyFound)
+  | link(LinkFound)
   | progress(Progress)
   | page(Page)
   | done
@@ -31,6 +32,15 @@ pub data DependencyFound {
   table: Text,
   columns: List<Text>,
   determines: Text,
+  evidence: Flat<Evidence>,
+}
+
+pub data LinkFound {
+  table: Text,
+  columns: List<Text>,
+  to_table: Text,
+  to_columns: List<Text>,
+  blank_rows: Int,
   evidence: Flat<Evidence>,
 }
 
@@ -69,6 +79,14 @@ pub fn finding(finding: Finding) -> Reply {
       table: from.table.name,
       columns: names_of(from),
       determines: from.table.columns[target].name,
+      evidence,
+    })
+    :link(from, to) => :link(LinkFound {
+      table: from.table.name,
+      columns: names_of(from),
+      to_table: to.table.name,
+      to_columns: names_of(to),
+      blank_rows: finding.blank_rows,
       evidence,
     })
   }

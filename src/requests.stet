@@ -18,6 +18,7 @@ pub type Command =
   | tables
   | keys(Name, Bounds)
   | dependencies(Name, Bounds)
+  | links(from: Name, to: Name, bounds: Bounds)
   | exceptions(handle: Text, offset: Size, limit: Limit)
   | cancel
   | quit
@@ -49,6 +50,7 @@ fn parse_call(words: [Str]) -> Command? {
   match words {
     ["keys", name, ..] => :keys(parse_name(name), parse_bounds(words[2..]))
     ["dependencies", name, ..] => :dependencies(parse_name(name), parse_bounds(words[2..]))
+    ["links", from, to, ..] => :links(parse_name(from), parse_name(to), parse_bounds(words[3..]))
     ["exceptions", handle, ..] => parse_page(handle, words[2..])
     else => none
   }

@@ -5,6 +5,7 @@ import tasks
 import ./calls { CallId, Task }
 import ./dependencies
 import ./keys
+import ./links
 import ./pages
 import ./levels { Event }
 import ./pool { Canceled }
@@ -53,6 +54,7 @@ fn run(id: CallId, task: Task) -> Reply {
   match task {
     :keys(table, bounds) => keys.search(table, bounds, event => report(id, event))
     :dependencies(table, bounds) => dependencies.search(table, bounds, event => report(id, event))
+    :links(from, to, bounds) => links.search(from, to, bounds, event => report(id, event))
     :page(rule, offset, limit) => {
       finding = check(rule)
       wait_for_room(id)
@@ -75,6 +77,7 @@ fn check(rule: Rule) -> Finding {
       grouping = pool.grouping(from.table, from.columns)
       cores.compute(() => dependencies.finding(grouping.value, target))
     }
+    :link(from, to) => cores.compute(() => links.finding(from, to))
   }
 
   finding else fail Canceled {}

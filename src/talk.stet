@@ -96,6 +96,8 @@ fn answer(edit connection: listener.Connection, id: CallId, command: Command) ->
     }
     :keys(name, bounds) => start(id, state => :keys(state.table(name), bounds))
     :dependencies(name, bounds) => start(id, state => :dependencies(state.table(name), bounds))
+    :links(from, to, bounds) =>
+      start(id, state => :links(state.table(from), state.table(to), bounds))
     :exceptions(handle, offset, limit) => {
       start(id, state => :page(handles.parse(handle, name => state.table(name)), offset, limit))
     }

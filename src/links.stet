@@ -1,0 +1,118 @@
+// Finds the columns of one table whose values point to a key of another, or of the same one. A
+// link's exceptions are the rows whose values no row of the other table has.
+import cores
+import tasks
+import ./keys
+import ./levels { Event }
+import ./pool { Canceled }
+import ./rules { Bounds, Columns, Exception, Finding }
+import ./tables { Table }
+
+// Tries each key of `to` as it's found, so links also come from small to large.
+pub fn search<E>(
+  from: Frozen<Table>,
+  to: Frozen<Table>,
+  bounds: Bounds,
+  report: fn(Event) fails E,
+) {
+  var search = Search { from, max_exceptions: bounds.max_exceptions }
+  keys.search(to, bounds, event => match event {
+    :found(found) => {
+      :key(key) = found.rule else panic("a search for keys finds only keys")
+      if not key.columns.is_empty() { search.try_key(key, report) }
+    }
+    :finished_level(_) => report(event)
+  })
+}
+
+type Search {
+  from: Frozen<Table>,
+  max_exceptions: Size,
+  sources: Map<Size, List<Size>> = Map(),  // for a key's column, those that could point to it
+}
+
+// Tries each way to give every column of the key a source of its own.
+fn Search.try_key<E>(edit self, key: Columns, report: fn(Event) fails E) {
+  for column in key.columns {
+    if not @sources.has(column) { @sources[column] = @find_sources(key.table, column) }
+    if @sources[column].is_empty() { return }
+  }
+
+  var unfinished: List<List<Size>> = [[]], index: Frozen<Index>? = none
+  while unfinished.pop() is some(columns) {
+    if not tasks.yield_now() { fail Canceled {} }
+    if key.columns.get(columns.size) is some(next) {
+      for source in reverse @sources[next] {
+        if not columns.has(source) { unfinished.push(columns + [source]) }
+      }
+    } else if @from.id() != key.table.id() or columns != key.columns {
+      built = index else cores.compute(() => Frozen.of(Index.new(key))) else fail Canceled {}
+      index = built
+      from = Columns { table: @from, columns }
+      outcome = cores.compute(() => built.finding_within(from, @max_exceptions))
+        else fail Canceled {}
+      if outcome is some(found) and points_somewhere(found) { report(:found(found)) }
+    }
+  }
+}
+
+// A column with too many values that the target lacks can't be part of a link to it.
+fn Search.find_sources(self, to: Frozen<Table>, target: Size) -> List<Size> {
+  index = Index.new(Columns { table: to, columns: [target] })
+  cores.compute(() => List.filled_by(@from.columns.size, column => Size(column)).filter(column => {
+    index.finding_within(Columns { table: @from, columns: [column] }, @max_exceptions) is not none
+  })) else fail Canceled {}
+}
+
+// Without this, a column that's nearly all empty would be linked to every key.
+fn points_somewhere(link: Finding) -> Bool {
+  link.exceptions.size + link.blank_rows < link.rule.table().row_count
+}
+
+pub fn finding(from: Columns, to: Columns) -> Finding {
+  Index.new(to).finding_within(from, from.table.row_count)
+    else panic("a row is one exception at most")
+}
+
+// The combinations of codes that the target's rows have. A single column needs none, since each of
+// its codes is some row's.
+type Index { to: Columns, combinations: Set<List<u32>> }
+
+fn Index.new(to: Columns) -> Index {
+  var combinations = Set<List<u32>>()
+  if to.columns.size != 1 {
+    for row in 0..to.table.row_count {
+      combinations.put(to.columns.map(column => to.table.columns[column].codes[row]))
+    }
+  }
+
+  Index { to, combinations }
+}
+
+// Whether some row of the target has this row's values.
+fn Index.has_match(self, from: Columns, row: Size) -> Bool {
+  var codes = List<u32>()
+  for at, column in from.columns {
+    cell = from.table.columns[column].cell(row)
+    codes.push(u32(@to.table.columns[@to.columns[at]].texts.position(cell) else return false))
+  }
+
+  codes.size == 1 or @combinations.has(codes)
+}
+
+// Returns none if the link has more exceptions than are allowed.
+fn Index.finding_within(self, from: Columns, allowed: Size) -> Finding? {
+  require from.columns.size == @to.columns.size
+
+  var exceptions = List<Exception>(), blank_rows: Size = 0
+  for row in 0..from.table.row_count {
+    if from.columns.all(column => from.table.columns[column].cell(row) == "") {
+      blank_rows += 1
+    } else if not @has_match(from, row) {
+      if exceptions.size == allowed { return none }
+      exceptions.push(Exception { row: u32(row), clashes_with: none })
+    }
+  }
+
+  Finding { rule: :link(from, @to), exceptions, blank_rows }
+}

@@ -1,0 +1,55 @@
+import ./model { Cell, Small }
+import ./pool { Groupings }
+
+with Groupings = pool.new(2000)
+
+// If the two are the same text, they're one table.
+fn links_of(from_csv: Str, to_csv: Str, bounds: Bounds) -> List<model.Link> {
+  var found = List<model.Link>()
+  tasks.cancel_when(
+    () => search(
+      Frozen.of(tables.parse("t", from_csv)),
+      Frozen.of(tables.parse("t", to_csv)),
+      bounds,
+      event => {
+        if event is :found(Finding { rule: :link(from, to), exceptions, blank_rows }) {
+          found.push((from.columns, to.columns, exceptions.map(it => Int(it.row)), blank_rows))
+        }
+      },
+    ),
+    pool.run_workers,
+  )
+
+  found
+}
+
+test "each row with a missing value is an exception, and an empty cell isn't" {
+  accounts = "account,owner\na,1\nb,9\nc,\nd,9\ne,2\n"
+  expect links_of(accounts, "id\n1\n2\n", Bounds { max_exceptions: 1 }).is_empty()
+  expect links_of(accounts, "id\n1\n2\n", Bounds { max_exceptions: 2 }) == [([1], [0], [1, 3], 1)]
+}
+
+test "the values of a link of two columns have to be in one row" {
+  accounts = "branch,number\na,1\na,2\nb,1\n"
+  expect links_of("n,b\n2,a\n1,b\n2,b\n", accounts, Bounds { max_exceptions: 1 })
+      .filter(link => link.0.size == 2)
+    == [([1, 0], [0, 1], [2], 0)]
+}
+
+test "a table may point into itself, but a column isn't linked to itself" {
+  staff = "id,manager\n1,\n2,1\n3,1\n"
+  expect links_of(staff, staff, Bounds {}) == [([1], [0], [], 1)]
+}
+
+test "the links and their exceptions are the model's" (
+  from_cells: List<[Cell; 4]>,
+  to_cells: List<[Cell; 4]>?,
+  max_columns: Small,
+  max_exceptions: Small,
+) {
+  from = model.rows_of(from_cells)
+  to = model.rows_of(to_cells else from_cells)
+  expect links_of(model.csv_of(from), model.csv_of(to), Bounds { max_columns, max_exceptions })
+      .sorted()
+    == model.links(from, to, max_columns, max_exceptions).sorted()
+}
