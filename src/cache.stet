@@ -160,11 +160,25 @@ fn Cache.mark_used(edit self, id: GroupingId) {
 
     // An entry that's passed over comes back here when its ticket is handed in.
     stalest = @by_last_use.pop_front() else return
-    if @entries.at(stalest).tickets.is_empty() { @remove(stalest) }
+    @remove_unless_held(stalest)
   }
 }
 
-// This is the only way out of the cache.
+// Discards a dropped table's groupings, which would otherwise keep its rows in memory.
+pub fn Cache.forget(edit self, table: Str) {
+  claim every id: GroupingId, ticket: Ticket { @still_holds(old self, id, ticket) }
+
+  for id in @entries.keys_where((id, _) => id.table == table) {
+    invariant every any_id: GroupingId, ticket: Ticket { @still_holds(old self, any_id, ticket) }
+
+    @remove_unless_held(id)
+  }
+}
+
+fn Cache.remove_unless_held(edit self, id: GroupingId) {
+  if @entries.at(id).tickets.is_empty() { @remove(id) }
+}
+
 fn Cache.remove(edit self, id: GroupingId) {
   if @work(id) is :ready(grouping) { @bytes -= bytes_of(grouping.value) }
   @entries.remove(id)

@@ -23,6 +23,15 @@ pub type Task =
   | links(from: Frozen<Table>, to: Frozen<Table>, bounds: Bounds)
   | page(Rule, Size, Limit)
 
+fn Task.reads(self, name: Str) -> Bool {
+  match self {
+    :keys(table, _) | :dependencies(table, _) => table.name == name
+    :links(from, to, _) => from.name == name or to.name == name
+    :page(:link(from, to), _, _) => from.table.name == name or to.table.name == name
+    :page(rule, _, _) => rule.table().name == name
+  }
+}
+
 data Call { task: Task, is_canceled: Bool = false }
 
 pub type Calls {
@@ -57,6 +66,12 @@ pub fn Calls.disconnect(edit self, edit tx: Tx, client: ClientId) {
 }
 
 pub fn Calls.is_running(self, id: CallId) -> Bool { @calls.has(id) }
+
+pub fn Calls.is_reading(self, table: Str) -> Bool {
+  @calls.any((_, call) => call.task.reads(table))
+}
+
+pub fn Calls.count(self) -> Size { @calls.size() }
 
 pub fn Calls.count_for(self, client: ClientId) -> Int {
   @calls.count((id, _) => id.client == client)

@@ -2,7 +2,7 @@
 // race can be repeated.
 import json
 import tasks
-import server/scenarios { checkpoint, send_sigterm, write_bytes, write_bytes_until }
+import server/scenarios { checkpoint, close, send_sigterm, wait, write_bytes, write_bytes_until }
 
 fn with_server(scenario: fn()) { scenarios.run(main, settings: ["--port", "8090"], scenario) }
 
@@ -209,6 +209,59 @@ test "a link is streamed with the rows that point nowhere" with scenarios {
   })
 }
 
+// ## Sharing and dropping
+
+fn stat(name: Str) -> Int { json.parse(send("observer", "s stats\n")[0]).at(name).int() }
+
+test "calls of every kind that run at once make each grouping once" with scenarios {
+  with_server(() => {
+    _ = upload("a", "t", accounts)
+    requests = ["s keys t\n", "s dependencies t\n", "s links t t\n"]
+    replies = simulate(only: [], () => tasks.map_index(3, i => send("c{i}", requests[i])))
+    expect replies.all(lines => outcomes(lines).last() == "done")
+    expect pages_of("a", handles_in(replies[0])[0], 10) == [[]]
+    expect stat("computed") == 4  // Two columns have four sets.
+  })
+}
+
+test "a table can't be dropped until its search ends, as it does when its client leaves"
+    with scenarios {
+  request = each("s keys t\n", "s links t t\n")
+  with_server(() => {
+    _ = upload("a", "t", wordy_table())
+    send_only("slow", request)
+    wait(1s)
+    expect outcomes(send("a", "d drop t\n")) == ["in_use"]
+
+    close("slow")
+    wait(1s)
+    expect outcomes(send("a", "d drop t\nd drop t\n")) == ["dropped", "unknown_table"]
+    expect stat("running_calls") == 0 and stat("groupings") == 0 and stat("cached_bytes") == 0
+  })
+}
+
+test "a drop that races a search either waits its turn or leaves nothing behind" with scenarios {
+  with_server(() => {
+    _ = upload("a", "t", accounts)
+    requests = ["s keys t\n", "d drop t\n"]
+    replies = simulate(only: [], () => tasks.map_index(2, i => send("c{i}", requests[i])))
+    ends = replies.map(lines => outcomes(lines).last() else "nothing").join(" ")
+    expect ends is "done in_use" | "done dropped" | "unknown_table dropped"
+    expect stat("groupings") == if ends == "done in_use" { 4 } else { 0 }
+  })
+}
+
+test "a new table under an old name inherits no findings and no handles" with scenarios {
+  with_server(() => {
+    _ = upload("a", "t", "id\n1\n2\n")
+    handle = handles_in(send("a", "s keys t\n"))[0]
+    _ = send("a", "d drop t\n")
+    _ = upload("a", "t", "id\n1\n1\n")
+    expect handles_in(send("a", "s keys t\n")).is_empty()
+    expect outcomes(send("a", "p exceptions {handle}\n")) == ["unknown_table"]
+  })
+}
+
 // ## Connections
 
 test "a request that can't be followed closes the connection" with scenarios {
@@ -235,5 +288,18 @@ test "a shutdown doesn't wait for an idle client" with scenarios {
     expect since.exit_codes() == [0]
     expect checkpoint().at - since.at < 1000
     expect outcomes(send("a", "")) == ["shutting_down"]
+  })
+}
+
+test "a shutdown doesn't wait for a search, and doesn't call it done" with scenarios {
+  request = each("s keys t\n", "s keys t\nq quit\n")
+  with_server(() => {
+    _ = upload("a", "t", wordy_table())
+    send_only("slow", request)
+    wait(1s)
+    since = checkpoint()
+    send_sigterm()
+    expect since.exit_codes() == [0]
+    expect not send("slow", "").any(line => line.contains(`"type":"done"`))
   })
 }

@@ -6,6 +6,7 @@ pub type Code =
   | too_large
   | name_taken
   | unknown_table
+  | in_use
   | busy
   | full
   | shutting_down

@@ -12,6 +12,8 @@ const sample_size = 3  // A finding comes with this many of its exceptions.
 pub type Reply =
   | uploaded(TableInfo)
   | tables(TableList)
+  | dropped
+  | stats(Stats)
   | key(KeyFound)
   | dependency(DependencyFound)
   | link(LinkFound)
@@ -26,6 +28,7 @@ pub Reply is Json { tag = :member("type") }
 
 pub data TableInfo { name: Text, rows: Int, columns: List<Text> }
 pub data TableList { tables: List<TableInfo> }
+pub data Stats { running_calls: Int, groupings: Int, cached_bytes: Int, computed: Int, shared: Int }
 pub data KeyFound { table: Text, columns: List<Text>, evidence: Flat<Evidence> }
 
 pub data DependencyFound {

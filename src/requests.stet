@@ -16,6 +16,8 @@ fn is_name_byte(byte: u8) -> Bool {
 pub type Command =
   | upload(name: Name, size: Size)
   | tables
+  | drop(Name)
+  | stats
   | keys(Name, Bounds)
   | dependencies(Name, Bounds)
   | links(from: Name, to: Name, bounds: Bounds)
@@ -39,6 +41,8 @@ fn parse_command(words: [Str]) -> Command {
   match words {
     ["upload", name, size] => :upload(parse_name(name), parse_count(size))
     ["tables"] => :tables
+    ["drop", name] => :drop(parse_name(name))
+    ["stats"] => :stats
     ["cancel"] => :cancel
     ["quit"] => :quit
     else => (parse_call(words) catch e { return :refused(e) })

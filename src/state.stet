@@ -28,6 +28,14 @@ pub fn State.add_table(edit self, take table: Frozen<Table>) {
   @tables.put(name, table)
 }
 
+// A table that a call is reading stays, so that the call's handles work when they arrive.
+pub fn State.drop_table(edit self, name: Str) -> Frozen<Table> {
+  table = @table(name)
+  if @calls.is_reading(name) { fail refusal(:in_use, "a running call is reading {name}") }
+  @tables.remove(name)
+  table
+}
+
 pub fn State.table(self, name: Str) -> Frozen<Table> {
   @tables.get(name) else fail refusal(:unknown_table, "there's no table {name}")
 }

@@ -7,8 +7,9 @@ import server/config
 import server/listener
 import ./calls { CallId, ClientId, Task }
 import ./handles
+import ./pool { Groupings }
 import ./refusal { Refusal, refusal }
-import ./replies { Reply, TableList }
+import ./replies { Reply, Stats, TableList }
 import ./requests { Command, Request }
 import ./state { Shared, State }
 import ./tables
@@ -94,6 +95,12 @@ fn answer(edit connection: listener.Connection, id: CallId, command: Command) ->
       all = shared_state.read(Shared, state => state.all_tables())
       :tables(TableList { tables: all.map(table => replies.table_info(table.value)) })
     }
+    :drop(name) => {
+      table = shared_state.change(Shared, (state, _) => state.drop_table(name))
+      shared_state.change(Groupings, (cache, _) => cache.forget(table.id()))
+      :dropped
+    }
+    :stats => :stats(stats())
     :keys(name, bounds) => start(id, state => :keys(state.table(name), bounds))
     :dependencies(name, bounds) => start(id, state => :dependencies(state.table(name), bounds))
     :links(from, to, bounds) =>
@@ -130,6 +137,17 @@ fn wait_for_calls(edit connection: listener.Connection, client: ClientId) {
     connection.flush()
     _ = connection.wait_for(calls.news_of(client), 500ms, () => has_output(client))
   }
+}
+
+fn stats() -> Stats {
+  running_calls = shared_state.read(Shared, state => state.calls.count())
+  shared_state.read(Groupings, cache => Stats {
+    running_calls,
+    groupings: cache.size(),
+    cached_bytes: cache.bytes,
+    computed: cache.computed,
+    shared: cache.shared,
+  })
 }
 
 fn upload(name: Str, csv: [u8]) -> Reply {
