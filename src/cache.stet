@@ -4,6 +4,9 @@ import shared_state { KeyQueue, Visitor }
 import ./groupings { Grouping }
 import ./tables { Table }
 
+// However small they are, so that dropping a table doesn't hold up the server for long.
+const max_entries = 50_000
+
 pub data GroupingId { table: Text, columns: List<Size> }
 
 pub type Job = start(Frozen<Table>) | split(base: Frozen<Grouping>, column: Size)
@@ -155,7 +158,7 @@ fn Cache.mark_used(edit self, id: GroupingId) {
 
   @by_last_use.remove(id)
   @by_last_use.push_back(id)
-  while @bytes > @max_bytes {
+  while @bytes > @max_bytes or @entries.size() > max_entries {
     invariant every any_id: GroupingId, ticket: Ticket { @still_holds(old self, any_id, ticket) }
 
     // An entry that's passed over comes back here when its ticket is handed in.

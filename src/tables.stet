@@ -7,6 +7,7 @@ import ./refusal { refusal }
 pub const max_upload_size = 64 << 20
 pub const max_rows = 2_000_000
 pub const max_columns = 256
+const max_row_size = 1 << 20  // Replies quote whole rows, so this also bounds a reply.
 
 // A row's position in its table. Clients count from 1, but these count from 0.
 pub type Row = u32
@@ -88,6 +89,7 @@ fn read_columns(text: Str) -> (List<Column>, Size) {
   var reader = csv.reader_with_blank_lines(text, ',')
   reader.max_cells = max_columns
   if not reader.next() { fail refusal(:bad_csv, "the upload has no header") }
+  check_size(reader.row)
   if reader.row.has("") or Set.of(reader.row).size < reader.row.size {
     fail refusal(:bad_csv, "each column needs a name of its own")
   }
@@ -100,6 +102,7 @@ fn read_columns(text: Str) -> (List<Column>, Size) {
       fail refusal(:bad_csv, "line {reader.line}: expected {columns.size} cells")
     }
 
+    check_size(reader.row)
     if row_count == max_rows { fail refusal(:too_large, "a table may have {max_rows} rows") }
     for at in 0..columns.size {
       invariant every i, column in columns { column.codes.size == row_count + Int(i < at) }
@@ -111,4 +114,10 @@ fn read_columns(text: Str) -> (List<Column>, Size) {
   }
 
   (columns, row_count)
+}
+
+fn check_size(row: [Text]) {
+  if row.sum(cell => cell.size) > max_row_size {
+    fail refusal(:too_large, "a row may have {max_row_size} bytes")
+  }
 }

@@ -23,6 +23,12 @@ test "a table may have 256 columns, and no more" {
   expect parse("t", "{header},extra") fails Refusal { code: :too_large, .. }
 }
 
+test "a row may have a mebibyte, and no more" {
+  cell = "x".repeat(1 << 20)
+  expect parse("t", "a\n{cell}").row_count == 1
+  expect parse("t", each("a,b\n{cell},y", "{cell},b")) fails Refusal { code: :too_large, .. }
+}
+
 test "every cell reads back as it was written" (rows: List<(Text, Text)>) {
   var writer = csv.Writer.for_programs(',')
   writer.write_row(["a", "b"])

@@ -22,7 +22,7 @@ pub const options: listener.Options = listener.Options {
 }
 
 // A table of short, distinct cells takes up to this many times the memory of its CSV.
-const memory_per_uploaded_byte = 16
+const memory_per_uploaded_byte = 24
 
 // However the connection ends, even in a panic, its calls are canceled.
 unique type Client { id: ClientId } cleanup disconnect(id)

@@ -1,0 +1,172 @@
+#!/usr/bin/env python3
+# Tries the built server at its limits, for what a simulation can't show: real sockets, threads and
+# sizes. The tables have planted rules, so the right findings are known.
+import json
+import os
+import random
+import socket
+import subprocess
+import time
+
+PORT = int(os.environ["PORT"])
+MAX_ROWS = 2_000_000
+MAX_UPLOAD = 64 << 20
+LAST_TYPES = {"done", "canceled", "error", "page", "uploaded", "dropped", "stats", "bye"}
+
+
+class Client:
+    def __init__(self):
+        self.socket = socket.create_connection(("127.0.0.1", PORT), timeout=120)
+        self.lines = self.socket.makefile("rb")
+
+    def send(self, line, body=b""):
+        self.socket.sendall(line.encode() + b"\n" + body)
+
+    def read(self):
+        return json.loads(self.lines.readline())
+
+    def read_call(self):
+        replies = [self.read()]
+        while replies[-1]["type"] not in LAST_TYPES:
+            replies.append(self.read())
+        return replies
+
+    def ask(self, request, body=b""):
+        start = time.monotonic()
+        self.send("c " + request, body)
+        replies = self.read_call()
+        if time.monotonic() - start > 0.2:
+            print(f"{time.monotonic() - start:5.1f} s  {request}", flush=True)
+        return replies
+
+    def upload(self, name, lines):
+        body = "".join(line + "\n" for line in lines).encode()
+        return self.ask(f"upload {name} {len(body)}", body)[0]
+
+    def exception_rows(self, finding):
+        rows, offset = [], 0
+        while offset is not None:
+            [page] = self.ask(f"exceptions {finding['handle']} offset={offset} limit=1000")
+            rows += [exception["row"] for exception in page["rows"]]
+            offset = page.get("next")
+        return rows
+
+
+def findings(replies):
+    assert replies[-1]["type"] == "done", replies[-1]
+    return [reply for reply in replies if "handle" in reply]
+
+
+def summary(found, *fields):
+    return [tuple(finding[field] for field in fields) for finding in found]
+
+
+def check_longest_table(client):
+    misplaced = range(1000, MAX_ROWS, 1333)
+    orphans = [7, MAX_ROWS]
+    rng = random.Random(1)
+
+    def row(n):
+        branch = n % 997
+        region = "?" if n in misplaced else branch % 7
+        owner = "none" if n in orphans else rng.randrange(500_000)
+        return f"{n - (n == MAX_ROWS)},{branch},{n // 997},{region},{owner}"
+
+    lines = ["id,branch,number,region,owner"] + [row(n) for n in range(1, MAX_ROWS + 1)]
+    assert client.upload("accounts", lines)["rows"] == MAX_ROWS
+    client.upload("people", ["person"] + [str(n) for n in range(500_000)])
+
+    # Two clients start the same search, and one cancels partway through.
+    leaver = Client()
+    leaver.send("x keys accounts max_exceptions=1")
+    client.send("c keys accounts max_exceptions=1")
+    assert leaver.read() == {"type": "progress", "call": "x", "columns": 0}
+    leaver.send("x cancel")
+    assert leaver.read_call()[-1]["type"] == "canceled"
+    keys = findings(client.read_call())
+    assert summary(keys, "columns", "exceptions") == [
+        (["id"], 1),
+        (["id", "branch"], 0),
+        (["id", "region"], 0),
+        (["id", "owner"], 0),
+        (["branch", "number"], 0),
+    ], keys
+    assert client.exception_rows(keys[0]) == [MAX_ROWS]
+
+    # The same search again has nothing to compute.
+    computed = client.ask("stats")[0]["computed"]
+    assert findings(client.ask("keys accounts max_exceptions=1")) == keys
+    assert client.ask("stats")[0]["computed"] == computed
+
+    found = findings(client.ask("dependencies accounts max_columns=2 max_exceptions=1500"))
+    [rule] = [it for it in found if (it["columns"], it["determines"]) == (["branch"], "region")]
+    assert rule["exceptions"] == len(misplaced) and client.exception_rows(rule) == list(misplaced)
+
+    found = findings(client.ask("links accounts people max_exceptions=2"))
+    assert summary(found, "columns", "exceptions") == [
+        (["branch"], 0),
+        (["number"], 0),
+        (["owner"], 2),
+    ], found
+    assert client.exception_rows(found[2]) == orphans
+
+
+def check_widest_table(client):
+    rng = random.Random(2)
+    lines = [",".join(f"c{n}" for n in range(256))]
+    lines += [",".join(rng.choices("0123456789", k=256)) for _ in range(200)]
+    client.upload("wide", lines)
+    assert findings(client.ask("keys wide max_columns=2")) == []
+    client.upload("twin", lines)
+    assert findings(client.ask("keys twin max_columns=2")) == []
+    assert client.ask("stats")[0]["groupings"] == 50_000
+
+    # The server fills up with searches that would take hours, and still answers.
+    others = [Client() for _ in range(4)]
+    for other in others:
+        for tag in range(16):
+            other.send(f"{tag} dependencies wide max_columns=256")
+        other.send("s stats")
+        other.read_call()
+    assert client.ask("keys wide")[0]["code"] == "busy"
+
+    for other in others:
+        other.socket.shutdown(socket.SHUT_RDWR)
+    deadline = time.monotonic() + 30
+    while client.ask("stats")[0]["running_calls"] > 0:
+        assert time.monotonic() < deadline, "searches outlived their connections"
+        time.sleep(0.05)
+    assert client.ask("drop wide")[0]["type"] == "dropped"
+
+
+def check_largest_upload(client):
+    cell = "\x01" * (MAX_UPLOAD // 64 - 2)  # JSON takes six bytes for each of these.
+    assert client.upload("long", ["a"] + [cell] * 64)["rows"] == 64
+    [key] = findings(client.ask("keys long max_exceptions=63"))
+    [page] = client.ask(f"exceptions {key['handle']} limit=1000")
+    assert [row["cells"] for row in page["rows"]] == [[cell]] and page["next"] == 1
+    assert client.upload("tall", ["a"] + [""] * (MAX_ROWS + 1))["code"] == "too_large"
+
+
+def check_half_close():
+    script = Client()
+    script.send("s keys people\nq quit")
+    script.socket.shutdown(socket.SHUT_WR)
+    assert summary(findings(script.read_call()), "columns") == [(["person"],)]
+    assert script.read()["type"] == "bye"
+
+
+server = subprocess.Popen([os.environ["PROGRAM"], "--port", str(PORT)], stdout=subprocess.PIPE)
+try:
+    assert server.stdout.readline(), "the server didn't start"
+    client = Client()
+    check_longest_table(client)
+    check_widest_table(client)
+    check_largest_upload(client)
+    check_half_close()
+
+    client.send("c dependencies accounts")
+    server.terminate()
+    assert server.wait(timeout=10) == 0, "the server didn't stop cleanly"
+finally:
+    server.kill()
