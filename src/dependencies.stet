@@ -80,27 +80,60 @@ fn is_exact(repeats: [Repeat], codes: [u32]) -> Bool {
   repeats.all(repeat => codes[repeat.row] == codes[repeat.first])
 }
 
+// Whether the exception does break the rule, together with the row that it names.
+spec fn clashes(grouping: Grouping, target: Int, exception: Exception) -> Bool {
+  exception.clashes_with is some(other)
+    and other < grouping.table.row_count
+    and grouping.table.agree(grouping.columns, exception.row, other)
+    and grouping.table.code(target, exception.row) != grouping.table.code(target, other)
+}
+
 pub fn finding(grouping: Grouping, target: Size) -> Finding {
+  require target < grouping.table.columns.size
+  spec table = grouping.table.value
+  claim result.rule is :dependency(from, column)
+    and identical(from.table, grouping.table)
+    and from.columns == grouping.columns
+    and column == target
+
+  // The rule holds of all the rows that aren't listed, and so of every row if it's called exact.
+  claim every a in 0..table.row_count, b in 0..table.row_count {
+    if table.agree(grouping.columns, a, b) and not result.lists(a) and not result.lists(b) {
+      table.code(target, a) == table.code(target, b)
+    }
+  }
+
+  claim every exception in result.exceptions { clashes(grouping, target, exception) }
+  claim result.is_in_order()
+
   codes = grouping.table.columns[target].codes
   rule: rules.Rule = :dependency(rules.columns_of(grouping), target)
   if is_exact(grouping.repeats, codes) { return Finding { rule, exceptions: [] } }
 
-  winners = most_common(grouping.repeats, codes)
+  firsts = grouping.firsts()
+  winners = most_common(grouping, codes)
+  prove every a in 0..firsts.size, b in 0..firsts.size {
+    if table.agree(grouping.columns, a, b) { firsts[a] == firsts[b] }
+  }
+
   var exceptions = List<Exception>()
-  for first, winner in winners {
-    if codes[first] != codes[winner.row] {
-      exceptions.push(Exception { row: first, clashes_with: winner.row })
+  for row, first in firsts {
+    invariant every j in 0..exceptions.size {
+      exceptions[j].row < row and every i in 0..j { exceptions[i].row < exceptions[j].row }
+    }
+
+    invariant every exception in exceptions { clashes(grouping, target, exception) }
+    invariant every done in 0..row {
+      codes[done] == codes[winners.get(firsts[done])?.row else firsts[done]]
+        or any exception in exceptions { exception.row == done }
+    }
+
+    winner = winners.get(first)?.row else first  // A row that's alone has no tally.
+    if codes[row] != codes[winner] {
+      exceptions.push(Exception { row: u32(row), clashes_with: winner })
     }
   }
 
-  for repeat in grouping.repeats {
-    winner = winners.get(repeat.first) else panic("every group has a most common value")
-    if codes[repeat.row] != codes[winner.row] {
-      exceptions.push(Exception { row: repeat.row, clashes_with: winner.row })
-    }
-  }
-
-  exceptions.sort_by_int(exception => exception.row)
   Finding { rule, exceptions }
 }
 
@@ -109,15 +142,23 @@ data Votes { row: Row, count: Int }
 
 // For each group, by its first row, finds the earliest row with its most common value. In a tie,
 // the value that came first wins.
-fn most_common(repeats: [Repeat], codes: [u32]) -> Map<Row, Votes> {
+fn most_common(grouping: Grouping, codes: [u32]) -> Map<Row, Votes> {
+  claim every first, votes in result { grouping.table.agree(grouping.columns, first, votes.row) }
+
   var tally = Map<(Row, u32), Votes>()
-  for Repeat { row, first } in repeats {
+  for Repeat { row, first } in grouping.repeats {
+    invariant every key, votes in tally { grouping.table.agree(grouping.columns, key.0, votes.row) }
+
     _ = tally.get_or_insert((first, codes[first]), Votes { row: first, count: 1 })
     tally.get_or_insert((first, codes[row]), Votes { row, count: 0 }).count += 1
   }
 
   var winners = Map<Row, Votes>()
   for (first, _), votes in tally {
+    invariant every group, best in winners {
+      grouping.table.agree(grouping.columns, group, best.row)
+    }
+
     edit best = winners.get_or_insert(first, votes)
     if votes.count > best.count { best = votes }
   }

@@ -49,6 +49,30 @@ pub fn of_no_columns(take table: Frozen<Table>) -> Grouping {
   Grouping { table, columns: [], repeats }
 }
 
+// Returns the first row of each row's group.
+pub fn Grouping.firsts(self) -> List<Row> {
+  claim result.size == @table.row_count
+  claim every row, first in result {
+    first <= row and is_first_of(@table.value, @columns, first, row)
+  }
+
+  var firsts = List.filled_by(@table.row_count, row => u32(row))
+  for at, repeat in @repeats {
+    invariant firsts.size == @table.row_count
+    invariant every row, first in firsts {
+      if row < @row_at(at) {
+        first <= row and is_first_of(@table.value, @columns, first, row)
+      } else {
+        first == row
+      }
+    }
+
+    firsts[repeat.row] = repeat.first
+  }
+
+  firsts
+}
+
 // Returns the grouping by these columns and one more.
 pub fn Grouping.split_by(self, column: Size) -> Grouping {
   require column < @table.columns.size

@@ -1,6 +1,6 @@
 // Finds the sets of columns that identify a row. A key's exceptions are the rows that repeat an
 // earlier one, which are the fewest that could be removed to make it exact.
-import ./groupings { Grouping }
+import ./groupings { Grouping, Repeat }
 import ./levels { Event, OpenSet, Verdict }
 import ./rules { Bounds, Exception, Finding }
 import ./tables { Table }
@@ -17,7 +17,49 @@ pub fn search<E>(table: Frozen<Table>, bounds: Bounds, report: fn(Event) fails E
   )
 }
 
+// Whether no two rows agree on these columns.
+spec fn is_key(table: Table, columns: [Size]) -> Bool {
+  every b in 0..table.row_count, a in 0..b { not table.agree(columns, a, b) }
+}
+
+// Whether some two rows agree on all of these columns but `needed`.
+spec fn is_needed(table: Table, columns: [Size], needed: Size) -> Bool {
+  any b in 0..table.row_count, a in 0..b {
+    every column in columns {
+      column == needed or table.code(column, a) == table.code(column, b)
+    }
+  }
+}
+
+// Checks the search's pruning against the table itself. Without any one column, the two rows that
+// its subset remembered can't be told apart.
+fn check_needs_all(table: Table, columns: [Size], subsets: [OpenSet<NoNotes>]) {
+  claim every column in columns { is_needed(table, columns, column) }
+
+  for at, needed in columns {
+    invariant every column in columns[..at] { is_needed(table, columns, column) }
+
+    Repeat { row, first } = subsets[at].first_repeat
+    are_alike = first < row < table.row_count
+      and columns.all(
+        column => column == needed
+          or table.columns[column].codes[first] == table.columns[column].codes[row]
+      )
+    if not are_alike { panic("a key has an unnecessary column") }
+  }
+}
+
 pub fn finding(grouping: Grouping) -> Finding {
+  spec table = grouping.table.value
+  claim result.rule is :key(key)
+    and identical(key.table, grouping.table)
+    and key.columns == grouping.columns
+  claim result.exceptions.is_empty() == is_key(table, grouping.columns)
+  claim result.is_in_order()
+  claim every row in 0..table.row_count {
+    result.lists(row) == any earlier in 0..row { table.agree(grouping.columns, earlier, row) }
+  }
+
   exceptions = grouping.repeats.map(it => Exception { row: it.row, clashes_with: it.first })
   Finding { rule: :key(rules.columns_of(grouping)), exceptions }
 }
@@ -29,7 +71,21 @@ fn judge(
   subsets: [OpenSet<NoNotes>],
   max_exceptions: Size,
 ) -> Verdict<NoNotes> {
+  spec table = grouping.table.value
+  claim every found in result.findings {
+    found.rule is :key(key)
+      and key.columns == grouping.columns
+      and if found.exceptions.is_empty() {
+        is_key(table, key.columns)
+          and every column in key.columns { is_needed(table, key.columns, column) }
+      }
+  }
+
   is_exact = grouping.repeats.is_empty()
+  if is_exact {
+    check_needs_all(grouping.table.value, grouping.columns, subsets)
+  }
+
   is_near = grouping.repeats.size <= max_exceptions
     and subsets.all(subset => subset.repeat_count > max_exceptions)
   Verdict {

@@ -74,14 +74,40 @@ pub fn finding(from: Columns, to: Columns) -> Finding {
     else panic("a row is one exception at most")
 }
 
+// Whether some row of `to` has the same text as this row of `from`, in each pair of columns.
+spec fn is_matched(from: Columns, to: Columns, row: Int) -> Bool {
+  any other in 0..to.table.row_count {
+    every at in 0..min(from.columns.size, to.columns.size) {
+      from.table.text(from.columns[at], row) == to.table.text(to.columns[at], other)
+    }
+  }
+}
+
+spec fn is_stray(from: Columns, to: Columns, row: Int) -> Bool {
+  (any column in from.columns { from.table.text(column, row) != "" })
+    and not is_matched(from, to, row)
+}
+
 // The combinations of codes that the target's rows have. A single column needs none, since each of
 // its codes is some row's.
 type Index { to: Columns, combinations: Set<List<u32>> }
+  claim @to.columns.size == 1 or every codes: List<u32> {
+    @combinations.has(codes) == any row in 0..@to.table.row_count { has_codes(@to, row, codes) }
+  }
+
+spec fn has_codes(set: Columns, row: Int, codes: [u32]) -> Bool {
+  codes.size == set.columns.size
+    and every at, column in set.columns { set.table.code(column, row) == codes[at] }
+}
 
 fn Index.new(to: Columns) -> Index {
   var combinations = Set<List<u32>>()
   if to.columns.size != 1 {
     for row in 0..to.table.row_count {
+      invariant every codes: List<u32> {
+        combinations.has(codes) == any done in 0..row { has_codes(to, done, codes) }
+      }
+
       combinations.put(to.columns.map(column => to.table.columns[column].codes[row]))
     }
   }
@@ -91,8 +117,21 @@ fn Index.new(to: Columns) -> Index {
 
 // Whether some row of the target has this row's values.
 fn Index.has_match(self, from: Columns, row: Size) -> Bool {
+  proved require from.columns.size == @to.columns.size, row < from.table.row_count
+  claim result == is_matched(from, @to, row)
+
   var codes = List<u32>()
   for at, column in from.columns {
+    invariant codes.size == at
+    invariant every i in 0..at, other in 0..@to.table.row_count {
+      (@to.table.code(@to.columns[i], other) == codes[i])
+        == (from.table.text(from.columns[i], row) == @to.table.text(@to.columns[i], other))
+    }
+
+    invariant every i in 0..at {
+      any other in 0..@to.table.row_count { @to.table.code(@to.columns[i], other) == codes[i] }
+    }
+
     cell = from.table.columns[column].cell(row)
     codes.push(u32(@to.table.columns[@to.columns[at]].texts.position(cell) else return false))
   }
@@ -103,9 +142,30 @@ fn Index.has_match(self, from: Columns, row: Size) -> Bool {
 // Returns none if the link has more exceptions than are allowed.
 fn Index.finding_within(self, from: Columns, allowed: Size) -> Finding? {
   require from.columns.size == @to.columns.size
+  claim if result is some(found) {
+    found.rule is :link(source, target)
+      and identical(source, from)
+      and identical(target, @to)
+      and found.is_in_order()
+  }
+
+  claim if result is some(found) {
+    every row in 0..from.table.row_count { found.lists(row) == is_stray(from, @to, row) }
+  }
 
   var exceptions = List<Exception>(), blank_rows: Size = 0
   for row in 0..from.table.row_count {
+    invariant every exception in exceptions {
+      exception.row < row and is_stray(from, @to, exception.row)
+    }
+
+    invariant every j in 0..exceptions.size, i in 0..j { exceptions[i].row < exceptions[j].row }
+    invariant every done in 0..row {
+      if is_stray(from, @to, done) {
+        any exception in exceptions { exception.row == done }
+      }
+    }
+
     if from.columns.all(column => from.table.columns[column].cell(row) == "") {
       blank_rows += 1
     } else if not @has_match(from, row) {

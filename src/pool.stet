@@ -32,17 +32,21 @@ fn leave(id: GroupingId, ticket: Ticket) {
 pub fn grouping(table: Frozen<Table>, columns: [Size]) -> Frozen<Grouping> {
   if tasks.is_canceled() { fail Canceled {} }
   id = GroupingId { table: table.id(), columns }
-  ticket = shared_state.change(Groupings, (cache, _) => cache.join(id)) else order(table, columns)
-  wait_for(Hold { id, ticket })
-}
+  if shared_state.change(Groupings, (cache, _) => cache.join(id)) is some(ticket) {
+    return wait_for(Hold { id, ticket })
+  }
 
-fn order(table: Frozen<Table>, columns: [Size]) -> Ticket {
   job: Job = if columns.last() is some(last) {
+    // allow(deep-input): Each call has one column fewer, and a table has at most 256.
     :split(grouping(table, columns[..columns.size - 1]), last)
   } else {
     :start(table)
   }
 
+  wait_for(Hold { id, ticket: order(job) })
+}
+
+fn order(job: Job) -> Ticket {
   shared_state.change(Groupings, (cache, tx) => {
     tx.wake_all(job_queued)
     cache.order(job)

@@ -26,6 +26,18 @@ pub data Finding {
   blank_rows: Size = 0,  // for a link, the rows that point nowhere because they're empty
 }
 
+pub spec fn Finding.lists(self, row: Int) -> Bool {
+  any exception in @exceptions { exception.row == row }
+}
+
+// Whether the exceptions are rows of the table, in order, and none is listed twice.
+pub spec fn Finding.is_in_order(self) -> Bool {
+  every j in 0..@exceptions.size {
+    @exceptions[j].row < @rule.table().row_count
+      and every i in 0..j { @exceptions[i].row < @exceptions[j].row }
+  }
+}
+
 pub data Bounds { max_columns: Size = 3, max_exceptions: Size = 0 }
 
 pub fn columns_of(grouping: Grouping) -> Columns {

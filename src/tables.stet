@@ -20,6 +20,9 @@ pub type Column {
   pub readonly codes: List<u32> = [],
 }
   claim every code in @codes { code < @texts.size }
+  claim every code in 0..@texts.size {
+    any used in @codes { used == code }
+  }
 
 fn Column.push(edit self, text: Str) {
   claim @codes.size == old @codes.size + 1
@@ -54,6 +57,11 @@ pub spec fn Table.code(self, column: Int, row: Int) -> Int {
   } else {
     -1
   }
+}
+
+// The text of a cell, or "" outside the table.
+pub spec fn Table.text(self, column: Int, row: Int) -> Str {
+  if @code(column, row) >= 0 { @columns[column].cell(row) } else { "" }
 }
 
 // Whether rows `a` and `b` have the same cell in each of these columns.
