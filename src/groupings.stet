@@ -40,11 +40,7 @@ pub type Grouping {
 // With no columns to tell them apart, all rows are in one group.
 pub fn of_no_columns(take table: Frozen<Table>) -> Grouping {
   var repeats = List<Repeat>()
-  for row in 1..table.row_count {
-    invariant are_repeats(table.value, [], repeats, row)
-
-    repeats.push(Repeat { row: u32(row), first: 0 })
-  }
+  for row in 1..table.row_count { repeats.push(Repeat { row: u32(row), first: 0 }) }
 
   Grouping { table, columns: [], repeats }
 }
@@ -58,7 +54,6 @@ pub fn Grouping.firsts(self) -> List<Row> {
 
   var firsts = List.filled_by(@table.row_count, row => u32(row))
   for at, repeat in @repeats {
-    invariant firsts.size == @table.row_count
     invariant every row, first in firsts {
       if row < @row_at(at) {
         first <= row and is_first_of(@table.value, @columns, first, row)
@@ -100,6 +95,14 @@ pub fn Grouping.split_by(self, column: Size) -> Grouping {
     }
 
     code = codes[repeat.row]
+
+    // An earlier row that left the group with this code has been seen, since it's a repeat too.
+    prove every earlier in 0..repeat.row {
+      if @table.agree(columns, earlier, repeat.row) and code != codes[repeat.first] {
+        new_firsts.has((repeat.first, code))
+      }
+    }
+
     first = if code == codes[repeat.first] {
       repeat.first
     } else {

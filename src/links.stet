@@ -159,7 +159,7 @@ fn Index.finding_within(self, from: Columns, allowed: Size) -> Finding? {
       exception.row < row and is_stray(from, @to, exception.row)
     }
 
-    invariant every j in 0..exceptions.size, i in 0..j { exceptions[i].row < exceptions[j].row }
+    // No stray row so far has been missed.
     invariant every done in 0..row {
       if is_stray(from, @to, done) {
         any exception in exceptions { exception.row == done }

@@ -37,7 +37,7 @@ pub fn grouping(table: Frozen<Table>, columns: [Size]) -> Frozen<Grouping> {
   }
 
   job: Job = if columns.last() is some(last) {
-    // allow(deep-input): Each call has one column fewer, and a table has at most 256.
+    // allow(may-not-terminate): Each call has one column fewer, and a table has at most 256.
     :split(grouping(table, columns[..columns.size - 1]), last)
   } else {
     :start(table)

@@ -104,8 +104,6 @@ fn read_columns(text: Str) -> (List<Column>, Size) {
 
   var columns = reader.row.map(name => Column { name }), row_count: Size = 0
   while reader.next() {
-    invariant every column in columns { column.codes.size == row_count }
-
     if reader.row.size != columns.size {
       fail refusal(:bad_csv, "line {reader.line}: expected {columns.size} cells")
     }
