@@ -27,6 +27,9 @@ pub type Cache {
   pub readonly computed: Int = 0,  // how many groupings have been made
   pub readonly shared: Int = 0,    // how often one was asked for that was made or on its way
 }
+  claim every id: GroupingId, ticket: Ticket {
+    if @is_held(id, ticket) { ticket <= @last_ticket }
+  }
 
 pub fn Cache.new(max_bytes: Size) -> Cache { Cache { max_bytes } }
 
@@ -59,6 +62,11 @@ pub spec fn Cache.is_held(self, id: GroupingId, ticket: Ticket) -> Bool {
   @entries.get(id) is some(entry) and entry.tickets.has(ticket)
 }
 
+// No two searches get the same ticket, so one can't hand back another's.
+pub spec fn Cache.is_unused(self, ticket: Ticket) -> Bool {
+  every id: GroupingId { not @is_held(id, ticket) }
+}
+
 // Whether the ticket is still out, and its work is just as far along as it was.
 pub spec fn Cache.still_holds(self, before: Cache, id: GroupingId, ticket: Ticket) -> Bool {
   if before.is_held(id, ticket) {
@@ -71,7 +79,7 @@ pub spec fn Cache.still_holds(self, before: Cache, id: GroupingId, ticket: Ticke
 // Returns a ticket for a grouping that's been made or ordered, or none if it hasn't.
 pub fn Cache.join(edit self, id: GroupingId) -> Ticket? {
   claim (result is not none) == (old self).entries.has(id)
-  claim if result is some(ticket) { @is_held(id, ticket) }
+  claim if result is some(ticket) { @is_held(id, ticket) and (old self).is_unused(ticket) }
   claim every any_id: GroupingId, ticket: Ticket { @still_holds(old self, any_id, ticket) }
 
   entry = try @entries.get(id)
@@ -83,7 +91,7 @@ pub fn Cache.join(edit self, id: GroupingId) -> Ticket? {
 
 // Returns a ticket for the job's grouping, and queues the job unless another search already has.
 pub fn Cache.order(edit self, job: Job) -> Ticket {
-  claim @is_held(job.id(), result)
+  claim @is_held(job.id(), result) and (old self).is_unused(result)
   claim every any_id: GroupingId, ticket: Ticket { @still_holds(old self, any_id, ticket) }
 
   id = job.id()
