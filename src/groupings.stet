@@ -95,14 +95,7 @@ pub fn Grouping.split_by(self, column: Size) -> Grouping {
     }
 
     code = codes[repeat.row]
-
-    // An earlier row that left the group with this code has been seen, since it's a repeat too.
-    prove every earlier in 0..repeat.row {
-      if @table.agree(columns, earlier, repeat.row) and code != codes[repeat.first] {
-        new_firsts.has((repeat.first, code))
-      }
-    }
-
+    proof earlier_rows_are_listed(self, at)
     first = if code == codes[repeat.first] {
       repeat.first
     } else {
@@ -114,6 +107,20 @@ pub fn Grouping.split_by(self, column: Size) -> Grouping {
   }
 
   Grouping { table: @table, columns, repeats: kept }
+}
+
+// Every earlier row of a repeat's group is the group's first, or an earlier repeat.
+proof fn earlier_rows_are_listed(grouping: Grouping, at: Size) {
+  require at < grouping.repeats.size
+
+  spec repeat = grouping.repeats[at]
+  claim every earlier in 0..repeat.row {
+    if earlier != repeat.first and grouping.table.agree(grouping.columns, earlier, repeat.row) {
+      any i in 0..at {
+        grouping.repeats[i].row == earlier and grouping.repeats[i].first == repeat.first
+      }
+    }
+  }
 }
 
 // The row of the repeat at this position, or the table's end if there are no more.
