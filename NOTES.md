@@ -13,3 +13,15 @@
 4. A search that ends with `done` has missed no rule within the bounds that I gave it.
 5. Canceling a search, or losing its connection, never discards work that another is still using.
 6. Searches that need the same row grouping share it.
+
+## Other rules that a user would notice
+- Cells are compared as exact text, so `7`, `07` and ` 7` differ. A quoted empty cell is the same as an unquoted one.
+- Every column needs a name of its own, and every row a cell for each column. A blank line is a row of one empty cell, so it's refused in a wider table. A byte-order mark is ignored.
+- A table never changes. To replace one, drop it and upload again. Its old handles then work only if the upload is the same, byte for byte.
+- A rule may have no columns. A constant column is determined by none, and the key of a table with one row or none is empty. Nothing links to an empty key.
+- A key determines every other column, and those dependencies are reported like any others.
+- If a group has two most common values, the one that came first is taken to be right.
+- A link needs at least one row that does point somewhere, and columns are never linked to themselves. A row with only some of its link's cells empty has to match like any other.
+- A search's findings come in the same order every time.
+- A search pauses while its client isn't reading. A client that reads nothing for 60 s while replies are waiting is disconnected, and so is one that sends no first request in that time.
+- A shutdown doesn't wait for searches. They end without `done`.

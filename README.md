@@ -1,2 +1,83 @@
 # Hidden Rules in Tables
-A TCP server that finds the keys, dependencies and links in undocumented tables.
+A TCP server that finds the rules nobody wrote down. Upload sample rows as CSV, and it searches for:
+
+- **keys:** columns that identify a row
+- **dependencies:** columns that determine another
+- **links:** columns whose values point to a key of another table, or of the same one
+
+Searches run side by side, from small sets of columns to larger ones, and share their row groupings. Each finding is sent as it's found, with the first rows that spoil it and a handle for the rest.
+
+## Running it
+    stet build
+    tmp/main --port 7000
+
+It listens on 127.0.0.1, has no sign-in, and keeps its tables in memory. `--cache-mb N` sets how much memory keeps groupings for later calls, which is 512 by default.
+
+Then, in bash:
+
+```bash
+exec 3<>/dev/tcp/127.0.0.1/7000
+upload() { printf 'u upload %s %d\n%s' "$1" "$(printf %s "$2" | wc -c)" "$2" >&3; }
+upload people $'id,name\n1,Ann\n2,Bo\n3,Ann\n4,Bo\n'
+upload accounts $'iban,owner\nGB01,1\nGB02,1\nGB03,9\nGB04,2\n'
+echo 'a keys accounts' >&3
+echo 'b links accounts people max_exceptions=1' >&3
+echo 'q quit' >&3
+cat <&3
+```
+
+Among the replies is a link that one account spoils, since there's no person 9:
+
+```json
+{"type":"link","call":"b","table":"accounts","columns":["owner"],"to_table":"people","to_columns":["id"],"blank_rows":0,"exact":false,"exceptions":1,"handle":"link/accounts@77e0ffb7db8d3a3e/1/people@088fe8d0bdc76e25/0","sample":[{"row":3,"cells":["GB03","9"]}]}
+```
+
+## The protocol
+A request is a line, `TAG COMMAND ARGUMENTS`. You choose the tag, and each reply is a line of JSON that repeats it as `call`. Tags and table names have up to 64 letters, digits, `_`, `-` and `.`. Replies to different calls interleave, so keep reading while you send.
+
+| Command | Replies, by `type` |
+|-|-|
+| `upload NAME SIZE`, then SIZE bytes of CSV | `uploaded`. The CSV is UTF-8, and its first row names the columns |
+| `tables` | `tables`, with each one's columns and number of rows |
+| `drop NAME` | `dropped`. It's refused while a call is reading the table |
+| `keys TABLE [BOUNDS]` | a `key` for each finding, and then `done` |
+| `dependencies TABLE [BOUNDS]` | a `dependency` for each, and then `done` |
+| `links FROM TO [BOUNDS]` | a `link` for each, and then `done` |
+| `exceptions HANDLE [offset=0] [limit=100]` | `page`, with `total`, `rows` and, if there are more, the `next` offset |
+| `cancel`, with a running call's tag | none of its own. That call ends with `canceled`, unless it ends first |
+| `stats` | `stats`: the running calls, and how many groupings are cached, were `computed` and were `shared` |
+| `quit` | `bye` once this connection's calls have ended, and then it closes |
+
+BOUNDS are `max_columns=3` and `max_exceptions=0` unless you give others. A search also sends `progress` once it has reported every rule with that many `columns`. Closing a connection without `quit` cancels its calls.
+
+A call may end with an `error`, whose `code` is `bad_request`, `bad_csv`, `too_large`, `name_taken`, `unknown_table`, `in_use`, `busy`, `full`, `shutting_down` or `internal`. An error with no `call` closes the connection, as after an unknown command, an upload that's too large or the reuse of a running call's tag.
+
+### Findings
+A finding is `exact` if it has no `exceptions`. Its `sample` has up to three. Rows are numbered from 1, not counting the header.
+
+| Rule | Its exceptions | `clashes_with` |
+|-|-|-|
+| key | the rows that repeat an earlier one | the first of them |
+| dependency | the rows without their group's most common value | the first row that has it |
+| link | the rows whose values no row of the other table has, apart from the `blank_rows` | |
+
+An exact key or dependency is reported if it wouldn't be exact without any one of its columns. A near one is reported if, without any one of them, it would have more than `max_exceptions`. Links point to the keys that `keys TO` reports with the same bounds.
+
+A handle works on any connection, for as long as its tables are there. Each page counts the exceptions afresh, which can take a second on the largest tables.
+
+### Limits
+An upload may have 64 MiB, 2,000,000 rows and 256 columns, and a row 1 MiB. A page has up to 1,000 rows, and stops after about 1 MiB. The server holds 1,000 tables, and runs 64 calls at once, 16 for each connection. A search ends with `too_large` if it would have to go on from over 500,000 sets of one size.
+
+On four cores, finding the keys or dependencies of up to three columns in 200,000 rows of 31 columns takes about 6 s.
+
+## How sure it is
+**Proved,** about the functions that work out a rule's exceptions from a table in memory:
+- A key, a dependency or a link with no exceptions holds for every row. For a link, that's every row that isn't blank.
+- A key's or a link's exceptions are exactly the rows described above, each once.
+- Each of a dependency's exceptions is listed once and does clash with the row that it names, and the rule holds for all the other rows. That they're the fewest possible is only tested.
+- A finding's `exact` and `exceptions` agree with that list. A page has the row numbers from its offset on, and `next` skips none.
+- In the cache, work that a search is waiting for is never discarded because another search leaves, room runs short or a table is dropped. That the job is then run, and that a cancel reaches only its own task, is only tested.
+
+**Checked on every call:** an exact key needs all of its columns. Before one is sent, the server confirms for each column that two rows agree on all of the key's other columns.
+
+**Only tested:** that a search misses no rule, and that near keys and dependencies have no unnecessary column, by comparing with a plain model on generated tables. Also reading CSV, handles, the text of replies, sharing, races between clients, and the largest sizes.
