@@ -46,9 +46,9 @@ A request is a line, `TAG COMMAND ARGUMENTS`. You choose the tag, and each reply
 | `exceptions HANDLE [offset=0] [limit=100]` | `page`, with `total`, `rows` and, if there are more, the `next` offset |
 | `cancel`, with a running call's tag | none of its own. That call ends with `canceled`, unless it ends first |
 | `stats` | `stats`: the running calls, and how many groupings are cached, were `computed` and were `shared` |
-| `quit` | `bye` once this connection's calls have ended, and then it closes |
+| `quit` | `bye` once this connection's calls have ended, and then it closes. Until then, `waiting` after each silent second |
 
-BOUNDS are `max_columns=3` and `max_exceptions=0` unless you give others. A search also sends `progress` once it has reported every rule with that many `columns`. Closing a connection without `quit` cancels its calls.
+BOUNDS are `max_columns=3` and `max_exceptions=0` unless you give others. A search also sends `progress` once it has reported every rule with that many `columns`. Closing a connection cancels its calls, but after `quit` you may close your sending side.
 
 A call may end with an `error`, whose `code` is `bad_request`, `bad_csv`, `too_large`, `name_taken`, `unknown_table`, `in_use`, `busy`, `full`, `shutting_down` or `internal`. An error with no `call` closes the connection, as after an unknown command, an upload that's too large or the reuse of a running call's tag.
 

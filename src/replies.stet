@@ -21,6 +21,7 @@ pub type Reply =
   | page(Page)
   | done
   | canceled
+  | waiting
   | bye
   | error(Problem)
 

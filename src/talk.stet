@@ -113,7 +113,7 @@ fn answer(edit connection: listener.Connection, id: CallId, command: Command) ->
       none
     }
     :quit => {
-      wait_for_calls(edit connection, id.client)
+      wait_for_calls(edit connection, id.client, id.tag)
       :bye
     }
     :refused(why) => fail why
@@ -129,13 +129,16 @@ fn start(id: CallId, task_for: pure fn(State) -> Task fails Refusal) -> Reply? {
   none
 }
 
-// It goes on even if the client closes its sending side, as a script's does.
-fn wait_for_calls(edit connection: listener.Connection, client: ClientId) {
+// It goes on even if the client closes its sending side, as a script's does. Only a write
+// can tell that from a client that's gone, so it doesn't stay silent for long.
+fn wait_for_calls(edit connection: listener.Connection, client: ClientId, tag: Str) {
   while shared_state.read(Shared, state => state.calls.count_for(client)) > 0 {
     if listener.is_draining() { fail listener.EndReason.draining }
     send_output(edit connection, client)
     connection.flush()
-    _ = connection.wait_for(calls.news_of(client), 500ms, () => has_output(client))
+    if connection.wait_for(calls.news_of(client), 1s, () => has_output(client)) is :timed_out {
+      post(client, replies.line(tag, :waiting))
+    }
   }
 }
 

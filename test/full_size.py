@@ -61,6 +61,13 @@ def summary(found, *fields):
     return [tuple(finding[field] for field in fields) for finding in found]
 
 
+def wait_until_no_calls(client):
+    deadline = time.monotonic() + 20
+    while client.ask("stats")[0]["running_calls"] > 0:
+        assert time.monotonic() < deadline, "searches outlived their connections"
+        time.sleep(0.05)
+
+
 def check_longest_table(client):
     misplaced = range(1000, MAX_ROWS, 1333)
     orphans = [7, MAX_ROWS]
@@ -130,12 +137,12 @@ def check_widest_table(client):
         other.read_call()
     assert client.ask("keys wide")[0]["code"] == "busy"
 
+    # Their searches end when they leave, even for one that was waiting to quit.
+    others[0].send("q quit")
     for other in others:
-        other.socket.shutdown(socket.SHUT_RDWR)
-    deadline = time.monotonic() + 30
-    while client.ask("stats")[0]["running_calls"] > 0:
-        assert time.monotonic() < deadline, "searches outlived their connections"
-        time.sleep(0.05)
+        other.lines.close()
+        other.socket.close()
+    wait_until_no_calls(client)
     assert client.ask("drop wide")[0]["type"] == "dropped"
 
 
@@ -146,6 +153,16 @@ def check_largest_upload(client):
     [page] = client.ask(f"exceptions {key['handle']} limit=1000")
     assert [row["cells"] for row in page["rows"]] == [[cell]] and page["next"] == 1
     assert client.upload("tall", ["a"] + [""] * (MAX_ROWS + 1))["code"] == "too_large"
+
+
+def check_silent_search_is_abandoned(client):
+    script = Client()
+    script.send("s keys twin\nq quit")
+    while script.read()["type"] != "waiting":
+        pass
+    script.lines.close()
+    script.socket.close()
+    wait_until_no_calls(client)
 
 
 def check_half_close():
@@ -162,6 +179,7 @@ try:
     client = Client()
     check_longest_table(client)
     check_widest_table(client)
+    check_silent_search_is_abandoned(client)
     check_largest_upload(client)
     check_half_close()
 
