@@ -83,9 +83,9 @@ def check_longest_table(client):
     assert client.upload("accounts", lines)["rows"] == MAX_ROWS
     client.upload("people", ["person"] + [str(n) for n in range(500_000)])
 
-    # Two clients start the same search, and one cancels partway through.
+    # Two searches need the same groupings, and the much longer one is canceled partway through.
     leaver = Client()
-    leaver.send("x keys accounts max_exceptions=1")
+    leaver.send("x links accounts accounts max_exceptions=1")
     client.send("c keys accounts max_exceptions=1")
     assert leaver.read() == {"type": "progress", "call": "x", "columns": 0}
     leaver.send("x cancel")
