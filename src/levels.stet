@@ -8,7 +8,7 @@ import ./refusal { refusal }
 import ./rules { Finding }
 import ./tables { Table }
 
-const max_open_sets = 500_000
+const default_max_open_sets = 500_000
 
 // Sets are judged this many at a time, so that one search can use several cores and still report
 // its findings in order.
@@ -32,6 +32,7 @@ pub fn walk<T: Copy + Owned, E>(
   max_columns: Size,
   judge: pure fn(Grouping, [OpenSet<T>]) -> Verdict<T>,
   report: fn(Event) fails E,
+  max_open_sets: Size = default_max_open_sets,
 ) {
   var below = Map<List<Size>, OpenSet<T>>()
   for size in 0..=max_columns {

@@ -50,6 +50,16 @@ test "of clients that upload under one name at once, just one succeeds" with sce
   })
 }
 
+test "the server holds 1,000 tables, and a drop makes room for another" with scenarios {
+  with_server(() => {
+    uploads = List.filled_by(1001, i => "u upload t{i} 2\na\n").join("")
+    expect outcomes(send("a", uploads)) == List<Text>.filled(1000, "uploaded") + ["full"]
+    expect outcomes(send("a", "1 keys t1000\n2 drop t0\n")) == ["unknown_table", "dropped"]
+    expect outcomes(upload("a", "t1000", "a\n")) == ["uploaded"]
+    expect outcomes(upload("a", "t0", "a\n")) == ["full"]
+  })
+}
+
 // ## Searches
 
 const accounts = "id,branch\n1,a\n2,a\n3,a\n3,b\n"
@@ -277,6 +287,42 @@ test "a request that can't be followed closes the connection" with scenarios {
     reply = write_bytes("a", "{request}\n2 tables\n", 1s)
     expect outcomes([reply.bytes().utf8_lossy()]) == [code]
     expect reply.is_closed()
+  })
+}
+
+test "a client that reads nothing for 55 s still gets its whole search" with scenarios {
+  with_server(() => {
+    _ = upload("a", "t", wordy_table())
+    send_only("slow", "s keys t\n")
+    wait(55s)
+    expect stat("running_calls") == 1
+    expect send("slow", "") == send("a", "s keys t\n")
+  })
+}
+
+test "a client that reads nothing for 60 s is cut off, and its search isn't done" with scenarios {
+  request = each("s keys t\n", "s keys t\nq quit\n")
+  with_server(() => {
+    _ = upload("a", "t", wordy_table())
+    send_only("slow", request)
+    wait(65s)
+    expect stat("running_calls") == 0
+
+    reply = write_bytes("slow", "", 1s)
+    expect reply.is_closed()
+    expect not reply.bytes().contains(`"type":"done"`)
+  })
+}
+
+test "a client has 60 s to send its first request, and may then be silent" with scenarios {
+  with_server(() => {
+    _ = send("used", "1 tables\n")
+    send_only("silent", "")
+    wait(55s)
+    expect not write_bytes("silent", "", 1s).is_closed()
+    wait(10s)
+    expect write_bytes("silent", "", 1s).is_closed()
+    expect outcomes(send("used", "2 tables\n")) == ["tables"]
   })
 }
 

@@ -146,6 +146,18 @@ def check_widest_table(client):
     assert client.ask("drop wide")[0]["type"] == "dropped"
 
 
+def check_too_many_open_sets(client):
+    # Each column marks a row of its own, so all 508,080 sets of three columns stay open.
+    columns = range(146)
+    lines = [",".join(f"c{n}" for n in columns)]
+    lines += [",".join("x" * (n == row) for n in columns) for row in columns]
+    client.upload("marked", lines)
+    *progress, last = client.ask("keys marked max_columns=4")
+    assert summary(progress, "type", "columns") == [("progress", size) for size in range(3)]
+    assert (last["type"], last["code"]) == ("error", "too_large"), last
+    assert client.ask("drop marked")[0]["type"] == "dropped"
+
+
 def check_largest_upload(client):
     cell = "\x01" * (MAX_UPLOAD // 64 - 2)  # JSON takes six bytes for each of these.
     assert client.upload("long", ["a"] + [cell] * 64)["rows"] == 64
@@ -180,6 +192,7 @@ try:
     check_longest_table(client)
     check_widest_table(client)
     check_silent_search_is_abandoned(client)
+    check_too_many_open_sets(client)
     check_largest_upload(client)
     check_half_close()
 

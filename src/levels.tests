@@ -1,0 +1,41 @@
+import ./pool { Groupings }
+import ./refusal { Refusal }
+
+with Groupings = pool.new(1 << 20)
+
+// Each column marks a row of its own, and the last two rows are alike. So every set stays open, and
+// the levels have 1, 4, 6, 4 and 1 of them.
+const marked_rows = "a,b,c,d\nx,,,\n,x,,\n,,x,\n,,,x\n,,,\n,,,\n"
+
+// Adds each level that the walk finishes to `finished`.
+fn walk_marked_rows(max_columns: Size, max_open_sets: Size, edit finished: List<Size>) {
+  table = Frozen.of(tables.parse("t", marked_rows))
+  tasks.cancel_when(
+    () => walk<Bool>(
+      table,
+      max_columns,
+      (_, _) => Verdict { findings: [], notes: true },
+      event => if event is :finished_level(size) { finished.push(size) },
+      max_open_sets,
+    ),
+    pool.run_workers,
+  )
+}
+
+test "a walk may go on from as many sets as its limit" {
+  var finished = List<Size>()
+  walk_marked_rows(4, 6, edit finished)
+  expect finished == [0, 1, 2, 3, 4]
+}
+
+test "with one set more it fails, and doesn't call that level finished" {
+  var finished = List<Size>()
+  expect walk_marked_rows(4, 5, edit finished) fails Refusal { code: :too_large, .. }
+  expect finished == [0, 1]
+}
+
+test "the last level's sets don't count, since the walk won't go on from them" {
+  var finished = List<Size>()
+  walk_marked_rows(2, 5, edit finished)
+  expect finished == [0, 1, 2]
+}
