@@ -30,6 +30,10 @@ pub type Cache {
   claim every id: GroupingId, ticket: Ticket {
     if @is_held(id, ticket) { ticket <= @last_ticket }
   }
+  // Nothing is kept under another grouping's id.
+  claim every id: GroupingId {
+    if @entries.get(id)?.work is :ready(grouping) { id.names(grouping.value) }
+  }
 
 pub fn Cache.new(max_bytes: Size) -> Cache { Cache { max_bytes } }
 
@@ -37,6 +41,10 @@ pub fn Cache.visit_tables(edit self, edit visitor: Visitor) {
   @entries.visit(edit visitor)
   @queue.visit(edit visitor)
   @by_last_use.visit(edit visitor)
+}
+
+pub spec fn GroupingId.names(self, grouping: Grouping) -> Bool {
+  grouping.table.id() == @table and grouping.columns == @columns
 }
 
 pub fn Job.id(self) -> GroupingId {
@@ -47,6 +55,8 @@ pub fn Job.id(self) -> GroupingId {
 }
 
 pub fn Job.run(self) -> Grouping {
+  claim @id().names(result)
+
   match self {
     :start(table) => groupings.of_no_columns(table)
     :split(base, column) => base.split_by(column)
@@ -55,7 +65,11 @@ pub fn Job.run(self) -> Grouping {
 
 pub fn Cache.size(self) -> Size { @entries.size() }
 
-pub fn Cache.work(self, id: GroupingId) -> Work? { @entries.get(id)?.work }
+pub fn Cache.work(self, id: GroupingId) -> Work? {
+  claim if result is :ready(grouping) { id.names(grouping.value) }
+
+  @entries.get(id)?.work
+}
 
 // Whether this ticket is out for this grouping.
 pub spec fn Cache.is_held(self, id: GroupingId, ticket: Ticket) -> Bool {
@@ -131,8 +145,27 @@ pub fn Cache.take_job(edit self) -> Job? {
   job
 }
 
-// Records what a job made, or none if it was stopped.
-pub fn Cache.finish(edit self, id: GroupingId, made: Frozen<Grouping>?) {
+// Records what a job made.
+pub fn Cache.finish(edit self, made: Frozen<Grouping>) {
+  claim every any_id: GroupingId, ticket: Ticket {
+    if not any_id.names(made.value) { @still_holds(old self, any_id, ticket) }
+  }
+
+  claim every any_id: GroupingId, ticket: Ticket {
+    if (old self).is_held(any_id, ticket) { @is_held(any_id, ticket) }
+  }
+
+  id = GroupingId { table: made.table.id(), columns: made.columns }
+  entry = @entries.get(id) else return
+  if entry.work is not :running { return }
+  @entries.put(id, Entry { ..entry, work: :ready(made) })
+  @bytes += bytes_of(made.value)
+  @computed += 1
+  @mark_used(id)
+}
+
+// Records that a job was stopped.
+pub fn Cache.give_up(edit self, id: GroupingId) {
   claim every any_id: GroupingId, ticket: Ticket {
     if any_id != id { @still_holds(old self, any_id, ticket) }
   }
@@ -143,12 +176,7 @@ pub fn Cache.finish(edit self, id: GroupingId, made: Frozen<Grouping>?) {
 
   entry = @entries.get(id) else return
   if entry.work is not :running { return }
-  if made is some(grouping) {
-    @entries.put(id, Entry { ..entry, work: :ready(grouping) })
-    @bytes += bytes_of(grouping.value)
-    @computed += 1
-    @mark_used(id)
-  } else if entry.tickets.is_empty() {
+  if entry.tickets.is_empty() {
     @remove(id)
   } else {
     @entries.put(id, Entry { ..entry, work: :failed })

@@ -2,7 +2,7 @@ fn start_of(name: Str) -> Job { :start(Frozen.of(tables.parse(name, "a\n1\n"))) 
 
 fn Cache.run_next_job(edit self) {
   job = @take_job() else panic("no job is queued")
-  @finish(job.id(), Frozen.of(job.run()))
+  @finish(Frozen.of(job.run()))
 }
 
 test "a job outlasts the search that ordered it, if another waits for it" {
@@ -57,17 +57,17 @@ test "whatever others do, a ticket's job is run, and then the cache is within it
       :take_job => if cache.take_job() is some(job) { running.push(job) }
       :finish(at) => if not running.is_empty() {
         job = running.remove(Int(at) % running.size)
-        cache.finish(job.id(), Frozen.of(job.run()))
+        cache.finish(Frozen.of(job.run()))
       }
       :fail_job(at) => if not running.is_empty() {
         id = running.remove(Int(at) % running.size).id()
-        cache.finish(id, none)
+        cache.give_up(id)
         failed.add(id)
       }
     }
   }
 
-  for job in running { cache.finish(job.id(), Frozen.of(job.run())) }
+  for job in running { cache.finish(Frozen.of(job.run())) }
   while not cache.queue.is_empty() { cache.run_next_job() }
   for (id, ticket) in held {
     expect cache.work(id) is :ready(_) or (cache.work(id) is :failed and failed.has(id))

@@ -30,6 +30,10 @@ fn leave(id: GroupingId, ticket: Ticket) {
 // Returns the grouping by these columns, which have to be in rising order to be shared. It's the
 // caller's for as long as it likes, even if the cache evicts it.
 pub fn grouping(table: Frozen<Table>, columns: [Size]) -> Frozen<Grouping> {
+  claim if succeeds {
+    result.table.id() == table.id() and result.columns == columns
+  }
+
   if tasks.is_canceled() { fail Canceled {} }
   id = GroupingId { table: table.id(), columns }
   if shared_state.change(Groupings, (cache, _) => cache.join(id)) is some(ticket) {
@@ -54,6 +58,8 @@ fn order(job: Job) -> Ticket {
 }
 
 fn wait_for(take hold: Hold) -> Frozen<Grouping> {
+  claim if succeeds { hold.id.names(result.value) }
+
   _ = job_ended.wait_until(forever, () => {
     shared_state.read(Groupings, cache => cache.work(hold.id) is :ready(_) | :failed)
   })
@@ -81,7 +87,7 @@ pub fn run_workers() {
       }
 
       shared_state.change(Groupings, (cache, tx) => {
-        cache.finish(job.id(), made)
+        if made is some(it) { cache.finish(it) } else { cache.give_up(job.id()) }
         tx.wake_all(job_ended)
       })
     },
