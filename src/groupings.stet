@@ -37,6 +37,10 @@ pub type Grouping {
 }
   claim are_repeats(@table.value, @columns, @repeats, @table.row_count)
 
+pub spec fn Grouping.is_first(self, first: Int, row: Int) -> Bool {
+  is_first_of(@table.value, @columns, first, row)
+}
+
 // With no columns to tell them apart, all rows are in one group.
 pub fn of_no_columns(take table: Frozen<Table>) -> Grouping {
   var repeats = List<Repeat>()
@@ -124,6 +128,6 @@ proof fn earlier_rows_are_listed(grouping: Grouping, at: Size) {
 }
 
 // The row of the repeat at this position, or the table's end if there are no more.
-spec fn Grouping.row_at(self, at: Int) -> Int {
+pub spec fn Grouping.row_at(self, at: Int) -> Int {
   if 0 <= at < @repeats.size { @repeats[at].row } else { @table.row_count }
 }

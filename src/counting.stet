@@ -1,0 +1,32 @@
+// Lemmas that tie a list of rows to a count over the whole table.
+
+// Counting in a list of rows is the same as counting over all rows, if it has each one that counts.
+pub proof fn count_listed<T: Exact>(
+  listed: [T],
+  row_of: fn(T) -> Int,
+  item_counts: fn(T) -> Bool,
+  row_counts: fn(Int) -> Bool,
+  end: Int,
+) {
+  require every item in listed {
+    0 <= row_of(item) < end and item_counts(item) == row_counts(row_of(item))
+  }
+
+  require every j in 0..listed.size, i in 0..j { row_of(listed[i]) < row_of(listed[j]) }
+  require every row in 0..end {
+    if row_counts(row) {
+      any item in listed { row_of(item) == row }
+    }
+  }
+
+  decreases end
+  claim listed.count(item_counts) == range_list(0, end).count(row_counts)
+
+  if end > 0 {
+    if listed.last() is some(last) and row_of(last) == end - 1 {
+      count_listed(listed[..listed.size - 1], row_of, item_counts, row_counts, end - 1)
+    } else {
+      count_listed(listed, row_of, item_counts, row_counts, end - 1)
+    }
+  }
+}
