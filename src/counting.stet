@@ -30,3 +30,28 @@ pub proof fn count_listed<T: Exact>(
     }
   }
 }
+
+// A list that has every row that counts is no shorter than their count.
+pub proof fn count_within(listed: [Int], row_counts: fn(Int) -> Bool, end: Int) {
+  require every row in 0..end {
+    if row_counts(row) { listed.has(row) }
+  }
+
+  decreases end
+  claim range_list(0, end).count(row_counts) <= listed.count(row => row < end)
+
+  if end > 0 {
+    count_within(listed, row_counts, end - 1)
+    count_parts(listed, row => row < end, row => row < end - 1, row => row == end - 1)
+  }
+}
+
+pub proof fn count_parts<T: Exact>(
+  items: [T],
+  whole: fn(T) -> Bool,
+  part: fn(T) -> Bool,
+  rest: fn(T) -> Bool,
+) {
+  require every item in items { Int(whole(item)) == Int(part(item)) + Int(rest(item)) }
+  claim items.count(whole) == items.count(part) + items.count(rest)
+}
