@@ -55,3 +55,11 @@ pub proof fn count_parts<T: Exact>(
   require every item in items { Int(whole(item)) == Int(part(item)) + Int(rest(item)) }
   claim items.count(whole) == items.count(part) + items.count(rest)
 }
+
+pub proof fn count_grows(row_counts: fn(Int) -> Bool, row: Int, end: Int) {
+  require 0 <= row < end, row_counts(row)
+  decreases end
+  claim range_list(0, row).count(row_counts) < range_list(0, end).count(row_counts)
+
+  if row < end - 1 { count_grows(row_counts, row, end - 1) }
+}

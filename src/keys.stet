@@ -60,6 +60,10 @@ pub fn finding(grouping: Grouping) -> Finding {
     result.lists(row) == any earlier in 0..row { table.agree(grouping.columns, earlier, row) }
   }
 
+  claim every exception in result.exceptions {
+    exception.clashes_with is some(first) and grouping.is_first(first, exception.row)
+  }
+
   exceptions = grouping.repeats.map(it => Exception { row: it.row, clashes_with: it.first })
   Finding { rule: :key(rules.columns_of(grouping)), exceptions }
 }

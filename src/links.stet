@@ -7,6 +7,7 @@ import ./levels { Event }
 import ./pool { Canceled }
 import ./rules { Bounds, Columns, Exception, Finding }
 import ./tables { Table }
+import ./counting
 
 // Tries each key of `to` as it's found, so links also come from small to large.
 pub fn search<E>(
@@ -58,10 +59,34 @@ fn Search.try_key<E>(edit self, key: Columns, report: fn(Event) fails E) {
 
 // A column with too many values that the target lacks can't be part of a link to it.
 fn Search.find_sources(self, to: Frozen<Table>, target: Size) -> List<Size> {
+  claim if succeeds {
+    every column in 0..@from.columns.size {
+      if stray_count(
+        Columns { table: @from, columns: [column] },
+        Columns { table: to, columns: [target] },
+      ) <= @max_exceptions {
+        result.has(column)
+      }
+    }
+  }
+
   index = Index.new(Columns { table: to, columns: [target] })
   cores.compute(() => List.filled_by(@from.columns.size, column => Size(column)).filter(column => {
     index.finding_within(Columns { table: @from, columns: [column] }, @max_exceptions) is not none
   })) else fail Canceled {}
+}
+
+// A link has at least the exceptions of each pair of its columns, so `find_sources` hides no link.
+pub proof fn one_pair_has_no_more_strays(from: Columns, to: Columns, at: Size) {
+  require at < from.columns.size, at < to.columns.size
+
+  spec source = Columns { table: from.table, columns: [from.columns[at]] }
+  spec target = Columns { table: to.table, columns: [to.columns[at]] }
+  claim stray_count(source, target) <= stray_count(from, to)
+
+  prove every row in 0..from.table.row_count {
+    if is_stray(source, target, row) { is_stray(from, to, row) }
+  }
 }
 
 // Without this, a column that's nearly all empty would be linked to every key.
@@ -83,9 +108,20 @@ spec fn is_matched(from: Columns, to: Columns, row: Int) -> Bool {
   }
 }
 
-spec fn is_stray(from: Columns, to: Columns, row: Int) -> Bool {
-  (any column in from.columns { from.table.text(column, row) != "" })
-    and not is_matched(from, to, row)
+spec fn is_blank(from: Columns, row: Int) -> Bool {
+  every column in from.columns { from.table.text(column, row) == "" }
+}
+
+pub spec fn is_stray(from: Columns, to: Columns, row: Int) -> Bool {
+  not is_blank(from, row) and not is_matched(from, to, row)
+}
+
+spec fn stray_count(from: Columns, to: Columns) -> Int {
+  range_list(0, from.table.row_count).count(row => is_stray(from, to, row))
+}
+
+pub spec fn blank_count(from: Columns) -> Int {
+  range_list(0, from.table.row_count).count(row => is_blank(from, row))
 }
 
 // The combinations of codes that the target's rows have. A single column needs none, since each of
@@ -101,6 +137,8 @@ spec fn has_codes(set: Columns, row: Int, codes: [u32]) -> Bool {
 }
 
 fn Index.new(to: Columns) -> Index {
+  claim identical(result.to, to)
+
   var combinations = Set<List<u32>>()
   if to.columns.size != 1 {
     for row in 0..to.table.row_count {
@@ -142,6 +180,8 @@ fn Index.has_match(self, from: Columns, row: Size) -> Bool {
 // Returns none if the link has more exceptions than are allowed.
 fn Index.finding_within(self, from: Columns, allowed: Size) -> Finding? {
   require from.columns.size == @to.columns.size
+  claim (result is none) == (stray_count(from, @to) > allowed)
+  claim if result is some(found) { found.blank_rows == blank_count(from) }
   claim if result is some(found) {
     found.rule is :link(source, target)
       and identical(source, from)
@@ -159,6 +199,10 @@ fn Index.finding_within(self, from: Columns, allowed: Size) -> Finding? {
       exception.row < row and is_stray(from, @to, exception.row)
     }
 
+    invariant exceptions.size == range_list(0, row).count(done => is_stray(from, @to, done))
+    invariant exceptions.size <= allowed
+    invariant blank_rows == range_list(0, row).count(done => is_blank(from, done))
+
     // No stray row so far has been missed.
     invariant every done in 0..row {
       if is_stray(from, @to, done) {
@@ -169,6 +213,7 @@ fn Index.finding_within(self, from: Columns, allowed: Size) -> Finding? {
     if from.columns.all(column => from.table.columns[column].cell(row) == "") {
       blank_rows += 1
     } else if not @has_match(from, row) {
+      proof counting.count_grows(done => is_stray(from, @to, done), row, from.table.row_count)
       if exceptions.size == allowed { return none }
       exceptions.push(Exception { row: u32(row), clashes_with: none })
     }
