@@ -112,12 +112,11 @@ pub fn finding(grouping: Grouping, target: Size) -> Finding {
   }
 
   claim every exception in result.exceptions { clashes(grouping, target, exception) }
-  claim result.is_in_order()
   claim every row in 0..table.row_count { result.lists(row) == vote.is_outvoted(row) }
 
   codes = grouping.table.columns[target].codes
   rule: rules.Rule = :dependency(rules.columns_of(grouping), target)
-  if is_exact(grouping.repeats, codes) { return Finding { rule, exceptions: [] } }
+  if is_exact(grouping.repeats, codes) { return Finding(rule, []) }
 
   firsts = grouping.firsts()
   winners = most_common(grouping, target)
@@ -145,7 +144,7 @@ pub fn finding(grouping: Grouping, target: Size) -> Finding {
     }
   }
 
-  Finding { rule, exceptions }
+  Finding(rule, exceptions)
 }
 
 // How many rows of a group have the value that `row` has.

@@ -55,7 +55,6 @@ pub fn finding(grouping: Grouping) -> Finding {
     and identical(key.table, grouping.table)
     and key.columns == grouping.columns
   claim result.exceptions.is_empty() == is_key(table, grouping.columns)
-  claim result.is_in_order()
   claim every row in 0..table.row_count {
     result.lists(row) == any earlier in 0..row { table.agree(grouping.columns, earlier, row) }
   }
@@ -65,7 +64,7 @@ pub fn finding(grouping: Grouping) -> Finding {
   }
 
   exceptions = grouping.repeats.map(it => Exception { row: it.row, clashes_with: it.first })
-  Finding { rule: :key(rules.columns_of(grouping)), exceptions }
+  Finding(:key(rules.columns_of(grouping)), exceptions)
 }
 
 // An open set is never an exact key, so an exact key that gets here needs all of its columns. It's

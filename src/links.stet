@@ -95,12 +95,14 @@ fn points_somewhere(link: Finding) -> Bool {
 }
 
 pub fn finding(from: Columns, to: Columns) -> Finding {
+  claim result.rule is :link(source, target) and identical(source, from) and identical(target, to)
+
   Index.new(to).finding_within(from, from.table.row_count)
     else panic("a row is one exception at most")
 }
 
 // Whether some row of `to` has the same text as this row of `from`, in each pair of columns.
-spec fn is_matched(from: Columns, to: Columns, row: Int) -> Bool {
+pub spec fn is_matched(from: Columns, to: Columns, row: Int) -> Bool {
   any other in 0..to.table.row_count {
     every at in 0..min(from.columns.size, to.columns.size) {
       from.table.text(from.columns[at], row) == to.table.text(to.columns[at], other)
@@ -108,7 +110,7 @@ spec fn is_matched(from: Columns, to: Columns, row: Int) -> Bool {
   }
 }
 
-spec fn is_blank(from: Columns, row: Int) -> Bool {
+pub spec fn is_blank(from: Columns, row: Int) -> Bool {
   every column in from.columns { from.table.text(column, row) == "" }
 }
 
@@ -183,10 +185,7 @@ fn Index.finding_within(self, from: Columns, allowed: Size) -> Finding? {
   claim (result is none) == (stray_count(from, @to) > allowed)
   claim if result is some(found) { found.blank_rows == blank_count(from) }
   claim if result is some(found) {
-    found.rule is :link(source, target)
-      and identical(source, from)
-      and identical(target, @to)
-      and found.is_in_order()
+    found.rule is :link(source, target) and identical(source, from) and identical(target, @to)
   }
 
   claim if result is some(found) {
@@ -196,7 +195,7 @@ fn Index.finding_within(self, from: Columns, allowed: Size) -> Finding? {
   var exceptions = List<Exception>(), blank_rows: Size = 0
   for row in 0..from.table.row_count {
     invariant every exception in exceptions {
-      exception.row < row and is_stray(from, @to, exception.row)
+      exception.row < row and is_stray(from, @to, exception.row) and exception.clashes_with is none
     }
 
     invariant exceptions.size == range_list(0, row).count(done => is_stray(from, @to, done))
@@ -219,5 +218,5 @@ fn Index.finding_within(self, from: Columns, allowed: Size) -> Finding? {
     }
   }
 
-  Finding { rule: :link(from, @to), exceptions, blank_rows }
+  Finding(:link(from, @to), exceptions, blank_rows)
 }

@@ -1,6 +1,9 @@
-// What a search finds.
+// What a search finds, and what has to be true of it.
+import ./counting
 import ./groupings { Grouping }
+import ./links
 import ./tables { Row, Table }
+import ./voting { Vote }
 
 pub data Columns { table: Frozen<Table>, columns: List<Size> }
 
@@ -19,23 +22,117 @@ pub fn Rule.table(self) -> Frozen<Table> {
 // A row that spoils a rule, and the row that it can't stand beside. A link's has no such row.
 pub data Exception { row: Row, clashes_with: Row? }
 
-// A rule with all of its exceptions, in order of row. It's exact if there are none.
-pub data Finding {
-  rule: Rule,
-  exceptions: List<Exception>,
-  blank_rows: Size = 0,  // for a link, the rows that point nowhere because they're empty
+pub spec fn Columns.vote_on(self, target: Int) -> Vote {
+  Vote { table: @table.value, columns: @columns, target }
+}
+
+// Whether this row is one of the rule's exceptions.
+pub spec fn Rule.is_spoiled_by(self, row: Int) -> Bool {
+  match self {
+    :key(key) => any earlier in 0..row { key.table.agree(key.columns, earlier, row) }
+    :dependency(from, target) => from.vote_on(target).is_outvoted(row)
+    :link(from, to) => links.is_stray(from, to, row)
+  }
+}
+
+pub spec fn Rule.exception_count(self) -> Int {
+  range_list(0, @table().row_count).count(row => @is_spoiled_by(row))
+}
+
+pub spec fn Rule.blank_count(self) -> Int {
+  if self is :link(from, _) { links.blank_count(from) } else { 0 }
+}
+
+// Whether the exception names the right row as the one that it clashes with.
+pub spec fn Rule.explains(self, exception: Exception) -> Bool {
+  match self {
+    :key(key) => exception.clashes_with is some(first)
+      and groupings.is_first_of(key.table.value, key.columns, first, exception.row)
+    :dependency(from, target) => exception.clashes_with is some(winner)
+      and from.vote_on(target).is_winner(winner, exception.row)
+    :link(_, _) => exception.clashes_with is none
+  }
+}
+
+// Whether these are the rule's exceptions: all of them, in order, each once, and no others.
+pub spec fn Rule.has_exceptions(self, exceptions: [Exception]) -> Bool {
+  (every exception in exceptions {
+    exception.row < @table().row_count and @is_spoiled_by(exception.row) and @explains(exception)
+  })
+    and (every j in 0..exceptions.size, i in 0..j { exceptions[i].row < exceptions[j].row })
+    and every row in 0..@table().row_count {
+      if @is_spoiled_by(row) {
+        any exception in exceptions { exception.row == row }
+      }
+    }
+}
+
+// A rule with all of its exceptions, in order of row. It's exact if there are none. No code can
+// make one that's wrong, so these claims hold of whatever reaches a reply.
+pub type Finding {
+  pub readonly rule: Rule,
+  pub readonly exceptions: List<Exception>,
+  pub readonly blank_rows: Size,  // for a link, the rows that point nowhere because they're empty
+}
+  claim @rule.has_exceptions(@exceptions)
+  claim @exceptions.size == @rule.exception_count()
+  claim @blank_rows == @rule.blank_count()
+
+pub fn Finding.new(
+  take rule: Rule,
+  take exceptions: List<Exception>,
+  blank_rows: Size = 0,
+) -> Finding {
+  proved require rule.has_exceptions(exceptions), blank_rows == rule.blank_count()
+  claim identical(result.rule, rule)
+    and result.exceptions == exceptions
+    and result.blank_rows == blank_rows
+
+  proof counting.count_listed(
+    exceptions,
+    exception => exception.row,
+    _ => true,
+    row => rule.is_spoiled_by(row),
+    rule.table().row_count,
+  )
+  Finding { rule, exceptions, blank_rows }
+}
+
+spec fn Columns.has_same_cells(self, a: Int, b: Int) -> Bool {
+  every column in @columns { @table.text(column, a) == @table.text(column, b) }
+}
+
+// Nobody who relies on an exact rule meets a row that breaks it. This goes by the cells' text, and
+// not by how exceptions are defined above.
+pub proof fn an_exact_rule_holds_for_every_row(finding: Finding, row: Size) {
+  require finding.exceptions.is_empty(), row < finding.rule.table().row_count
+  claim if finding.rule is :key(key) {
+    every other in 0..key.table.row_count { other == row or not key.has_same_cells(row, other) }
+  }
+
+  claim if finding.rule is :dependency(from, target) {
+    every other in 0..from.table.row_count {
+      if from.has_same_cells(row, other) {
+        from.table.text(target, row) == from.table.text(target, other)
+      }
+    }
+  }
+
+  claim if finding.rule is :link(from, to) {
+    links.is_blank(from, row) or links.is_matched(from, to, row)
+  }
+
+  table = finding.rule.table().value
+  prove every other in 0..table.row_count { not finding.rule.is_spoiled_by(other) }
+  prove every other in 0..table.row_count { table.compares_by_text(row, other) } by {
+    tables.codes_compare_by_text(table, row, other)
+  }
+
+  if finding.rule is :dependency(from, target) { voting.winner_decides(from.vote_on(target), row) }
 }
 
 pub spec fn Finding.lists(self, row: Int) -> Bool {
   any exception in @exceptions { exception.row == row }
-}
-
-// Whether the exceptions are rows of the table, in order, and none is listed twice.
-pub spec fn Finding.is_in_order(self) -> Bool {
-  every j in 0..@exceptions.size {
-    @exceptions[j].row < @rule.table().row_count
-      and every i in 0..j { @exceptions[i].row < @exceptions[j].row }
-  }
 }
 
 pub data Bounds { max_columns: Size = 3, max_exceptions: Size = 0 }

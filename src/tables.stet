@@ -69,6 +69,24 @@ pub spec fn Table.agree(self, columns: [Size], a: Int, b: Int) -> Bool {
   every column in columns { @code(column, a) == @code(column, b) }
 }
 
+// Whether these rows have the same code in just those columns where they have the same text.
+pub spec fn Table.compares_by_text(self, a: Int, b: Int) -> Bool {
+  every column: Size {
+    (@text(column, a) == @text(column, b)) == (@code(column, a) == @code(column, b))
+  }
+}
+
+pub proof fn codes_compare_by_text(table: Table, a: Int, b: Int) {
+  require 0 <= a < table.row_count, 0 <= b < table.row_count
+  claim table.compares_by_text(a, b)
+
+  prove every at, column in table.columns {
+    (table.text(at, a) == table.text(at, b)) == (table.code(at, a) == table.code(at, b))
+  } by {
+    codes_stand_for_cells(column, a, b)
+  }
+}
+
 pub fn Table.id(self) -> Text { "{@name}@{@version}" }
 
 pub fn Table.cells(self, row: Int) -> List<Text> { @columns.map(column => column.cell(row)) }
