@@ -44,7 +44,7 @@ pub fn Cache.visit_tables(edit self, edit visitor: Visitor) {
 }
 
 pub spec fn GroupingId.names(self, grouping: Grouping) -> Bool {
-  grouping.table.id() == @table and grouping.columns == @columns
+  grouping.table.identity() == @table.bytes and grouping.columns == @columns
 }
 
 pub fn Job.id(self) -> GroupingId {

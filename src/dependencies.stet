@@ -114,14 +114,35 @@ pub fn finding(grouping: Grouping, target: Size) -> Finding {
   claim every exception in result.exceptions { clashes(grouping, target, exception) }
   claim every row in 0..table.row_count { result.lists(row) == vote.is_outvoted(row) }
 
+  proof voting.the_rest_agree(vote)
+  Finding(:dependency(rules.columns_of(grouping), target), outvoted_rows(grouping, target))
+}
+
+fn outvoted_rows(grouping: Grouping, target: Size) -> List<Exception> {
+  require target < grouping.table.columns.size
+  spec vote = vote_on(grouping, target)
+  claim every exception in result {
+    vote.has(exception.row) and clashes(grouping, target, exception)
+  }
+
+  claim every j in 0..result.size, i in 0..j { result[i].row < result[j].row }
+  claim every row in 0..vote.table.row_count {
+    if vote.is_outvoted(row) {
+      any exception in result { exception.row == row }
+    }
+  }
+
   codes = grouping.table.columns[target].codes
-  rule: rules.Rule = :dependency(rules.columns_of(grouping), target)
-  if is_exact(grouping.repeats, codes) { return Finding(rule, []) }
+  if is_exact(grouping.repeats, codes) { return [] }
 
   firsts = grouping.firsts()
   winners = most_common(grouping, target)
   prove every a in 0..firsts.size, b in 0..firsts.size {
-    if table.agree(grouping.columns, a, b) { firsts[a] == firsts[b] }
+    if vote.are_together(a, b) { firsts[a] == firsts[b] }
+  }
+
+  prove every row, first in firsts { winners.has(first) or vote.is_winner(first, row) } by {
+    if not winners.has(first) { a_lone_row_wins(grouping, target, first, row) }
   }
 
   prove every row, first in firsts { vote.is_winner(winners.get(first)?.row else first, row) }
@@ -144,7 +165,13 @@ pub fn finding(grouping: Grouping, target: Size) -> Finding {
     }
   }
 
-  Finding(rule, exceptions)
+  exceptions
+}
+
+proof fn a_lone_row_wins(grouping: Grouping, target: Int, first: Int, row: Int) {
+  require vote_on(grouping, target).has(first), grouping.is_first(first, row)
+  require every repeat in grouping.repeats { repeat.first != first }
+  claim vote_on(grouping, target).is_winner(first, row)
 }
 
 // How many rows of a group have the value that `row` has.

@@ -1,6 +1,7 @@
 // A page shows some of a finding's exceptions, with their rows' cells.
 import json { Json }
-import ./rules { Finding }
+import ./rules { Exception, Finding }
+import ./tables { Table }
 
 pub const max_page_rows = 1000
 const max_page_bytes = 1 << 20
@@ -16,11 +17,24 @@ pub data Page { total: Int, rows: List<ShownException>, next: Int? }
 
 pub Page is Json
 
+pub spec fn ShownException.shows(self, table: Table, exception: Exception) -> Bool {
+  @row == exception.row + 1
+    and table.has_cells(exception.row, @cells)
+    and if exception.clashes_with is some(other) {
+      @clashes_with is some(shown)
+        and shown.row == other + 1
+        and table.has_cells(other, shown.cells)
+    } else {
+      @clashes_with is none
+    }
+}
+
 // A page of very long rows stops short of `limit`, but always has one row if any is left.
 pub fn page(finding: Finding, offset: Size, limit: Limit) -> Page {
   claim result.total == finding.exceptions.size
   claim every at, shown in result.rows {
-    offset + at < result.total and shown.row == finding.exceptions[offset + at].row + 1
+    offset + at < result.total
+      and shown.shows(finding.rule.table().value, finding.exceptions[offset + at])
   }
 
   claim if offset < result.total { 1 <= result.rows.size <= limit }

@@ -1,6 +1,5 @@
 import ./groupings
 import ./keys
-import ./tables
 
 test "a page of long rows stops early, and says where to go on" {
   table = Frozen.of(tables.parse("t", "a\n" + "{"x".repeat(300_000)}\n".repeat(4)))

@@ -31,7 +31,7 @@ fn leave(id: GroupingId, ticket: Ticket) {
 // caller's for as long as it likes, even if the cache evicts it.
 pub fn grouping(table: Frozen<Table>, columns: [Size]) -> Frozen<Grouping> {
   claim if succeeds {
-    result.table.id() == table.id() and result.columns == columns
+    result.table.identity() == table.identity() and result.columns == columns
   }
 
   if tasks.is_canceled() { fail Canceled {} }

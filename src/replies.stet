@@ -63,7 +63,24 @@ pub fn table_info(table: Table) -> TableInfo {
   TableInfo { name: table.name, rows: table.row_count, columns: table.columns.map(it => it.name) }
 }
 
+spec fn Evidence.is_true_of(self, finding: Finding) -> Bool {
+  count = finding.rule.exception_count()
+  @exact == (count == 0)
+    and @exceptions == count
+    and min(count, 1) <= @sample.size <= min(count, 3)
+    and every at, shown in @sample {
+      shown.shows(finding.rule.table().value, finding.exceptions[at])
+    }
+}
+
+spec fn is_named(set: Columns, table: Str, names: [Text]) -> Bool {
+  table == set.table.name
+    and names.size == set.columns.size
+    and every at, name in names { set.table.columns.get(set.columns[at])?.name == name }
+}
+
 fn evidence_of(finding: Finding) -> Evidence {
+  claim result.is_true_of(finding)
   claim result.exact == finding.exceptions.is_empty()
   claim result.exceptions == finding.exceptions.size
 
@@ -76,6 +93,27 @@ fn evidence_of(finding: Finding) -> Evidence {
 }
 
 pub fn finding(finding: Finding) -> Reply {
+  claim if finding.rule is :key(key) {
+    result is :key(said)
+      and is_named(key, said.table, said.columns)
+      and said.evidence.value.is_true_of(finding)
+  }
+
+  claim if finding.rule is :dependency(from, target) {
+    result is :dependency(said)
+      and is_named(from, said.table, said.columns)
+      and from.table.columns.get(target)?.name == said.determines
+      and said.evidence.value.is_true_of(finding)
+  }
+
+  claim if finding.rule is :link(from, to) {
+    result is :link(said)
+      and is_named(from, said.table, said.columns)
+      and is_named(to, said.to_table, said.to_columns)
+      and said.blank_rows == finding.rule.blank_count()
+      and said.evidence.value.is_true_of(finding)
+  }
+
   evidence = Flat(evidence_of(finding))
   match finding.rule {
     :key(key) => :key(KeyFound { table: key.table.name, columns: names_of(key), evidence })

@@ -19,6 +19,19 @@ pub fn Rule.table(self) -> Frozen<Table> {
   }
 }
 
+spec fn Columns.is_same(self, other: Columns) -> Bool {
+  @table.identity() == other.table.identity() and @columns == other.columns
+}
+
+pub spec fn Rule.is_same(self, other: Rule) -> Bool {
+  match self {
+    :key(key) => other is :key(its_key) and key.is_same(its_key)
+    :dependency(from, target) =>
+      other is :dependency(its_from, its_target) and from.is_same(its_from) and target == its_target
+    :link(_, _) => identical(self, other)
+  }
+}
+
 // A row that spoils a rule, and the row that it can't stand beside. A link's has no such row.
 pub data Exception { row: Row, clashes_with: Row? }
 
@@ -56,6 +69,7 @@ pub spec fn Rule.explains(self, exception: Exception) -> Bool {
 
 // Whether these are the rule's exceptions: all of them, in order, each once, and no others.
 pub spec fn Rule.has_exceptions(self, exceptions: [Exception]) -> Bool {
+  opaque
   (every exception in exceptions {
     exception.row < @table().row_count and @is_spoiled_by(exception.row) and @explains(exception)
   })

@@ -51,6 +51,12 @@ fn wait_for_cancel(id: CallId) {
 }
 
 fn run(id: CallId, task: Task) -> Reply {
+  claim before pages.page(finding, start, most) {
+    if task is :page(rule, offset, limit) {
+      finding.rule.is_same(rule) and start == offset and most == limit
+    }
+  }
+
   match task {
     :keys(table, bounds) => keys.search(table, bounds, event => report(id, event))
     :dependencies(table, bounds) => dependencies.search(table, bounds, event => report(id, event))
@@ -68,19 +74,19 @@ fn run(id: CallId, task: Task) -> Reply {
 // Finds all of a rule's exceptions again, from the same grouping as its search if that's still
 // kept.
 fn check(rule: Rule) -> Finding {
-  finding = match rule {
+  claim if succeeds { result.rule.is_same(rule) }
+
+  match rule {
     :key(key) => {
       grouping = pool.grouping(key.table, key.columns)
-      cores.compute(() => keys.finding(grouping.value))
+      cores.compute(() => keys.finding(grouping.value)) else fail Canceled {}
     }
     :dependency(from, target) => {
       grouping = pool.grouping(from.table, from.columns)
-      cores.compute(() => dependencies.finding(grouping.value, target))
+      cores.compute(() => dependencies.finding(grouping.value, target)) else fail Canceled {}
     }
-    :link(from, to) => cores.compute(() => links.finding(from, to))
+    :link(from, to) => cores.compute(() => links.finding(from, to)) else fail Canceled {}
   }
-
-  finding else fail Canceled {}
 }
 
 fn wait_for_room(id: CallId) {

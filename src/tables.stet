@@ -87,9 +87,24 @@ pub proof fn codes_compare_by_text(table: Table, a: Int, b: Int) {
   }
 }
 
-pub fn Table.id(self) -> Text { "{@name}@{@version}" }
+// Proofs follow a table through the cache by this. That no two tables share it rests on the hash.
+pub spec fn Table.identity(self) -> [u8] { @name.bytes + ['@'] + @version.bytes }
 
-pub fn Table.cells(self, row: Int) -> List<Text> { @columns.map(column => column.cell(row)) }
+pub fn Table.id(self) -> Text {
+  claim result.bytes == @identity()
+
+  "{@name}@{@version}"
+}
+
+pub spec fn Table.has_cells(self, row: Int, cells: [Text]) -> Bool {
+  cells.size == @columns.size and every column, cell in cells { cell == @text(column, row) }
+}
+
+pub fn Table.cells(self, row: Int) -> List<Text> {
+  claim @has_cells(row, result)
+
+  @columns.map(column => column.cell(row))
+}
 
 // Reads CSV whose first row names the columns.
 pub fn parse(name: Str, upload: [u8]) -> Table {

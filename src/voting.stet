@@ -177,3 +177,13 @@ pub proof fn alike_rows_have_one_support(vote: Vote, a: Int, b: Int) {
   unfold vote.support(a)
   unfold vote.support(b)
 }
+
+pub proof fn the_rest_agree(vote: Vote) {
+  claim every a in 0..vote.table.row_count, b in 0..vote.table.row_count {
+    if vote.are_together(a, b) and not vote.is_outvoted(a) and not vote.is_outvoted(b) {
+      vote.choice(a) == vote.choice(b)
+    }
+  } by {
+    winner_decides(vote, a)
+  }
+}
