@@ -4,7 +4,7 @@
 import bitset { BitSet }
 import ./counting
 import ./groupings { Grouping, Repeat }
-import ./levels { Event, OpenSet, Verdict }
+import ./levels { Event, Trial, Verdict }
 import ./rules { Bounds, Exception, Finding }
 import ./tables { Row, Table }
 import ./voting { Vote }
@@ -19,19 +19,16 @@ pub fn search<E>(table: Frozen<Table>, bounds: Bounds, report: fn(Event) fails E
   levels.walk<Targets>(
     table,
     bounds.max_columns,
-    (grouping, subsets) => judge(grouping, subsets, bounds.max_exceptions),
+    trial => judge(trial, bounds.max_exceptions),
     report,
   )
 }
 
-fn judge(
-  grouping: Grouping,
-  subsets: [OpenSet<Targets>],
-  max_exceptions: Size,
-) -> Verdict<Targets> {
+fn judge(trial: Trial<Targets>, max_exceptions: Size) -> Verdict<Targets> {
+  grouping = trial.grouping.value
   others = BitSet.of(grouping.columns).complement(grouping.table.columns.size)
   var targets = Targets { exactly: others, nearly: others }
-  for subset in subsets {
+  for subset in trial.subsets {
     targets.exactly.retain_all(subset.notes.exactly)
     targets.nearly.retain_all(subset.notes.nearly)
   }

@@ -1,6 +1,7 @@
 // A grouping puts together the rows that agree on some columns. Keys and dependencies are read off
 // it, and a larger set's grouping is made by splitting the groups of a smaller one.
 import ./tables { Row, Table }
+import ./counting
 
 // A row that agrees with an earlier one. `first` is the earliest, and so stands for their group.
 pub data Repeat { row: Row, first: Row }
@@ -39,6 +40,24 @@ pub type Grouping {
 
 pub spec fn Grouping.is_first(self, first: Int, row: Int) -> Bool {
   is_first_of(@table.value, @columns, first, row)
+}
+
+// How many rows repeat an earlier one.
+pub spec fn repeat_count(table: Table, columns: [Size]) -> Int {
+  range_list(0, table.row_count)
+    .count(row => any earlier in 0..row { table.agree(columns, earlier, row) })
+}
+
+pub proof fn repeats_are_counted(grouping: Grouping) {
+  claim grouping.repeats.size == repeat_count(grouping.table.value, grouping.columns)
+
+  counting.count_listed(
+    grouping.repeats,
+    repeat => repeat.row,
+    _ => true,
+    row => any earlier in 0..row { grouping.table.agree(grouping.columns, earlier, row) },
+    grouping.table.row_count,
+  )
 }
 
 // With no columns to tell them apart, all rows are in one group.

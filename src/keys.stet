@@ -1,7 +1,7 @@
 // Finds the sets of columns that identify a row. A key's exceptions are the rows that repeat an
 // earlier one, which are the fewest that could be removed to make it exact.
 import ./groupings { Grouping, Repeat }
-import ./levels { Event, OpenSet, Verdict }
+import ./levels { Event, OpenSet, Trial, Verdict }
 import ./rules { Bounds, Exception, Finding }
 import ./tables { Table }
 
@@ -12,7 +12,7 @@ pub fn search<E>(table: Frozen<Table>, bounds: Bounds, report: fn(Event) fails E
   levels.walk<NoNotes>(
     table,
     bounds.max_columns,
-    (grouping, subsets) => judge(grouping, subsets, bounds.max_exceptions),
+    trial => judge(trial, bounds.max_exceptions),
     report,
   )
 }
@@ -67,30 +67,42 @@ pub fn finding(grouping: Grouping) -> Finding {
   Finding(:key(rules.columns_of(grouping)), exceptions)
 }
 
+// Whether the key is within the bound, and wouldn't be without any one of its columns. For an exact
+// key, the bound is no exceptions.
+spec fn is_minimal(table: Table, columns: [Size], max_exceptions: Int) -> Bool {
+  count = groupings.repeat_count(table, columns)
+  allowed = if count == 0 { 0 } else { max_exceptions }
+  count <= allowed
+    and every at in 0..columns.size { groupings.repeat_count(table, columns.without(at)) > allowed }
+}
+
 // An open set is never an exact key, so an exact key that gets here needs all of its columns. It's
 // reported even if it contains a near key, so that allowing exceptions hides no exact rule.
-fn judge(
-  grouping: Grouping,
-  subsets: [OpenSet<NoNotes>],
-  max_exceptions: Size,
-) -> Verdict<NoNotes> {
-  spec table = grouping.table.value
+fn judge(trial: Trial<NoNotes>, max_exceptions: Size) -> Verdict<NoNotes> {
+  spec table = trial.grouping.table.value
+  claim if trial.has_one_table() {
+    result.findings.size == Int(is_minimal(table, trial.grouping.columns, max_exceptions))
+  }
+
   claim every found in result.findings {
     found.rule is :key(key)
-      and key.columns == grouping.columns
+      and identical(key.table, trial.grouping.table)
+      and key.columns == trial.grouping.columns
       and if found.exceptions.is_empty() {
         is_key(table, key.columns)
           and every column in key.columns { is_needed(table, key.columns, column) }
       }
   }
 
+  grouping = trial.grouping.value
+  proof groupings.repeats_are_counted(grouping)
   is_exact = grouping.repeats.is_empty()
   if is_exact {
-    check_needs_all(grouping.table.value, grouping.columns, subsets)
+    check_needs_all(grouping.table.value, grouping.columns, trial.subsets)
   }
 
   is_near = grouping.repeats.size <= max_exceptions
-    and subsets.all(subset => subset.repeat_count > max_exceptions)
+    and trial.subsets.all(subset => subset.repeat_count > max_exceptions)
   Verdict {
     findings: if is_exact or is_near { [finding(grouping)] } else { [] },
     notes: NoNotes {},

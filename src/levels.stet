@@ -5,7 +5,7 @@ import tasks
 import ./groupings { Grouping, Repeat }
 import ./pool { Canceled }
 import ./refusal { refusal }
-import ./rules { Finding }
+import ./rules { Columns, Finding }
 import ./tables { Table }
 
 const default_max_open_sets = 500_000
@@ -15,45 +15,78 @@ const default_max_open_sets = 500_000
 const batch_size = 16
 
 // What's remembered of a set whose supersets may still give a rule.
-pub data OpenSet<T> { repeat_count: Size, first_repeat: Repeat, notes: T }
+pub type OpenSet<T> {
+  pub readonly set: ProofOnly<Columns>,
+  pub readonly repeat_count: Size,
+  pub readonly first_repeat: Repeat,
+  pub readonly notes: T,
+}
+  claim 0 < @repeat_count
+    and @repeat_count == groupings.repeat_count(@set.table.value, @set.columns)
+
+spec fn OpenSet.is_of(self, table: Table, columns: [Size]) -> Bool {
+  @set.table.identity() == table.identity() and @set.columns == columns
+}
+
+// Whether `subsets[i]` is this set without `columns[i]`.
+spec fn are_subsets<T>(table: Table, columns: [Size], subsets: [OpenSet<T>]) -> Bool {
+  subsets.size == columns.size
+    and every at, subset in subsets { subset.is_of(table, columns.without(at)) }
+}
 
 // With no notes, the set's supersets have nothing left to show.
 pub data Verdict<T> { findings: List<Finding>, notes: T? }
 
 pub type Event = found(Finding) | finished_level(Size)
 
-// `subsets[i]` is this set without `columns[i]`.
-data Candidate<T> { columns: List<Size>, subsets: List<OpenSet<T>> }
+type Candidate<T> { table: Frozen<Table>, columns: List<Size>, subsets: List<OpenSet<T>> }
+  claim are_subsets(@table.value, @columns, @subsets)
+
+// What a search is given to judge one set by.
+pub type Trial<T> { pub readonly grouping: Frozen<Grouping>, pub readonly subsets: [OpenSet<T>] }
+  claim are_subsets(@grouping.table.value, @grouping.columns, @subsets)
+
+// A trial's tables are proved to have one name and hash, so only a collision could make this false.
+pub spec fn Trial.has_one_table(self) -> Bool {
+  every subset in @subsets { identical(subset.set.table, @grouping.table) }
+}
 
 // Calls `judge` with the grouping and the subsets of each set that could give a rule with no
 // unnecessary column, and reports what it finds.
 pub fn walk<T: Copy + Owned, E>(
   table: Frozen<Table>,
   max_columns: Size,
-  judge: pure fn(Grouping, [OpenSet<T>]) -> Verdict<T>,
+  judge: pure fn(Trial<T>) -> Verdict<T>,
   report: fn(Event) fails E,
   max_open_sets: Size = default_max_open_sets,
 ) {
   var below = Map<List<Size>, OpenSet<T>>()
   for size in 0..=max_columns {
+    invariant every columns, set in below { set.is_of(table.value, columns) }
+
     var level = Map<List<Size>, OpenSet<T>>(), next_base = 0
     var batch: List<Candidate<T>> = if size == 0 {
-      [Candidate { columns: [], subsets: [] }]
+      [Candidate { table, columns: [], subsets: [] }]
     } else {
       []
     }
 
     while next_base < below.size or not batch.is_empty() {
+      invariant every columns, set in level { set.is_of(table.value, columns) }
+      invariant every it in batch { identical(it.table, table) }
+
       if not tasks.yield_now() { fail Canceled {} }
       if next_base < below.size and batch.size < batch_size {
-        batch.append(extensions(below, below.key_at(next_base), table.columns.size))
+        batch.append(extensions(below, below.key_at(next_base), table))
         next_base += 1
         continue
       }
 
       later = batch.split_off(min(batch.size, batch_size))
-      visits = tasks.map(batch, candidate => visit(table, candidate, judge))
+      visits = tasks.map(batch, candidate => visit(candidate, judge))
       for at, (findings, open) in visits {
+        invariant every columns, set in level { set.is_of(table.value, columns) }
+
         for finding in findings { report(:found(finding)) }
         if size < max_columns and open is some(set) { level.put(batch[at].columns, set) }
       }
@@ -75,39 +108,54 @@ pub fn walk<T: Copy + Owned, E>(
 fn extensions<T: Copy>(
   below: Map<List<Size>, OpenSet<T>>,
   base: [Size],
-  width: Size,
+  table: Frozen<Table>,
 ) -> List<Candidate<T>> {
+  proved require every columns, set in below { set.is_of(table.value, columns) }
+  claim every it in result { identical(it.table, table) }
+
   var found = List<Candidate<T>>()
   start = if base.last() is some(last) { last + 1 } else { 0 }
-  for column in start..width {
+  for column in start..table.columns.size {
+    invariant every it in found { identical(it.table, table) }
+
     columns: List<Size> = base + [column]
     var subsets = List<OpenSet<T>>()
     for at in 0..columns.size {
+      invariant subsets.size == at
+      invariant every i, subset in subsets { subset.is_of(table.value, columns.without(i)) }
+
       subsets.push(below.get(columns[..at] + columns[at + 1..]) else break)
     }
 
-    if subsets.size == columns.size { found.push(Candidate { columns, subsets }) }
+    if subsets.size == columns.size { found.push(Candidate { table, columns, subsets }) }
   }
 
   found
 }
 
 fn visit<T: Copy + Owned>(
-  table: Frozen<Table>,
   candidate: Candidate<T>,
-  judge: pure fn(Grouping, [OpenSet<T>]) -> Verdict<T>,
+  judge: pure fn(Trial<T>) -> Verdict<T>,
 ) -> (List<Finding>, OpenSet<T>?) {
-  grouping = pool.grouping(table, candidate.columns)
+  claim if succeeds and result.1 is some(open) {
+    open.is_of(candidate.table.value, candidate.columns)
+  }
+
+  grouping = pool.grouping(candidate.table, candidate.columns)
   repeat_count = grouping.repeats.size
 
   // A column that splits no group is unnecessary, here and in every larger set.
   if candidate.subsets.any(subset => subset.repeat_count == repeat_count) { return ([], none) }
 
-  verdict = cores.compute(() => judge(grouping.value, candidate.subsets)) else fail Canceled {}
+  trial = Trial { grouping, subsets: candidate.subsets }
+  verdict = cores.compute(() => judge(trial)) else fail Canceled {}
 
   // If no row repeats, no further column could split a group.
   if verdict.notes is some(notes) and grouping.repeats.first() is some(first_repeat) {
-    (verdict.findings, OpenSet { repeat_count, first_repeat, notes })
+    proof groupings.repeats_are_counted(grouping.value)
+    set: ProofOnly<Columns> =
+      proof_only(Columns { table: grouping.table, columns: grouping.columns })
+    (verdict.findings, OpenSet { set, repeat_count, first_repeat, notes })
   } else {
     (verdict.findings, none)
   }

@@ -14,7 +14,7 @@ fn walk_marked_rows(max_columns: Size, max_open_sets: Size, edit finished: List<
     () => walk<Bool>(
       table,
       max_columns,
-      (_, _) => Verdict { findings: [], notes: true },
+      _ => Verdict { findings: [], notes: true },
       event => if event is :finished_level(size) { finished.push(size) },
       max_open_sets,
     ),

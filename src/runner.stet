@@ -6,7 +6,7 @@ import ./calls { CallId, Task }
 import ./dependencies
 import ./keys
 import ./links
-import ./pages
+import ./pages { Limit, Page }
 import ./levels { Event }
 import ./pool { Canceled }
 import ./refusal { Refusal, refusal }
@@ -51,24 +51,24 @@ fn wait_for_cancel(id: CallId) {
 }
 
 fn run(id: CallId, task: Task) -> Reply {
-  claim before pages.page(finding, start, most) {
-    if task is :page(rule, offset, limit) {
-      finding.rule.is_same(rule) and start == offset and most == limit
-    }
-  }
-
   match task {
     :keys(table, bounds) => keys.search(table, bounds, event => report(id, event))
     :dependencies(table, bounds) => dependencies.search(table, bounds, event => report(id, event))
     :links(from, to, bounds) => links.search(from, to, bounds, event => report(id, event))
-    :page(rule, offset, limit) => {
-      finding = check(rule)
-      wait_for_room(id)
-      return :page(pages.page(finding, offset, limit))
-    }
+    :page(rule, offset, limit) => return :page(page(id, rule, offset, limit))
   }
 
   :done
+}
+
+fn page(id: CallId, rule: Rule, offset: Size, limit: Limit) -> Page {
+  claim before pages.page(finding, start, most) {
+    finding.rule.is_same(rule) and start == offset and most == limit
+  }
+
+  finding = check(rule)
+  wait_for_room(id)
+  pages.page(finding, offset, limit)
 }
 
 // Finds all of a rule's exceptions again, from the same grouping as its search if that's still
