@@ -69,3 +69,29 @@ pub proof fn count_grows(row_counts: fn(Int) -> Bool, row: Int, end: Int) {
 
   if row < end - 1 { count_grows(row_counts, row, end - 1) }
 }
+
+// A list of different rows has no more that count than the table does.
+pub proof fn count_distinct(listed: [Int], row_counts: fn(Int) -> Bool, end: Int) {
+  require listed.all_distinct(row => row)
+  decreases end
+  claim listed.count(row => 0 <= row < end and row_counts(row))
+    <= range_list(0, end).count(row_counts)
+
+  if end > 0 {
+    count_distinct(listed, row_counts, end - 1)
+    if listed.find_where(row => row == end - 1) is some(at) {
+      count_differs_at(
+        listed,
+        at,
+        row => 0 <= row < end and row_counts(row),
+        row => 0 <= row < end - 1 and row_counts(row),
+      )
+    } else {
+      count_same(
+        listed,
+        row => 0 <= row < end and row_counts(row),
+        row => 0 <= row < end - 1 and row_counts(row),
+      )
+    }
+  }
+}

@@ -47,32 +47,73 @@ fn judge(trial: Trial<Targets>, max_exceptions: Size) -> Verdict<Targets> {
 
 // Returns none if the rule has more exceptions than are allowed.
 fn finding_within(grouping: Grouping, target: Size, allowed: Size) -> Finding? {
-  codes = grouping.table.columns[target].codes
-  if has_more_clashes_than(grouping.repeats, codes, allowed) { return none }
+  spec count = vote_on(grouping, target).outvoted_count()
+  claim (result is none) == (count > allowed)
+  claim if result is some(found) {
+    is_about(found, grouping, target) and found.exceptions.size == count
+  }
+
+  if has_more_clashes_than(grouping, target, allowed) { return none }
   found = finding(grouping, target)
   if found.exceptions.size <= allowed { found } else { none }
 }
 
+spec fn is_about(found: Finding, grouping: Grouping, target: Int) -> Bool {
+  found.rule is :dependency(from, column)
+    and identical(from.table, grouping.table)
+    and from.columns == grouping.columns
+    and column == target
+}
+
 // Pairs off rows that are in one group and differ. One row of each pair has to be an exception, so
 // this rules out most candidates in their first few rows.
-fn has_more_clashes_than(repeats: [Repeat], codes: [u32], allowed: Size) -> Bool {
-  if is_exact(repeats, codes) { return false }
+fn has_more_clashes_than(grouping: Grouping, target: Size, allowed: Size) -> Bool {
+  spec vote = vote_on(grouping, target)
+  claim if result { vote.outvoted_count() > allowed }
+
+  codes = grouping.table.columns[target].codes
+  if is_exact(grouping.repeats, codes) { return false }
 
   // Each group's rows that aren't in a pair yet all have the same code.
   var unpaired = Map<Row, Votes>(), pairs = 0
-  for repeat in repeats {
+  spec var seen: List<Int> = []
+  for at, repeat in grouping.repeats {
+    invariant seen.all_distinct(row => row)
+    invariant every row in seen {
+      vote.has(row)
+        and row < grouping.row_at(at)
+        and (unpaired.has(u32(row)) or not grouping.is_first(row, row))
+    }
+
+    invariant every first, votes in unpaired {
+      votes.count >= 0 and vote.has(votes.row) and vote.are_together(first, votes.row)
+    }
+
+    invariant pairs + outvoted_among(vote, unpaired) <= seen.count(row => vote.is_outvoted(row))
+
+    spec seen = if unpaired.has(repeat.first) { seen } else { seen + [repeat.first] }
+    spec seen = seen + [repeat.row]
+    proof voting.no_more_are_outvoted(vote, seen)
     edit votes = unpaired.get_or_insert(repeat.first, Votes { row: repeat.first, count: 1 })
     if votes.count == 0 { votes.row = repeat.row }
+    proof voting.compare_rows(vote, votes.row, repeat.row)
     if codes[votes.row] == codes[repeat.row] {
       votes.count += 1
     } else {
       votes.count -= 1
       pairs += 1
+      prove pairs + outvoted_among(vote, unpaired) <= seen.count(row => vote.is_outvoted(row))
       if pairs > allowed { return true }
     }
   }
 
   false
+}
+
+spec fn outvoted_among(vote: Vote, unpaired: Map<Row, Votes>) -> Int {
+  claim result >= 0
+
+  unpaired.values().sum(votes => if vote.is_outvoted(votes.row) { max(votes.count, 0) } else { 0 })
 }
 
 fn is_exact(repeats: [Repeat], codes: [u32]) -> Bool {
@@ -96,10 +137,7 @@ pub fn finding(grouping: Grouping, target: Size) -> Finding {
   require target < grouping.table.columns.size
   spec table = grouping.table.value
   spec vote = vote_on(grouping, target)
-  claim result.rule is :dependency(from, column)
-    and identical(from.table, grouping.table)
-    and from.columns == grouping.columns
-    and column == target
+  claim is_about(result, grouping, target)
 
   // The rule holds of all the rows that aren't listed, and so of every row if it's called exact.
   claim every a in 0..table.row_count, b in 0..table.row_count {

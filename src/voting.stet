@@ -187,3 +187,22 @@ pub proof fn the_rest_agree(vote: Vote) {
     winner_decides(vote, a)
   }
 }
+
+// Two rows of a group win or lose together if they have one value. Otherwise at least one loses.
+pub proof fn compare_rows(vote: Vote, a: Int, b: Int) {
+  require vote.has(a), vote.has(b), vote.are_together(a, b)
+  claim if vote.choice(a) == vote.choice(b) {
+    vote.is_outvoted(a) == vote.is_outvoted(b)
+  } else {
+    vote.is_outvoted(a) or vote.is_outvoted(b)
+  }
+
+  winner_decides(vote, a)
+}
+
+pub proof fn no_more_are_outvoted(vote: Vote, rows: [Int]) {
+  require rows.all_distinct(row => row), every row in rows { vote.has(row) }
+  claim rows.count(row => vote.is_outvoted(row)) <= vote.outvoted_count()
+
+  counting.count_distinct(rows, row => vote.is_outvoted(row), vote.table.row_count)
+}
