@@ -1,20 +1,19 @@
 // Finds the sets of columns that identify a row. A key's exceptions are the rows that repeat an
 // earlier one, which are the fewest that could be removed to make it exact.
 import ./groupings { Grouping, Repeat }
-import ./levels { Event, OpenSet, Trial, Verdict }
-import ./rules { Bounds, Exception, Finding }
+import ./levels { Event, Notes, OpenSet, Trial, Verdict }
+import ./rules { Bounds, Columns, Exception, Finding }
 import ./tables { Table }
 
 // All that this search needs to know of a set is how many repeats it has.
-data NoNotes {}
+pub data NoNotes {}
+
+pub NoNotes is Notes {
+  spec fn is_true_of(self, _set: Columns, _max_exceptions: Int) -> Bool { true }
+}
 
 pub fn search<E>(table: Frozen<Table>, bounds: Bounds, report: fn(Event) fails E) {
-  levels.walk<NoNotes>(
-    table,
-    bounds.max_columns,
-    trial => judge(trial, bounds.max_exceptions),
-    report,
-  )
+  levels.walk<NoNotes>(table, bounds, judge, report)
 }
 
 // Whether no two rows agree on these columns.
@@ -78,10 +77,10 @@ spec fn is_minimal(table: Table, columns: [Size], max_exceptions: Int) -> Bool {
 
 // An open set is never an exact key, so an exact key that gets here needs all of its columns. It's
 // reported even if it contains a near key, so that allowing exceptions hides no exact rule.
-fn judge(trial: Trial<NoNotes>, max_exceptions: Size) -> Verdict<NoNotes> {
+fn judge(trial: Trial<NoNotes>) -> Verdict<NoNotes> {
   spec table = trial.grouping.table.value
   claim if trial.has_one_table() {
-    result.findings.size == Int(is_minimal(table, trial.grouping.columns, max_exceptions))
+    result.findings.size == Int(is_minimal(table, trial.grouping.columns, trial.max_exceptions))
   }
 
   claim every found in result.findings {
@@ -101,8 +100,8 @@ fn judge(trial: Trial<NoNotes>, max_exceptions: Size) -> Verdict<NoNotes> {
     check_needs_all(grouping.table.value, grouping.columns, trial.subsets)
   }
 
-  is_near = grouping.repeats.size <= max_exceptions
-    and trial.subsets.all(subset => subset.repeat_count > max_exceptions)
+  is_near = grouping.repeats.size <= trial.max_exceptions
+    and trial.subsets.all(subset => subset.repeat_count > trial.max_exceptions)
   Verdict {
     findings: if is_exact or is_near { [finding(grouping)] } else { [] },
     notes: NoNotes {},

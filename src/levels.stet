@@ -5,7 +5,7 @@ import tasks
 import ./groupings { Grouping, Repeat }
 import ./pool { Canceled }
 import ./refusal { refusal }
-import ./rules { Columns, Finding }
+import ./rules { Bounds, Columns, Finding }
 import ./tables { Table }
 
 const default_max_open_sets = 500_000
@@ -14,8 +14,13 @@ const default_max_open_sets = 500_000
 // its findings in order.
 const batch_size = 16
 
+// What one kind of search remembers of a set.
+pub trait Notes {
+  spec is_true_of(self, set: Columns, max_exceptions: Int) -> Bool
+}
+
 // What's remembered of a set whose supersets may still give a rule.
-pub type OpenSet<T> {
+pub type OpenSet<T: Notes> {
   pub readonly set: ProofOnly<Columns>,
   pub readonly repeat_count: Size,
   pub readonly first_repeat: Repeat,
@@ -24,14 +29,19 @@ pub type OpenSet<T> {
   claim 0 < @repeat_count
     and @repeat_count == groupings.repeat_count(@set.table.value, @set.columns)
 
-spec fn OpenSet.is_of(self, table: Table, columns: [Size]) -> Bool {
-  @set.table.identity() == table.identity() and @set.columns == columns
+// What stays the same throughout a walk.
+data Scope { table: Frozen<Table>, max_exceptions: Size }
+
+spec fn OpenSet.is_of(self, scope: Scope, columns: [Size]) -> Bool {
+  @set.table.identity() == scope.table.identity()
+    and @set.columns == columns
+    and @notes.is_true_of(@set, scope.max_exceptions)
 }
 
 // Whether `subsets[i]` is this set without `columns[i]`.
-spec fn are_subsets<T>(table: Table, columns: [Size], subsets: [OpenSet<T>]) -> Bool {
+spec fn are_subsets<T: Notes>(scope: Scope, columns: [Size], subsets: [OpenSet<T>]) -> Bool {
   subsets.size == columns.size
-    and every at, subset in subsets { subset.is_of(table, columns.without(at)) }
+    and every at, subset in subsets { subset.is_of(scope, columns.without(at)) }
 }
 
 // With no notes, the set's supersets have nothing left to show.
@@ -39,12 +49,20 @@ pub data Verdict<T> { findings: List<Finding>, notes: T? }
 
 pub type Event = found(Finding) | finished_level(Size)
 
-type Candidate<T> { table: Frozen<Table>, columns: List<Size>, subsets: List<OpenSet<T>> }
-  claim are_subsets(@table.value, @columns, @subsets)
+type Candidate<T: Notes> { scope: Scope, columns: List<Size>, subsets: List<OpenSet<T>> }
+  claim are_subsets(@scope, @columns, @subsets)
 
 // What a search is given to judge one set by.
-pub type Trial<T> { pub readonly grouping: Frozen<Grouping>, pub readonly subsets: [OpenSet<T>] }
-  claim are_subsets(@grouping.table.value, @grouping.columns, @subsets)
+pub type Trial<T: Notes> {
+  pub readonly grouping: Frozen<Grouping>,
+  pub readonly max_exceptions: Size,
+  pub readonly subsets: [OpenSet<T>],
+}
+  claim are_subsets(
+    Scope { table: @grouping.table, max_exceptions: @max_exceptions },
+    @grouping.columns,
+    @subsets,
+  )
 
 // A trial's tables are proved to have one name and hash, so only a collision could make this false.
 pub spec fn Trial.has_one_table(self) -> Bool {
@@ -53,31 +71,32 @@ pub spec fn Trial.has_one_table(self) -> Bool {
 
 // Calls `judge` with the grouping and the subsets of each set that could give a rule with no
 // unnecessary column, and reports what it finds.
-pub fn walk<T: Copy + Owned, E>(
+pub fn walk<T: Notes + Copy + Owned, E>(
   table: Frozen<Table>,
-  max_columns: Size,
+  bounds: Bounds,
   judge: pure fn(Trial<T>) -> Verdict<T>,
   report: fn(Event) fails E,
   max_open_sets: Size = default_max_open_sets,
 ) {
+  scope = Scope { table, max_exceptions: bounds.max_exceptions }
   var below = Map<List<Size>, OpenSet<T>>()
-  for size in 0..=max_columns {
-    invariant every columns, set in below { set.is_of(table.value, columns) }
+  for size in 0..=bounds.max_columns {
+    invariant every columns, set in below { set.is_of(scope, columns) }
 
     var level = Map<List<Size>, OpenSet<T>>(), next_base = 0
     var batch: List<Candidate<T>> = if size == 0 {
-      [Candidate { table, columns: [], subsets: [] }]
+      [Candidate { scope, columns: [], subsets: [] }]
     } else {
       []
     }
 
     while next_base < below.size or not batch.is_empty() {
-      invariant every columns, set in level { set.is_of(table.value, columns) }
-      invariant every it in batch { identical(it.table, table) }
+      invariant every columns, set in level { set.is_of(scope, columns) }
+      invariant every it in batch { identical(it.scope, scope) }
 
       if not tasks.yield_now() { fail Canceled {} }
       if next_base < below.size and batch.size < batch_size {
-        batch.append(extensions(below, below.key_at(next_base), table))
+        batch.append(extensions(below, below.key_at(next_base), scope))
         next_base += 1
         continue
       }
@@ -85,10 +104,10 @@ pub fn walk<T: Copy + Owned, E>(
       later = batch.split_off(min(batch.size, batch_size))
       visits = tasks.map(batch, candidate => visit(candidate, judge))
       for at, (findings, open) in visits {
-        invariant every columns, set in level { set.is_of(table.value, columns) }
+        invariant every columns, set in level { set.is_of(scope, columns) }
 
         for finding in findings { report(:found(finding)) }
-        if size < max_columns and open is some(set) { level.put(batch[at].columns, set) }
+        if size < bounds.max_columns and open is some(set) { level.put(batch[at].columns, set) }
       }
 
       if level.size > max_open_sets {
@@ -105,49 +124,52 @@ pub fn walk<T: Copy + Owned, E>(
 }
 
 // Returns the sets that add a later column to `base`, and whose subsets are all open.
-fn extensions<T: Copy>(
+fn extensions<T: Notes + Copy>(
   below: Map<List<Size>, OpenSet<T>>,
   base: [Size],
-  table: Frozen<Table>,
+  scope: Scope,
 ) -> List<Candidate<T>> {
-  proved require every columns, set in below { set.is_of(table.value, columns) }
-  claim every it in result { identical(it.table, table) }
+  proved require every columns, set in below { set.is_of(scope, columns) }
+  claim every it in result { identical(it.scope, scope) }
 
   var found = List<Candidate<T>>()
   start = if base.last() is some(last) { last + 1 } else { 0 }
-  for column in start..table.columns.size {
-    invariant every it in found { identical(it.table, table) }
+  for column in start..scope.table.columns.size {
+    invariant every it in found { identical(it.scope, scope) }
 
     columns: List<Size> = base + [column]
     var subsets = List<OpenSet<T>>()
     for at in 0..columns.size {
       invariant subsets.size == at
-      invariant every i, subset in subsets { subset.is_of(table.value, columns.without(i)) }
+      invariant every i, subset in subsets { subset.is_of(scope, columns.without(i)) }
 
       subsets.push(below.get(columns[..at] + columns[at + 1..]) else break)
     }
 
-    if subsets.size == columns.size { found.push(Candidate { table, columns, subsets }) }
+    if subsets.size == columns.size { found.push(Candidate { scope, columns, subsets }) }
   }
 
   found
 }
 
-fn visit<T: Copy + Owned>(
+fn visit<T: Notes + Copy + Owned>(
   candidate: Candidate<T>,
   judge: pure fn(Trial<T>) -> Verdict<T>,
 ) -> (List<Finding>, OpenSet<T>?) {
-  claim if succeeds and result.1 is some(open) {
-    open.is_of(candidate.table.value, candidate.columns)
-  }
+  claim if succeeds and result.1 is some(open) { open.is_of(candidate.scope, candidate.columns) }
 
-  grouping = pool.grouping(candidate.table, candidate.columns)
+  grouping = pool.grouping(candidate.scope.table, candidate.columns)
   repeat_count = grouping.repeats.size
 
   // A column that splits no group is unnecessary, here and in every larger set.
   if candidate.subsets.any(subset => subset.repeat_count == repeat_count) { return ([], none) }
 
-  trial = Trial { grouping, subsets: candidate.subsets }
+  trial = Trial {
+    grouping,
+    max_exceptions: candidate.scope.max_exceptions,
+    subsets: candidate.subsets,
+  }
+
   verdict = cores.compute(() => judge(trial)) else fail Canceled {}
 
   // If no row repeats, no further column could split a group.

@@ -1,3 +1,4 @@
+import ./keys { NoNotes }
 import ./pool { Groupings }
 import ./refusal { Refusal }
 
@@ -11,10 +12,10 @@ const marked_rows = "a,b,c,d\nx,,,\n,x,,\n,,x,\n,,,x\n,,,\n,,,\n"
 fn walk_marked_rows(max_columns: Size, max_open_sets: Size, edit finished: List<Size>) {
   table = Frozen.of(tables.parse("t", marked_rows))
   tasks.cancel_when(
-    () => walk<Bool>(
+    () => walk<NoNotes>(
       table,
-      max_columns,
-      _ => Verdict { findings: [], notes: true },
+      Bounds { max_columns },
+      _ => Verdict { findings: [], notes: NoNotes {} },
       event => if event is :finished_level(size) { finished.push(size) },
       max_open_sets,
     ),
