@@ -155,6 +155,14 @@ pub fn Cache.finish(edit self, made: Frozen<Grouping>) {
     if (old self).is_held(any_id, ticket) { @is_held(any_id, ticket) }
   }
 
+  claim every any_id: GroupingId, ticket: Ticket {
+    if any_id.names(made.value)
+        and (old self).is_held(any_id, ticket)
+        and (old self).work(any_id) is :running {
+      @work(any_id) is :ready(_)
+    }
+  }
+
   id = GroupingId { table: made.table.id(), columns: made.columns }
   entry = @entries.get(id) else return
   if entry.work is not :running { return }

@@ -76,3 +76,34 @@ test "whatever others do, a ticket's job is run, and then the cache is within it
 
   expect cache.size() <= 1 and cache.bytes == 512 * cache.size()
 }
+
+test "dropping a table keeps the work that a search waits for" {
+  var cache = Cache.new(1024)
+  job = start_of("t")
+  _ = cache.order(job)
+  cache.forget(job.id().table)
+  cache.run_next_job()
+  expect cache.work(job.id()) is :ready(_)
+}
+
+test "a job that outlasts its table leaves nothing behind" {
+  var cache = Cache.new(1024)
+  ticket = cache.order(start_of("t"))
+  job = cache.take_job() else panic("no job is queued")
+  cache.leave(job.id(), ticket)
+  cache.forget(job.id().table)
+  if each(true, false) { cache.finish(Frozen.of(job.run())) } else { cache.give_up(job.id()) }
+  expect cache.size() == 0 and cache.bytes == 0
+}
+
+test "a job that outlasts its table doesn't disturb a search of the same upload" {
+  var cache = Cache.new(1024)
+  ticket = cache.order(start_of("t"))
+  job = cache.take_job() else panic("no job is queued")
+  cache.leave(job.id(), ticket)
+  cache.forget(job.id().table)
+  _ = cache.order(job)
+  if each(true, false) { cache.finish(Frozen.of(job.run())) } else { cache.give_up(job.id()) }
+  cache.run_next_job()
+  expect cache.work(job.id()) is :ready(_) and cache.bytes == 512
+}

@@ -99,6 +99,8 @@ pub fn Calls.cancel(edit self, edit tx: Tx, id: CallId) {
     other == id or @is_canceled(other) == (old self).is_canceled(other)
   }
 
+  claim @is_canceled(id) == (old self).is_running(id)
+
   call = @calls.get(id) else return
   @calls.put(id, Call { ..call, is_canceled: true })
   tx.wake_all(news_of(id.client))

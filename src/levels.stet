@@ -78,6 +78,9 @@ pub fn walk<T: Notes + Copy + Owned, E>(
   report: fn(Event) fails E,
   max_open_sets: Size = default_max_open_sets,
 ) {
+  // If a set couldn't be judged, the walk fails, so that its search isn't called done.
+  claim if succeeds { visit never failed } except [report]
+
   scope = Scope { table, max_exceptions: bounds.max_exceptions }
   var below = Map<List<Size>, OpenSet<T>>()
   for size in 0..=bounds.max_columns {
@@ -157,6 +160,8 @@ fn visit<T: Notes + Copy + Owned>(
   judge: pure fn(Trial<T>) -> Verdict<T>,
 ) -> (List<Finding>, OpenSet<T>?) {
   claim if succeeds and result.1 is some(open) { open.is_of(candidate.scope, candidate.columns) }
+
+  claim if succeeds { pool.grouping returned _ }
 
   grouping = pool.grouping(candidate.scope.table, candidate.columns)
   repeat_count = grouping.repeats.size

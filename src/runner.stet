@@ -36,6 +36,8 @@ pub fn run_calls() {
 
 // Returns the call's last reply.
 fn run_until_canceled(id: CallId, task: Task) -> Reply {
+  claim if result is :done { run returned :done }
+
   tasks.cancel_when(() => run(id, task), () => wait_for_cancel(id)) catch e {
     match e {
       Canceled(_) => :canceled
@@ -51,6 +53,8 @@ fn wait_for_cancel(id: CallId) {
 }
 
 fn run(id: CallId, task: Task) -> Reply {
+  claim if succeeds and result is :done { levels.walk returned _ }
+
   match task {
     :keys(table, bounds) => keys.search(table, bounds, event => report(id, event))
     :dependencies(table, bounds) => dependencies.search(table, bounds, event => report(id, event))
