@@ -49,3 +49,11 @@ test "the dependencies and their exceptions are the model's, smallest first" (
     == model.dependencies(rows, max_columns, max_exceptions)
       .sorted_by(((from, target, _)) => (from.size, from, target))
 }
+
+test "the dependencies are the model's when levels take several batches" {
+  rows = model.coin_tosses(each(1, 2, 3), 12, 7)
+  max_exceptions: Size = each(0, 2)
+  expect dependencies_of(model.csv_of(rows, 7), Bounds { max_columns: 7, max_exceptions })
+    == model.dependencies(rows, 7, max_exceptions, 7)
+      .sorted_by(((from, target, _)) => (from.size, from, target))
+}

@@ -50,3 +50,10 @@ test "the keys are the model's, smallest first" (
   expect keys_of(model.csv_of(rows), Bounds { max_columns, max_exceptions })
     == model.keys(rows, max_columns, max_exceptions).sorted_by(((key, _)) => (key.size, key))
 }
+
+test "the keys are the model's when levels take several batches" {
+  rows = model.coin_tosses(each(1, 2, 3), 12, 7)
+  max_exceptions: Size = each(0, 2)
+  expect keys_of(model.csv_of(rows, 7), Bounds { max_columns: 7, max_exceptions })
+    == model.keys(rows, 7, max_exceptions, 7).sorted_by(((key, _)) => (key.size, key))
+}

@@ -82,5 +82,5 @@ test "the links and their exceptions are the model's" (
   to = model.rows_of(to_cells else from_cells)
   expect links_of(model.csv_of(from), model.csv_of(to), Bounds { max_columns, max_exceptions })
       .sorted()
-    == model.links(from, to, max_columns, max_exceptions).sorted()
+    == model.links(from, to, max_columns, max_exceptions, is_one_table: from == to).sorted()
 }

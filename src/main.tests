@@ -3,6 +3,7 @@
 import json
 import tasks
 import server/scenarios { checkpoint, close, send_sigterm, wait, write_bytes, write_bytes_until }
+import ./model { Cell, Rows, Small }
 
 fn with_server(scenario: fn()) { scenarios.run(main, settings: ["--port", "8090"], scenario) }
 
@@ -216,6 +217,68 @@ test "a link is streamed with the rows that point nowhere" with scenarios {
     expect lines[1].contains(`"blank_rows":1,"exact":false,"exceptions":1`)
     expect lines[1].contains(`"sample":[{"row":2,"cells":["9"]}]`)
     expect pages_of("a", handles_in(lines)[0], 10) == [[2]]
+  })
+}
+
+// ## The whole server against the model
+
+// Says what a finding's line holds, with the rows that its handle leads to. They count from 0 here.
+fn describe(line: Str) -> Text {
+  found = json.parse(line)
+  rows = pages_of("reader", found.at("handle").text(), 2).flatten().map(row => row - 1)
+  expect found.at("exceptions").int() == rows.size and found.at("exact").bool() == rows.is_empty()
+  expect found.at("sample").items().map(it => it.at("row").int() - 1) == rows.first_items(3)
+
+  from = "{found.at("table").text()}{found.at("columns").items().map(it => it.text())}"
+  match found.at("type").text() {
+    "key" => "{from} is a key but for {rows}"
+    "dependency" => "{from} determines {found.at("determines").text()} but for {rows}"
+    else => {
+      to = "{found.at("to_table").text()}{found.at("to_columns").items().map(it => it.text())}"
+      "{from} points to {to} but for {rows} and {found.at("blank_rows").int()} blanks"
+    }
+  }
+}
+
+fn names(columns: [Size]) -> List<Text> { columns.map(column => "c{column}") }
+
+// What the model expects of the table t, and of its links to u.
+fn expected_findings(t: Rows, u: Rows, max_exceptions: Int) -> List<Text> {
+  keys = model.keys(t, 3, max_exceptions).map(((key, _)) => {
+    "t{names(key)} is a key but for {model.repeats(t, key).map(it => it.0)}"
+  })
+
+  dependencies = model.dependencies(t, 3, max_exceptions).map(((from, target, rows)) => {
+    "t{names(from)} determines c{target} but for {rows.map(it => it.0)}"
+  })
+
+  links = model.links(t, u, 3, max_exceptions, is_one_table: false)
+    .map(((from, to, rows, blanks)) => {
+      "t{names(from)} points to u{names(to)} but for {rows} and {blanks} blanks"
+    })
+
+  keys + dependencies + links
+}
+
+test "clients that search at once read the model's findings, with no cache and beside a cancel" (
+  t_cells: [[Cell; 4]; 6],
+  u_cells: [[Cell; 4]; 4],
+  max_exceptions: Small,
+) with scenarios {
+  (t, u) = (model.rows_of(t_cells), model.rows_of(u_cells))
+  scenarios.run(main, settings: ["--port", "8090", "--cache-mb", "0"], () => {
+    _ = upload("a", "t", model.csv_of(t))
+    _ = upload("a", "u", model.csv_of(u))
+    searches = ["keys t", "dependencies t", "links t u"].map(
+      it => "s {it} max_exceptions={max_exceptions}\n"
+    )
+    replies =
+      tasks.map_index(3, i => of_call("s", send("c{i}", "x keys t\n{searches[i]}x cancel\n")))
+    expect replies.all(lines => outcomes(lines).last() == "done")
+
+    found = replies.flatten().filter(line => line.contains(`"handle"`)).map(line => describe(line))
+    expect found.sorted() == expected_findings(t, u, max_exceptions).sorted()
+    expect stat("running_calls") == 0 and stat("groupings") == 0
   })
 }
 

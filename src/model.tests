@@ -1,24 +1,34 @@
 // A slow, plain model of the spec for tests to compare with. It works on rows of text, and calls
 // none of the server's code.
 
+import random
+
 // With so few values, rows often agree.
 pub type Cell = blank | x | y
 
 pub type Rows = List<List<Text>>
 
-// Makes a table with the columns c0 to c3.
+// Makes a table with four columns.
 pub fn rows_of(cells: [[Cell; 4]]) -> Rows {
   cells.map(row => row.map(cell => if cell is :blank { "" } else { cell.name }))
 }
 
-pub fn csv_of(rows: Rows) -> Text {
-  "c0,c1,c2,c3\n" + rows.map(row => "{row.join(",")}\n").join("")
+// Generated lists are short and full of blanks. In these rows it takes many columns to make a rule.
+pub fn coin_tosses(seed: u64, row_count: Size, width: Size) -> Rows {
+  var rng = random.new(seed)
+  List.filled_by(row_count, _ => List.filled_by(width, _ => "{rng.below(2)}"))
 }
 
-// Every set of the four columns.
-pub fn column_sets() -> List<List<Size>> {
-  all: List<Size> = [0, 1, 2, 3]
-  List.filled_by(16, bits => all.filter(column => ((bits >> column) & 1) == 1))
+// The columns are named c0, c1 and so on.
+pub fn csv_of(rows: Rows, width: Size = 4) -> Text {
+  header = List.filled_by(width, at => "c{at}").join(",")
+  "{header}\n" + rows.map(row => "{row.join(",")}\n").join("")
+}
+
+// Every set of the columns.
+pub fn column_sets(width: Size = 4) -> List<List<Size>> {
+  all = List.filled_by(width, at => Size(at))
+  List.filled_by(1 << width, bits => all.filter(column => ((bits >> column) & 1) == 1))
 }
 
 fn pick(row: [Text], columns: [Size]) -> List<Text> { columns.map(column => row[column]) }
@@ -50,8 +60,13 @@ fn is_reported(
 }
 
 // Each key's columns, and its number of exceptions.
-pub fn keys(rows: Rows, max_columns: Int, max_exceptions: Int) -> List<(List<Size>, Int)> {
-  column_sets()
+pub fn keys(
+  rows: Rows,
+  max_columns: Int,
+  max_exceptions: Int,
+  width: Size = 4,
+) -> List<(List<Size>, Int)> {
+  column_sets(width)
     .filter(
       set => is_reported(set, max_columns, max_exceptions, columns => repeats(rows, columns).size)
     )
@@ -75,10 +90,15 @@ fn outvoted(rows: Rows, from: [Size], target: Size) -> List<(Int, Int)> {
 // The columns, the column that they determine, and the exceptions.
 pub type Dependency = (List<Size>, Size, List<(Int, Int)>)
 
-pub fn dependencies(rows: Rows, max_columns: Int, max_exceptions: Int) -> List<Dependency> {
+pub fn dependencies(
+  rows: Rows,
+  max_columns: Int,
+  max_exceptions: Int,
+  width: Size = 4,
+) -> List<Dependency> {
   var found = List<Dependency>()
-  for set in column_sets() {
-    for target in 0..4 {
+  for set in column_sets(width) {
+    for target in 0..width {
       if not set.has(target)
           and is_reported(
             set,
@@ -114,7 +134,13 @@ fn arrangements(size: Int) -> List<List<Size>> {
 // The columns, the key that they point to, the exceptions and the number of blank rows.
 pub type Link = (List<Size>, List<Size>, List<Int>, Int)
 
-pub fn links(from: Rows, to: Rows, max_columns: Int, max_exceptions: Int) -> List<Link> {
+pub fn links(
+  from: Rows,
+  to: Rows,
+  max_columns: Int,
+  max_exceptions: Int,
+  is_one_table: Bool,
+) -> List<Link> {
   var found = List<Link>()
   for (key, _) in keys(to, max_columns, max_exceptions) {
     for columns in arrangements(key.size) {
@@ -122,7 +148,7 @@ pub fn links(from: Rows, to: Rows, max_columns: Int, max_exceptions: Int) -> Lis
         .filled_by(from.size, i => i)
         .filter(i => pick(from[i], columns).any(cell => cell != ""))
       missing = filled.filter(i => not to.any(row => pick(row, key) == pick(from[i], columns)))
-      is_itself = from == to and columns == key
+      is_itself = is_one_table and columns == key
       if missing.size <= max_exceptions and missing.size < filled.size and not is_itself {
         found.push((columns, key, missing, from.size - filled.size))
       }
