@@ -61,7 +61,7 @@ pub spec fn Table.code(self, column: Int, row: Int) -> Int {
 
 // The text of a cell, or "" outside the table.
 pub spec fn Table.text(self, column: Int, row: Int) -> Str {
-  if @code(column, row) >= 0 { @columns[column].cell(row) } else { "" }
+  if @code(column, row) >= 0 { @columns[column].texts.key_at(@code(column, row)) } else { "" }
 }
 
 // Whether rows `a` and `b` have the same cell in each of these columns.
