@@ -23,15 +23,11 @@ pub proof fn count_listed<T: Exact>(
   claim listed.count(item_counts) == range_list(0, end).count(row_counts)
 
   if end > 0 {
-    prove range_list(0, end).count(row_counts)
-      == range_list(0, end - 1).count(row_counts) + Int(row_counts(end - 1))
     if listed.last() is some(last) and row_of(last) == end - 1 {
-      prove listed.count(item_counts)
-        == listed[..listed.size - 1].count(item_counts) + Int(row_counts(end - 1))
       count_listed(listed[..listed.size - 1], row_of, item_counts, row_counts, end - 1)
     } else {
-      prove every item in listed { row_of(item) < end - 1 }
-      prove not row_counts(end - 1)
+      // The list is in order, so the last row isn't in it, and can't be one that counts.
+      prove every item in listed { row_of(item) < end - 1 }, not row_counts(end - 1)
       count_listed(listed, row_of, item_counts, row_counts, end - 1)
     }
   }
@@ -46,10 +42,7 @@ pub proof fn count_within(listed: [Int], row_counts: fn(Int) -> Bool, end: Int) 
   decreases end
   claim range_list(0, end).count(row_counts) <= listed.count(row => row < end)
 
-  if end > 0 {
-    count_within(listed, row_counts, end - 1)
-    count_parts(listed, row => row < end, row => row < end - 1, row => row == end - 1)
-  }
+  if end > 0 { count_within(listed, row_counts, end - 1) }
 }
 
 pub proof fn count_parts<T: Exact>(

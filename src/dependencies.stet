@@ -51,9 +51,7 @@ fn open_targets(trial: Trial<Targets>) -> Targets {
 
   others = BitSet.of(trial.grouping.columns).complement(trial.grouping.table.columns.size)
   var targets = Targets { exactly: others, nearly: others }
-  for at, subset in trial.subsets {
-    invariant every done in trial.subsets[..at] { targets.is_within(done.notes) }
-
+  for subset in trial.subsets {
     targets.exactly.retain_all(subset.notes.exactly)
     targets.nearly.retain_all(subset.notes.nearly)
   }
@@ -79,7 +77,6 @@ fn judge(trial: Trial<Targets>) -> Verdict<Targets> {
   candidates = targets.exactly.list()
   for at, target in candidates {
     invariant targets.is_within(at_first)
-    invariant every found in findings { may_report(trial, found) }
     invariant every tried in candidates[..at] {
       if targets.exactly.has(tried) {
         set.vote_on(tried).outvoted_count()
@@ -130,7 +127,7 @@ fn has_more_clashes_than(grouping: Grouping, target: Size, allowed: Size) -> Boo
 
   // Each group's rows that aren't in a pair yet all have the same code.
   var unpaired = Map<Row, Votes>(), pairs = 0
-  spec var seen: List<Int> = []
+  spec var seen: List<Int> = []  // the rows that it has looked at
   for at, repeat in grouping.repeats {
     invariant seen.all_distinct(row => row)
     invariant every row in seen {
@@ -143,6 +140,7 @@ fn has_more_clashes_than(grouping: Grouping, target: Size, allowed: Size) -> Boo
       votes.count >= 0 and vote.has(votes.row) and vote.are_together(first, votes.row)
     }
 
+    // Each pair has an exception of its own, besides those that aren't paired yet.
     invariant pairs + outvoted_among(vote, unpaired) <= seen.count(row => vote.is_outvoted(row))
 
     spec seen = if unpaired.has(repeat.first) { seen } else { seen + [repeat.first] }
@@ -358,7 +356,6 @@ proof fn support_from_repeats(grouping: Grouping, target: Int, first: Int, row: 
     other => other != first and vote.are_together(row, other) and vote.choice(other) == code,
     other => vote.are_together(row, other) and vote.choice(other) == code,
   )
-  unfold vote.support(row)
 }
 
 // For each group, by its first row, finds the earliest row with its most common value. In a tie,

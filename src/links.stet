@@ -199,7 +199,7 @@ fn Index.finding_within(self, from: Columns, allowed: Size) -> Finding? {
     }
 
     invariant exceptions.size == range_list(0, row).count(done => is_stray(from, @to, done))
-    invariant exceptions.size <= allowed
+    invariant exceptions.size <= allowed  // One more, and it has given up.
     invariant blank_rows == range_list(0, row).count(done => is_blank(from, done))
 
     // No stray row so far has been missed.

@@ -53,9 +53,7 @@ pub proof fn no_fewer_exceptions_would_do(vote: Vote, removed: [Int]) {
   claim vote.outvoted_count() <= removed.size
 
   end = vote.table.row_count
-  rows = range_list(0, end)
   no_fewer_in_groups_before(vote, removed, end)
-  prove every row in rows { vote.is_in_group_before(row, end) }
   counting.count_within(removed, row => removed.has(row), end)
 }
 
@@ -174,6 +172,7 @@ pub proof fn alike_rows_have_one_support(vote: Vote, a: Int, b: Int) {
   require vote.are_together(a, b), vote.choice(a) == vote.choice(b)
   claim vote.support(a) == vote.support(b)
 
+  // Both count the same rows.
   unfold vote.support(a)
   unfold vote.support(b)
 }
