@@ -9,8 +9,8 @@
 ## Rules that must always hold
 1. A rule called exact holds for every row that I uploaded.
 2. An exception count is exact, and paging through the handle gives me just those rows, each once.
-3. A reported key has no column that it could do without.
-4. A search that ends with `done` has missed no rule within the bounds that I gave it.
+3. A reported key or dependency has no column that it could do without.
+4. A search that ends with `done` has missed no rule within the bounds that I gave it. One that's cut short never ends with `done`.
 5. Canceling a search, or losing its connection, never discards work that another is still using.
 6. Searches that need the same row grouping share it.
 

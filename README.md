@@ -53,7 +53,7 @@ BOUNDS are `max_columns=3` and `max_exceptions=0` unless you give others. A sear
 A call may end with an `error`, whose `code` is `bad_request`, `bad_csv`, `too_large`, `name_taken`, `unknown_table`, `in_use`, `busy`, `full`, `shutting_down` or `internal`. An error with no `call` closes the connection, as after an unknown command, an upload that's too large or the reuse of a running call's tag.
 
 ### Findings
-A finding is `exact` if it has no `exceptions`. Its `sample` has up to three. Rows are numbered from 1, not counting the header.
+A finding is `exact` if it has no `exceptions`. Its `sample` has the first three, or fewer if the rows are very long. Rows are numbered from 1, not counting the header.
 
 | Rule | Its exceptions | `clashes_with` |
 |-|-|-|
@@ -71,13 +71,27 @@ An upload may have 64 MiB, 2,000,000 rows and 256 columns, and a row 1 MiB. A pa
 On four cores, finding the keys or dependencies of up to three columns in 200,000 rows of 31 columns takes about 6 s.
 
 ## How sure it is
-**Proved,** about the functions that work out a rule's exceptions from a table in memory:
-- A key, a dependency or a link with no exceptions holds for every row. For a link, that's every row that isn't blank.
-- A key's or a link's exceptions are exactly the rows described above, each once.
-- Each of a dependency's exceptions is listed once and does clash with the row that it names, and the rule holds for all the other rows. That they're the fewest possible is only tested.
-- A finding's `exact` and `exceptions` agree with that list. A page has the row numbers from its offset on, and `next` skips none.
-- In the cache, work that a search is waiting for is never discarded because another search leaves, room runs short or a table is dropped. That the job is then run, and that a cancel reaches only its own task, is only tested.
+**Proved,** from a table in memory to the values in a reply:
+- A rule called exact holds for every row. For a link, that's every row that isn't blank.
+- A finding's exceptions are exactly the rows described above, in order and each once, and so is each `clashes_with`. These are claims on the type `Finding`, so they cover any code that makes one.
+- A dependency's exceptions are as few as they could be: it holds without them, and wouldn't without any fewer rows.
+- A finding's reply names its rule's tables and columns, and its `exact`, `exceptions` and `blank_rows` are the true counts.
+- A page is made from the rule that its handle was read as. It has the exceptions from its offset on, and `next` skips none. Pages and samples show those rows' own cells.
+- No key or dependency that a search accepts, exact or near, has a column that it could do without.
+- Counting a dependency's or a link's exceptions is given up only if there are too many. Nor is a column passed over as a link's source if it could be part of one.
+- A search gets the grouping of the table and columns that it asked for.
+- In the cache, work that a search is waiting for is never discarded because another search leaves, room runs short or a table is dropped.
+- A search doesn't end with `done` if its walk through the sets of columns failed, or if grouping or judging one of them did.
 
-**Checked on every call:** an exact key needs all of its columns. Before one is sent, the server confirms for each column that two rows agree on all of the key's other columns.
+Proofs follow a table through the cache by its name and a 64-bit hash of its upload. So for a key or a dependency, they rely on two different uploads under one name never having the same hash.
 
-**Only tested:** that a search misses no rule, and that near keys and dependencies have no unnecessary column, by comparing with a plain model on generated tables. Also reading CSV, handles, the text of replies, sharing, races between clients, and the largest sizes.
+**Checked on every call** as well: an exact key needs all of its columns. Before one is sent, the server confirms for each column that two rows agree on all of the key's other columns.
+
+**Only tested:**
+- That a search misses no rule: that it reaches every set of columns that it should, and sends just what it accepts. This is compared with a plain model on generated tables, both directly and through the whole server.
+- Reading CSV and requests, writing and reading handles, and the JSON text of replies.
+- That groupings are shared, that a job that's waited for is run, and that a cancel reaches only its own call.
+- That a search which is canceled, cut off or too large does fail, and so isn't `done`.
+- Races between clients, the limits and timeouts, and the largest sizes.
+
+**Neither:** that an upload is refused when the server is short of memory.
