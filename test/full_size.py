@@ -1,64 +1,14 @@
 #!/usr/bin/env python3
 # Tries the built server at its limits, for what a simulation can't show: real sockets, threads and
 # sizes. The tables have planted rules, so the right findings are known.
-import json
-import os
 import random
 import socket
-import subprocess
 import time
 
-PORT = int(os.environ["PORT"])
+from client import Client, findings, running_server, summary
+
 MAX_ROWS = 2_000_000
 MAX_UPLOAD = 64 << 20
-LAST_TYPES = {"done", "canceled", "error", "page", "uploaded", "dropped", "stats", "bye"}
-
-
-class Client:
-    def __init__(self):
-        self.socket = socket.create_connection(("127.0.0.1", PORT), timeout=120)
-        self.lines = self.socket.makefile("rb")
-
-    def send(self, line, body=b""):
-        self.socket.sendall(line.encode() + b"\n" + body)
-
-    def read(self):
-        return json.loads(self.lines.readline())
-
-    def read_call(self):
-        replies = [self.read()]
-        while replies[-1]["type"] not in LAST_TYPES:
-            replies.append(self.read())
-        return replies
-
-    def ask(self, request, body=b""):
-        start = time.monotonic()
-        self.send("c " + request, body)
-        replies = self.read_call()
-        if time.monotonic() - start > 0.2:
-            print(f"{time.monotonic() - start:5.1f} s  {request}", flush=True)
-        return replies
-
-    def upload(self, name, lines):
-        body = "".join(line + "\n" for line in lines).encode()
-        return self.ask(f"upload {name} {len(body)}", body)[0]
-
-    def exception_rows(self, finding):
-        rows, offset = [], 0
-        while offset is not None:
-            [page] = self.ask(f"exceptions {finding['handle']} offset={offset} limit=1000")
-            rows += [exception["row"] for exception in page["rows"]]
-            offset = page.get("next")
-        return rows
-
-
-def findings(replies):
-    assert replies[-1]["type"] == "done", replies[-1]
-    return [reply for reply in replies if "handle" in reply]
-
-
-def summary(found, *fields):
-    return [tuple(finding[field] for field in fields) for finding in found]
 
 
 def wait_until_no_calls(client):
@@ -185,9 +135,7 @@ def check_half_close():
     assert script.read()["type"] == "bye"
 
 
-server = subprocess.Popen([os.environ["PROGRAM"], "--port", str(PORT)], stdout=subprocess.PIPE)
-try:
-    assert server.stdout.readline(), "the server didn't start"
+with running_server() as server:
     client = Client()
     check_longest_table(client)
     check_widest_table(client)
@@ -199,5 +147,3 @@ try:
     client.send("c dependencies accounts")
     server.terminate()
     assert server.wait(timeout=10) == 0, "the server didn't stop cleanly"
-finally:
-    server.kill()

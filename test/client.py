@@ -1,0 +1,69 @@
+# What the scripts share: starting the built server, and talking to it.
+import contextlib
+import json
+import os
+import socket
+import subprocess
+import time
+
+PORT = int(os.environ["PORT"])
+LAST_TYPES = {"done", "canceled", "error", "page", "uploaded", "dropped", "stats", "bye"}
+
+
+@contextlib.contextmanager
+def running_server(**settings):
+    command = [os.environ["PROGRAM"], "--port", str(PORT)]
+    server = subprocess.Popen(command, stdout=subprocess.PIPE, env={**os.environ, **settings})
+    try:
+        assert server.stdout.readline(), "the server didn't start"
+        yield server
+    finally:
+        server.kill()
+        server.wait()
+
+
+class Client:
+    def __init__(self):
+        self.socket = socket.create_connection(("127.0.0.1", PORT), timeout=120)
+        self.lines = self.socket.makefile("rb")
+
+    def send(self, line, body=b""):
+        self.socket.sendall(line.encode() + b"\n" + body)
+
+    def read(self):
+        return json.loads(self.lines.readline())
+
+    def read_call(self):
+        replies = [self.read()]
+        while replies[-1]["type"] not in LAST_TYPES:
+            replies.append(self.read())
+        return replies
+
+    def ask(self, request, body=b""):
+        start = time.monotonic()
+        self.send("c " + request, body)
+        replies = self.read_call()
+        if time.monotonic() - start > 0.2:
+            print(f"{time.monotonic() - start:5.1f} s  {request}", flush=True)
+        return replies
+
+    def upload(self, name, lines):
+        body = "".join(line + "\n" for line in lines).encode()
+        return self.ask(f"upload {name} {len(body)}", body)[0]
+
+    def exception_rows(self, finding):
+        rows, offset = [], 0
+        while offset is not None:
+            [page] = self.ask(f"exceptions {finding['handle']} offset={offset} limit=1000")
+            rows += [exception["row"] for exception in page["rows"]]
+            offset = page.get("next")
+        return rows
+
+
+def findings(replies):
+    assert replies[-1]["type"] == "done", replies[-1]
+    return [reply for reply in replies if "handle" in reply]
+
+
+def summary(found, *fields):
+    return [tuple(finding[field] for field in fields) for finding in found]
