@@ -1,3 +1,4 @@
+import runtime
 import sim
 import ./refusal { Refusal }
 
@@ -42,4 +43,22 @@ test "a job that panics fails its search, and the workers go on" with Groupings 
     expect grouping(sample(), [9]) fails Refusal { code: :internal, .. }
     expect repeats_by_both() == 1
   }, run_workers)
+}
+
+test "a grouping that can't be kept fails its search, and is made again for the next"
+    with Groupings = new(1 << 20) {
+  sim.allow_panics(1)
+  sim.set_max_delay(0ms)
+  tasks.cancel_when(
+    () => {
+      expect tasks.within(1m, repeats_by_both) is :whole(none)
+      runtime.simulate_memory_shortage(false)
+      expect repeats_by_both() == 1
+    },
+    () => {
+      _ = tasks.sleep(1s)  // By now, the first job is queued.
+      runtime.simulate_memory_shortage(true)
+      run_workers()
+    },
+  )
 }
