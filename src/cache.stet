@@ -2,16 +2,19 @@
 // search that waits for one holds a ticket, and nothing is discarded while it has a ticket out.
 import shared_state { KeyQueue, Visitor }
 import ./groupings { Grouping }
+import ./refusal { Refusal }
 import ./tables { Table }
 
 // However small they are, so that dropping a table doesn't hold up the server for long.
 const max_entries = 50_000
 
+const bytes_per_repeat = 8
+
 pub data GroupingId { table: Text, columns: List<Size> }
 
 pub type Job = start(Frozen<Table>) | split(base: Frozen<Grouping>, column: Size)
 
-pub type Work = queued(Job) | running | ready(Frozen<Grouping>) | failed
+pub type Work = queued(Job) | running | ready(Frozen<Grouping>) | failed(Refusal)
 
 pub type Ticket = Int
 
@@ -51,6 +54,14 @@ pub fn Job.id(self) -> GroupingId {
   match self {
     :start(table) => GroupingId { table: table.id(), columns: [] }
     :split(base, column) => GroupingId { table: base.table.id(), columns: base.columns + [column] }
+  }
+}
+
+// The most memory that its grouping's repeats can take.
+pub fn Job.max_bytes(self) -> Int {
+  bytes_per_repeat * match self {
+    :start(table) => table.row_count
+    :split(base, _) => base.repeats.size
   }
 }
 
@@ -124,7 +135,7 @@ pub fn Cache.leave(edit self, id: GroupingId, ticket: Ticket) {
 
   entry = @entries.get(id) else return
   tickets = entry.tickets.filter(other => other != ticket)
-  if tickets.is_empty() and entry.work is :queued(_) | :failed { return @remove(id) }
+  if tickets.is_empty() and entry.work is :queued(_) | :failed(_) { return @remove(id) }
 
   is_ready = entry.work is :ready(_)
   @entries.put(id, Entry { ..entry, tickets })
@@ -172,8 +183,8 @@ pub fn Cache.finish(edit self, made: Frozen<Grouping>) {
   @mark_used(id)
 }
 
-// Records that a job was stopped.
-pub fn Cache.give_up(edit self, id: GroupingId) {
+// Records that a job was refused or stopped.
+pub fn Cache.give_up(edit self, id: GroupingId, why: Refusal) {
   claim every any_id: GroupingId, ticket: Ticket {
     if any_id != id { @still_holds(old self, any_id, ticket) }
   }
@@ -187,14 +198,14 @@ pub fn Cache.give_up(edit self, id: GroupingId) {
   if entry.tickets.is_empty() {
     @remove(id)
   } else {
-    @entries.put(id, Entry { ..entry, work: :failed })
+    @entries.put(id, Entry { ..entry, work: :failed(why) })
   }
 }
 
 // ## Making room
 
 // About how much memory a grouping and its entry take.
-fn bytes_of(grouping: Grouping) -> Int { 512 + 8 * grouping.repeats.size }
+fn bytes_of(grouping: Grouping) -> Int { 512 + bytes_per_repeat * grouping.repeats.size }
 
 // Makes a ready entry the last to be evicted, and evicts the stalest until the rest fit.
 fn Cache.mark_used(edit self, id: GroupingId) {
@@ -205,10 +216,18 @@ fn Cache.mark_used(edit self, id: GroupingId) {
   while @bytes > @max_bytes or @entries.size() > max_entries {
     invariant every any_id: GroupingId, ticket: Ticket { @still_holds(old self, any_id, ticket) }
 
-    // An entry that's passed over comes back here when its ticket is handed in.
-    stalest = @by_last_use.pop_front() else return
-    @remove_unless_held(stalest)
+    if not @evict_stalest() { return }
   }
+}
+
+// Returns false if there was nothing left to try.
+pub fn Cache.evict_stalest(edit self) -> Bool {
+  claim every id: GroupingId, ticket: Ticket { @still_holds(old self, id, ticket) }
+
+  // An entry that's passed over comes back here when its ticket is handed in.
+  stalest = @by_last_use.pop_front() else return false
+  @remove_unless_held(stalest)
+  true
 }
 
 // Discards a dropped table's groupings, which would otherwise keep its rows in memory.

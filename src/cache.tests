@@ -1,3 +1,5 @@
+import ./refusal { short_of_memory }
+
 fn start_of(name: Str) -> Job { :start(Frozen.of(tables.parse(name, "a\n1\n"))) }
 
 fn Cache.run_next_job(edit self) {
@@ -61,7 +63,7 @@ test "whatever others do, a ticket's job is run, and then the cache is within it
       }
       :fail_job(at) => if not running.is_empty() {
         id = running.remove(Int(at) % running.size).id()
-        cache.give_up(id)
+        cache.give_up(id, short_of_memory())
         failed.add(id)
       }
     }
@@ -70,7 +72,7 @@ test "whatever others do, a ticket's job is run, and then the cache is within it
   for job in running { cache.finish(Frozen.of(job.run())) }
   while not cache.queue.is_empty() { cache.run_next_job() }
   for (id, ticket) in held {
-    expect cache.work(id) is :ready(_) or (cache.work(id) is :failed and failed.has(id))
+    expect cache.work(id) is :ready(_) or (cache.work(id) is :failed(_) and failed.has(id))
     cache.leave(id, ticket)
   }
 
@@ -92,7 +94,12 @@ test "a job that outlasts its table leaves nothing behind" {
   job = cache.take_job() else panic("no job is queued")
   cache.leave(job.id(), ticket)
   cache.forget(job.id().table)
-  if each(true, false) { cache.finish(Frozen.of(job.run())) } else { cache.give_up(job.id()) }
+  if each(true, false) {
+    cache.finish(Frozen.of(job.run()))
+  } else {
+    cache.give_up(job.id(), short_of_memory())
+  }
+
   expect cache.size() == 0 and cache.bytes == 0
 }
 
@@ -103,7 +110,12 @@ test "a job that outlasts its table doesn't disturb a search of the same upload"
   cache.leave(job.id(), ticket)
   cache.forget(job.id().table)
   _ = cache.order(job)
-  if each(true, false) { cache.finish(Frozen.of(job.run())) } else { cache.give_up(job.id()) }
+  if each(true, false) {
+    cache.finish(Frozen.of(job.run()))
+  } else {
+    cache.give_up(job.id(), short_of_memory())
+  }
+
   cache.run_next_job()
   expect cache.work(job.id()) is :ready(_) and cache.bytes == 512
 }

@@ -47,7 +47,7 @@ fn Search.try_key<E>(edit self, key: Columns, report: fn(Event) fails E) {
         if not columns.has(source) { unfinished.push(columns + [source]) }
       }
     } else if @from.id() != key.table.id() or columns != key.columns {
-      built = index else cores.compute(() => Frozen.of(Index.new(key))) else fail Canceled {}
+      built = index else build_index(key)
       index = built
       from = Columns { table: @from, columns }
       outcome = cores.compute(() => built.finding_within(from, @max_exceptions))
@@ -55,6 +55,14 @@ fn Search.try_key<E>(edit self, key: Columns, report: fn(Event) fails E) {
       if outcome is some(found) and points_somewhere(found) { report(:found(found)) }
     }
   }
+}
+
+fn build_index(key: Columns) -> Frozen<Index> {
+  if key.columns.size > 1 {
+    pool.make_room(key.table.row_count * (64 + 4 * key.columns.size))
+  }
+
+  cores.compute(() => Frozen.of(Index.new(key))) else fail Canceled {}
 }
 
 // A column with too many values that the target lacks can't be part of a link to it.

@@ -1,11 +1,14 @@
 // Gets groupings for searches. They're made by workers that belong to the server, so no search's
 // cancel can reach them.
 import cores
+import runtime
 import shared_state { SharedState }
 import tasks
+import server/config
 import ./cache { Cache, GroupingId, Job, Ticket }
 import ./groupings { Grouping }
-import ./refusal { refusal }
+import ./refusal { Refusal, refusal, short_of_memory }
+import ./settling
 import ./tables { Table }
 
 const job_queued = tasks.Notify.new()
@@ -61,14 +64,14 @@ fn wait_for(take hold: Hold) -> Frozen<Grouping> {
   claim if succeeds { hold.id.names(result.value) }
 
   _ = job_ended.wait_until(forever, () => {
-    shared_state.read(Groupings, cache => cache.work(hold.id) is :ready(_) | :failed)
+    shared_state.read(Groupings, cache => cache.work(hold.id) is :ready(_) | :failed(_))
   })
 
   work = shared_state.read(Groupings, cache => cache.work(hold.id))
     else panic("work is kept while its ticket is out")
   match work {
     :ready(made) => made
-    :failed => fail refusal(:internal, "the server couldn't group the rows")
+    :failed(why) => fail why
     :queued(_) | :running => fail Canceled {}
   }
 }
@@ -80,16 +83,40 @@ pub fn run_workers() {
     () => job_queued.wait_for_item(
       () => shared_state.change(Groupings, (cache, _) => cache.take_job())
     ),
-    job => {
-      made = tasks.isolated(() => cores.compute(() => Frozen.of(job.run()))) catch why {
-        Log.line("a grouping was stopped: {why}")
-        none
-      }
-
-      shared_state.change(Groupings, (cache, tx) => {
-        if made is some(it) { cache.finish(it) } else { cache.give_up(job.id()) }
-        tx.wake_all(job_ended)
-      })
-    },
+    job => settling.run_or_give_up(() => run(job), why => give_up(job, why)),
   )
+}
+
+fn run(job: Job) {
+  make_room(job.max_bytes())
+  made = cores.compute(() => Frozen.of(job.run()))
+    else fail refusal(:shutting_down, "the server is shutting down")
+  shared_state.change(Groupings, (cache, tx) => {
+    cache.finish(made)
+    tx.wake_all(job_ended)
+  })
+}
+
+fn give_up(job: Job, why: Refusal) {
+  shared_state.change(Groupings, (cache, tx) => {
+    cache.give_up(job.id(), why)
+    tx.wake_all(job_ended)
+  })
+}
+
+// Call this before making a large Frozen value. Those count as shared state, and once that nears
+// the process's memory limit, changes to it panic. The cache gives way well before then, so that
+// searches have room to work in.
+pub fn make_room(bytes: Int) {
+  while is_over_half_of_memory(bytes) {
+    if not shared_state.change(Groupings, (cache, _) => cache.evict_stalest()) { break }
+  }
+
+  if not config.has_memory_for_growth(bytes) { fail short_of_memory() }
+}
+
+fn is_over_half_of_memory(bytes: Int) -> Bool {
+  runtime.read(:memory_limit) is some(limit)
+    and runtime.read(:memory_long_lived) is some(used)
+    and used + bytes > limit / 2
 }

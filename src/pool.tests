@@ -1,6 +1,5 @@
 import runtime
 import sim
-import ./refusal { Refusal }
 
 fn sample() -> Frozen<Table> { Frozen.of(tables.parse("t", "a,b\n1,x\n1,y\n1,y\n")) }
 
@@ -45,9 +44,8 @@ test "a job that panics fails its search, and the workers go on" with Groupings 
   }, run_workers)
 }
 
-test "a grouping that can't be kept fails its search, and is made again for the next"
+test "a job that there's no memory for fails its search, and is run for the next"
     with Groupings = new(1 << 20) {
-  sim.allow_panics(1)
   sim.set_max_delay(0ms)
   tasks.cancel_when(
     () => {

@@ -16,3 +16,5 @@ pub type Code =
 pub data Refusal { code: Code, message: Text }
 
 pub fn refusal(code: Code, message: Str) -> Refusal { Refusal { code, message } }
+
+pub fn short_of_memory() -> Refusal { refusal(:full, "the server is short of memory") }

@@ -9,9 +9,10 @@ import ./links
 import ./pages { Limit, Page }
 import ./levels { Event }
 import ./pool { Canceled }
-import ./refusal { Refusal, refusal }
+import ./refusal { Refusal }
 import ./replies { Progress, Reply }
 import ./rules { Finding, Rule }
+import ./settling
 import ./state { Shared }
 
 // Runs calls until it's canceled.
@@ -21,17 +22,16 @@ pub fn run_calls() {
     () => calls.call_queued.wait_for_item(
       () => shared_state.change(Shared, (state, _) => state.calls.take_queued())
     ),
-    ((id, task)) => {
-      last_line = tasks.isolated(
-        () => replies.line(id.tag, run_until_canceled(id, task))
-      ) catch why {
-        Log.line("a call was stopped: {why}")
-        replies.line(id.tag, replies.error(refusal(:internal, "the call was stopped")))
-      }
-
-      shared_state.change(Shared, (state, tx) => state.calls.end(edit tx, id, last_line))
-    },
+    ((id, task)) => settling.run_or_give_up(
+      () => end(id, run_until_canceled(id, task)),
+      why => end(id, replies.error(why)),
+    ),
   )
+}
+
+fn end(id: CallId, last: Reply) {
+  line = replies.line(id.tag, last)
+  shared_state.change(Shared, (state, tx) => state.calls.end(edit tx, id, line))
 }
 
 // Returns the call's last reply.

@@ -28,7 +28,7 @@ fn lines_of_call(task: Task, meanwhile: fn()) -> List<Text> {
   output.lines().map(line => line)
 }
 
-fn is_error(line: Str) -> Bool { json.parse(line).at("type").text() == "error" }
+fn error_of(line: Str) -> Text? { json.parse(line).at("code").opt_text() }
 
 test "whenever memory runs short, a call ends, and it's whole once there's room" {
   task = tasks_of_every_kind()[each(0..4)]
@@ -44,8 +44,8 @@ test "whenever memory runs short, a call ends, and it's whole once there's room"
       expect shared_state.read(Shared, state => state.calls.count()) == 0
       runtime.simulate_memory_shortage(false)
       whole = lines_of_call(task, () => {})
-      expect not whole.any(line => is_error(line))
-      expect lines == whole or (lines.last() is some(last) and is_error(last))
+      expect whole.all(line => error_of(line) is none)
+      expect lines == whole or (lines.last() is some(last) and error_of(last) == "full")
 
       // The shortage has been tried at every turn of the call.
       if turns == 99 { expect lines == whole }

@@ -67,3 +67,10 @@ def findings(replies):
 
 def summary(found, *fields):
     return [tuple(finding[field] for field in fields) for finding in found]
+
+
+def wait_until_no_calls(client):
+    deadline = time.monotonic() + 20
+    while client.ask("stats")[0]["running_calls"] > 0:
+        assert time.monotonic() < deadline, "searches outlived their connections"
+        time.sleep(0.05)

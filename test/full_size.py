@@ -3,19 +3,11 @@
 # sizes. The tables have planted rules, so the right findings are known.
 import random
 import socket
-import time
 
-from client import Client, findings, running_server, summary
+from client import Client, findings, running_server, summary, wait_until_no_calls
 
 MAX_ROWS = 2_000_000
 MAX_UPLOAD = 64 << 20
-
-
-def wait_until_no_calls(client):
-    deadline = time.monotonic() + 20
-    while client.ask("stats")[0]["running_calls"] > 0:
-        assert time.monotonic() < deadline, "searches outlived their connections"
-        time.sleep(0.05)
 
 
 def check_longest_table(client):

@@ -1,8 +1,9 @@
 #!/usr/bin/env python3
 # Tries the built server under a memory limit that's smaller than its cache.
 import random
+import time
 
-from client import Client, findings, running_server
+from client import Client, findings, running_server, wait_until_no_calls
 
 
 def check_search_outgrows_memory(client):
@@ -15,5 +16,23 @@ def check_search_outgrows_memory(client):
     assert Client().ask("drop digits")[0]["type"] == "dropped"
 
 
-with running_server(STET_MEMORY="512M"):
-    check_search_outgrows_memory(Client())
+def check_replies_outgrow_memory(client):
+    # Each page takes 12 MB as JSON, and these clients leave before they've read any.
+    client.upload("long", ["a"] + ["\x01" * 1_000_000] * 2)
+    [key] = findings(client.ask("keys long max_exceptions=1"))
+    readers = [Client() for _ in range(16)]
+    for reader in readers:
+        for tag in range(3):
+            reader.send(f"{tag} exceptions {key['handle']}")
+    time.sleep(2)
+    for reader in readers:
+        reader.lines.close()
+        reader.socket.close()
+
+    wait_until_no_calls(client)
+    assert client.ask("drop long")[0]["type"] == "dropped"
+
+
+for check in [check_search_outgrows_memory, check_replies_outgrow_memory]:
+    with running_server(STET_MEMORY="512M"):
+        check(Client())
