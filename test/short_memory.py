@@ -2,6 +2,7 @@
 # Tries the built server under a memory limit that's smaller than its cache.
 import random
 import time
+from concurrent.futures import ThreadPoolExecutor
 
 from client import Client, findings, running_server, wait_until_no_calls
 
@@ -13,6 +14,9 @@ def check_search_outgrows_memory(client):
     lines += [",".join(rng.choices("0123456789", k=16)) for _ in range(200_000)]
     client.upload("digits", lines)
     assert findings(client.ask("keys digits")) == []
+
+    # The groupings that it left in the cache make way for a table.
+    assert client.upload("twin", lines)["type"] == "uploaded"
     assert Client().ask("drop digits")[0]["type"] == "dropped"
 
 
@@ -33,6 +37,25 @@ def check_replies_outgrow_memory(client):
     assert client.ask("drop long")[0]["type"] == "dropped"
 
 
-for check in [check_search_outgrows_memory, check_replies_outgrow_memory]:
+def check_uploads_outgrow_memory(client):
+    # Short cells that all differ take the most memory. Any one of these tables fits, but not all.
+    lines = ["a,b,c,d"] + [",".join([f"{n:x}"] * 4) for n in range(250_000)]
+
+    def outcome(name):
+        uploader = Client()
+        reply = uploader.upload(name, lines)
+        assert uploader.ask("stats")[0]["type"] == "stats"
+        return reply.get("code", reply["type"])
+
+    names = [f"t{n}" for n in range(12)]
+    outcomes = list(ThreadPoolExecutor(len(names)).map(outcome, names))
+    assert set(outcomes) == {"uploaded", "full"}, outcomes
+    for name, it in zip(names, outcomes):
+        assert (client.ask(f"drop {name}")[0]["type"] == "dropped") == (it == "uploaded")
+    assert outcome("last") == "uploaded"
+
+
+checks = [check_search_outgrows_memory, check_replies_outgrow_memory, check_uploads_outgrow_memory]
+for check in checks:
     with running_server(STET_MEMORY="512M"):
         check(Client())
