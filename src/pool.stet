@@ -7,7 +7,7 @@ import tasks
 import server/config
 import ./cache { Cache, GroupingId, Job, Ticket }
 import ./groupings { Grouping }
-import ./refusal { Refusal, refusal, short_of_memory }
+import ./refusal { Refusal, short_of_memory, shutting_down }
 import ./settling
 import ./tables { Table }
 
@@ -89,8 +89,7 @@ pub fn run_workers() {
 
 fn run(job: Job) {
   make_room(job.max_bytes())
-  made = cores.compute(() => Frozen.of(job.run()))
-    else fail refusal(:shutting_down, "the server is shutting down")
+  made = cores.compute(() => Frozen.of(job.run())) else fail shutting_down()
   shared_state.change(Groupings, (cache, tx) => {
     cache.finish(made)
     tx.wake_all(job_ended)

@@ -18,3 +18,5 @@ pub data Refusal { code: Code, message: Text }
 pub fn refusal(code: Code, message: Str) -> Refusal { Refusal { code, message } }
 
 pub fn short_of_memory() -> Refusal { refusal(:full, "the server is short of memory") }
+
+pub fn shutting_down() -> Refusal { refusal(:shutting_down, "the server is shutting down") }

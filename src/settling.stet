@@ -18,7 +18,7 @@ fn failure_of(work: concurrent fn() fails Refusal) -> Refusal? {
 }
 
 // Fails with what to tell the client, if `work` is stopped.
-fn isolated<R: Copy + Owned>(work: concurrent fn() -> R fails Refusal) -> R {
+pub fn isolated<R: Copy + Owned>(work: concurrent fn() -> R fails Refusal) -> R {
   tasks.isolated(work) catch tasks.StopReport(stop) {
     Log.line("work was stopped: {stop}")
 

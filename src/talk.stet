@@ -3,14 +3,15 @@
 import cores
 import net
 import shared_state
-import server/config
 import server/listener
+import server/slots
 import ./calls { CallId, ClientId, Task }
 import ./handles
 import ./pool { Groupings }
-import ./refusal { Refusal, refusal }
+import ./refusal { Refusal, refusal, shutting_down }
 import ./replies { Reply, Stats, TableList }
 import ./requests { Command, Request }
+import ./settling
 import ./state { Shared, State }
 import ./tables
 
@@ -21,7 +22,7 @@ pub const options: listener.Options = listener.Options {
   memory_per_connection: 128 << 10,
 }
 
-// A table of short, distinct cells takes up to this many times the memory of its CSV.
+// A table of short, distinct cells takes about this many times the memory of its CSV.
 const memory_per_uploaded_byte = 24
 
 // However the connection ends, even in a panic, its calls are canceled.
@@ -153,22 +154,30 @@ fn stats() -> Stats {
   })
 }
 
+// Uploads are parsed one at a time, so that two can't both count on the same spare memory.
 fn upload(name: Str, csv: [u8]) -> Reply {
-  if not config.has_memory_for_growth(memory_per_uploaded_byte * csv.size) {
-    fail refusal(:full, "the server has no memory for this table")
-  }
+  slots.run_when_free(
+    "upload",
+    () => 1,
+    forever,
+    () => settling.isolated(() => add_table(name, csv)),
+  ) else fail listener.EndReason.draining
+}
 
-  table =
-    cores.compute(() => Frozen.of(tables.parse(name, csv))) else fail listener.EndReason.draining
+fn add_table(name: Str, csv: [u8]) -> Reply {
+  pool.make_room(memory_per_uploaded_byte * csv.size)
+  table = cores.compute(() => Frozen.of(tables.parse(name, csv))) else fail shutting_down()
+  pool.make_room(0)  // That was an estimate, and other work has gone on meanwhile.
+  reply: Reply = :uploaded(replies.table_info(table.value))
   shared_state.change(Shared, (state, _) => state.add_table(table))
-  :uploaded(replies.table_info(table.value))
+  reply
 }
 
 // The listener calls this whenever a connection ends, unless handle_connection returned normally.
 pub fn send_goodbye(socket: net.Conn, reason: listener.EndReason) {
   why = match reason {
     :full => refusal(:full, "the server has no room for this connection")
-    :draining => refusal(:shutting_down, "the server is shutting down")
+    :draining => shutting_down()
     :too_long => refusal(:bad_request, "a request may have {requests.max_line_size} bytes")
     :idle | :stopped(_) | :closed | :aborted => return
   }

@@ -1,11 +1,9 @@
 import runtime
-import sim
 import tasks
 
 with Shared = state.new(), Groupings = pool.new(1 << 20)
 
 test "whenever memory runs short, an upload is either kept or refused as full" {
-  sim.allow_panics(1)
   (refused, _) = simulate(
     only: [],
     () => tasks.all(refusal_of_upload, () => runtime.simulate_memory_shortage(true)),
