@@ -88,6 +88,19 @@ def check_widest_table(client):
     assert client.ask("drop wide")[0]["type"] == "dropped"
 
 
+def check_unused_columns(client):
+    # Like many an old table, this one has columns that were never filled in.
+    rows = [f"{n % 50},{n // 50 % 40},{n // 2000}" for n in range(100_000)]
+    client.upload("batches", ["branch,day,number"] + rows)
+    header = "branch,day,number" + "".join(f",spare{n}" for n in range(100))
+    client.upload("entries", [header] + [row + "," * 100 for row in rows])
+    found = findings(client.ask("links entries batches"))
+    assert [link["columns"] for link in found] == [
+        ["branch", "day", "number"],
+        ["number", "day", "branch"],
+    ], found
+
+
 def check_too_many_open_sets(client):
     # Each column marks a row of its own, so all 508,080 sets of three columns stay open.
     columns = range(146)
@@ -132,6 +145,7 @@ with running_server() as server:
     check_longest_table(client)
     check_widest_table(client)
     check_silent_search_is_abandoned(client)
+    check_unused_columns(client)
     check_too_many_open_sets(client)
     check_largest_upload(client)
     check_half_close()
