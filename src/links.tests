@@ -72,6 +72,49 @@ fn events_within(table: Frozen<Table>, turns: Int) -> Int? {
   events
 }
 
+// Counts the turns that a search takes. It takes at least one for each link that it tries.
+fn turns_of(from: model.Rows, to: model.Rows, max_exceptions: Size) -> Int {
+  from_table = Frozen.of(tables.parse("from", model.csv_of(from, from[0].size)))
+  to_table = Frozen.of(tables.parse("to", model.csv_of(to)))
+  with Groupings = pool.new(1 << 20) {
+    tasks.cancel_when(
+      () => tasks.cancel_when(
+        turns_until_canceled,
+        () => search(from_table, to_table, Bounds { max_exceptions }, _ => {}),
+      ),
+      pool.run_workers,
+    )
+  }
+}
+
+fn turns_until_canceled() -> Int {
+  var turns = 0
+  while tasks.yield_now() { turns += 1 }
+  turns
+}
+
+test "empty columns cost no tries of a key that has no empty cell" (
+  seed: u64,
+  empty_columns: Small,
+  max_exceptions: Small,
+) {
+  from = model.coin_tosses(seed, 3, 3)
+  to = model.coin_tosses(seed +% 1, 4, 4)
+  wider = from.map(row => row + List<Text>.filled(empty_columns, ""))
+  expect turns_of(wider, to, max_exceptions) == turns_of(from, to, max_exceptions)
+}
+
+test "columns that point nowhere cost no tries of any key" (
+  from_cells: [[Cell; 4]; 3],
+  to_cells: [[Cell; 4]; 5],
+  max_exceptions: Small,
+) {
+  // Each cell is empty, or has a value that the other table lacks.
+  from = model.rows_of(from_cells).map(row => row.map(cell => cell.upper_ascii()))
+  to = model.rows_of(to_cells)
+  expect turns_of(from, to, max_exceptions) == turns_of(List.filled(9, ["Z"]), to, max_exceptions)
+}
+
 test "the links and their exceptions are the model's" (
   from_cells: List<[Cell; 4]>,
   to_cells: List<[Cell; 4]>?,
