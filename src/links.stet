@@ -26,10 +26,14 @@ pub fn search<E>(
   })
 }
 
+// A column that could point to a column of a key. A link needs a row that points somewhere, so at
+// least one of its sources has to share a value that isn't empty.
+data Source { column: Size, shares_filled: Bool }
+
 type Search {
   from: Frozen<Table>,
   max_exceptions: Size,
-  sources: Map<Size, List<Size>> = Map(),  // for a key's column, those that could point to it
+  sources: Map<Size, List<Source>> = Map(),  // for each column of a key
 }
 
 // Tries each way to give every column of the key a source of its own.
@@ -39,12 +43,17 @@ fn Search.try_key<E>(edit self, key: Columns, report: fn(Event) fails E) {
     if @sources[column].is_empty() { return }
   }
 
-  var unfinished: List<List<Size>> = [[]], index: Frozen<Index>? = none
-  while unfinished.pop() is some(columns) {
+  last_chance =
+    key.columns.find_last_where(column => @sources[column].any(it => it.shares_filled)) else return
+  var unfinished: List<(List<Size>, Bool)> = [([], false)], index: Frozen<Index>? = none
+  while unfinished.pop() is some((columns, has_filled)) {
     if not tasks.yield_now() { fail Canceled {} }
     if key.columns.get(columns.size) is some(next) {
       for source in reverse @sources[next] {
-        if not columns.has(source) { unfinished.push(columns + [source]) }
+        is_filled = has_filled or source.shares_filled
+        if not columns.has(source.column) and (is_filled or columns.size < last_chance) {
+          unfinished.push((columns + [source.column], is_filled))
+        }
       }
     } else if @from.id() != key.table.id() or columns != key.columns {
       built = index else build_index(key)
@@ -65,32 +74,62 @@ fn build_index(key: Columns) -> Frozen<Index> {
   cores.compute(() => Frozen.of(Index.new(key))) else fail Canceled {}
 }
 
-// A column with too many values that the target lacks can't be part of a link to it.
-fn Search.find_sources(self, to: Frozen<Table>, target: Size) -> List<Size> {
+// A column can't be part of a link to the target if it has too many values that the target lacks,
+// or none that it has.
+fn Search.find_sources(self, to: Frozen<Table>, target: Size) -> List<Source> {
   claim if succeeds {
-    every column in 0..@from.columns.size {
-      if stray_count(
+    every column in 0..@from.columns.size, row in 0..@from.row_count {
+      if may_point(
         Columns { table: @from, columns: [column] },
         Columns { table: to, columns: [target] },
-      ) <= @max_exceptions {
-        result.has(column)
+        @max_exceptions,
+        row,
+      ) {
+        any source in result {
+          source.column == column and (source.shares_filled or @from.text(column, row) == "")
+        }
       }
     }
   }
 
-  index = Index.new(Columns { table: to, columns: [target] })
-  cores.compute(() => List.filled_by(@from.columns.size, column => Size(column)).filter(column => {
-    index.finding_within(Columns { table: @from, columns: [column] }, @max_exceptions) is not none
-  })) else fail Canceled {}
+  columns = List.filled_by(@from.columns.size, column => Size(column))
+  cores.compute(() => columns.filter_map(column => @source(column, to, target)))
+    else fail Canceled {}
 }
 
-// A link has at least the exceptions of each pair of its columns, so `find_sources` hides no link.
-pub proof fn one_pair_has_no_more_strays(from: Columns, to: Columns, at: Size) {
-  require at < from.columns.size, at < to.columns.size
+fn Search.source(self, column: Size, to: Frozen<Table>, target: Size) -> Source? {
+  spec from_set = Columns { table: @from, columns: [column] }
+  spec to_set = Columns { table: to, columns: [target] }
+  claim every row in 0..@from.row_count {
+    if may_point(from_set, to_set, @max_exceptions, row) {
+      result is some(source)
+        and source.column == column
+        and (source.shares_filled or @from.text(column, row) == "")
+    }
+  }
+
+  index = Index.new(Columns { table: to, columns: [target] })
+  _ = try index.finding_within(Columns { table: @from, columns: [column] }, @max_exceptions)
+  ours = @from.columns[column].texts
+  theirs = to.columns[target].texts
+  shares_filled = ours.any(text => text != "" and theirs.has(text))
+  if not shares_filled and not (ours.has("") and theirs.has("")) { return none }
+  Source { column, shares_filled }
+}
+
+// Whether the link is within the bound, and this row has a match.
+pub spec fn may_point(from: Columns, to: Columns, allowed: Int, row: Int) -> Bool {
+  stray_count(from, to) <= allowed and is_matched(from, to, row)
+}
+
+// What holds of a link holds of each pair of its columns, so `find_sources` hides no link.
+pub proof fn each_pair_may_point(from: Columns, to: Columns, allowed: Int, matched: Int, at: Size) {
+  require at < from.columns.size, at < to.columns.size, may_point(from, to, allowed, matched)
 
   spec source = Columns { table: from.table, columns: [from.columns[at]] }
   spec target = Columns { table: to.table, columns: [to.columns[at]] }
   claim stray_count(source, target) <= stray_count(from, to)
+  claim may_point(source, target, allowed, matched)
 
   prove every row in 0..from.table.row_count {
     if is_stray(source, target, row) { is_stray(from, to, row) }

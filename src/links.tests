@@ -112,7 +112,8 @@ test "columns that point nowhere cost no tries of any key" (
   // Each cell is empty, or has a value that the other table lacks.
   from = model.rows_of(from_cells).map(row => row.map(cell => cell.upper_ascii()))
   to = model.rows_of(to_cells)
-  expect turns_of(from, to, max_exceptions) == turns_of(List.filled(9, ["Z"]), to, max_exceptions)
+  twice_as_wide = from.map(row => row + row)
+  expect turns_of(twice_as_wide, to, max_exceptions) == turns_of(from, to, max_exceptions)
 }
 
 test "the links and their exceptions are the model's" (
