@@ -335,6 +335,17 @@ test "a new table under an old name inherits no findings and no handles" with sc
   })
 }
 
+test "an old handle is refused even if the new upload's hash begins with the same 64 bits"
+    with scenarios {
+  with_server(() => {
+    _ = upload("a", "t", "id\nglkohhjgchpolpaj\n")
+    handle = handles_in(send("a", "s keys t\n"))[0]
+    _ = send("a", "d drop t\n")
+    _ = upload("a", "t", "id\nnlbaeihficjdgeap\n")
+    expect outcomes(send("a", "p exceptions {handle}\n")) == ["unknown_table"]
+  })
+}
+
 // ## Connections
 
 test "a request that can't be followed closes the connection" with scenarios {
