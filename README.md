@@ -29,7 +29,7 @@ cat <&3
 Among the replies is a link that one account spoils, since there's no person 9:
 
 ```json
-{"type":"link","call":"b","table":"accounts","columns":["owner"],"to_table":"people","to_columns":["id"],"blank_rows":0,"exact":false,"exceptions":1,"handle":"link/accounts@77e0ffb7db8d3a3e/1/people@088fe8d0bdc76e25/0","sample":[{"row":3,"cells":["GB03","9"]}]}
+{"type":"link","call":"b","table":"accounts","columns":["owner"],"to_table":"people","to_columns":["id"],"blank_rows":0,"exact":false,"exceptions":1,"handle":"link/accounts@77e0ffb7db8d3a3eb28634faac51b1d83026fe9e4314e87930f5e29f802604e6/1/people@088fe8d0bdc76e255b801b212f78371ad11a5dcef8cdf6ff4d52c3b2a803c9cd/0","sample":[{"row":3,"cells":["GB03","9"]}]}
 ```
 
 ## The protocol
@@ -83,7 +83,7 @@ On four cores, finding the keys or dependencies of up to three columns in 200,00
 - In the cache, work that a search is waiting for is never discarded because another search leaves, room runs short or a table is dropped.
 - A search doesn't end with `done` if its walk through the sets of columns failed, or if grouping or judging one of them did.
 
-Proofs follow a table through the cache by its name and a 64-bit hash of its upload. So for a key or a dependency, they rely on two different uploads under one name never having the same hash.
+Proofs follow a table through the cache by its name and the SHA-256 of its upload. So for a key or a dependency, they rely on nobody finding two uploads with the same SHA-256.
 
 **Checked on every call** as well: an exact key needs all of its columns. Before one is sent, the server confirms for each column that two rows agree on all of the key's other columns.
 

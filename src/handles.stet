@@ -1,5 +1,5 @@
-// A handle spells out its rule, as in key/accounts@0123456789abcdef/0,2. So the server keeps
-// nothing for it, and it works on any connection for as long as its tables are there.
+// A handle spells out its rule, as in key/accounts@HASH/0,2. So the server keeps nothing for it,
+// and it works on any connection for as long as its tables are there.
 import ./refusal { Refusal, refusal }
 import ./rules { Columns, Rule }
 import ./tables { Table }

@@ -87,11 +87,13 @@ test "keys are streamed from small to large" with scenarios {
     expect send("a", "s keys t max_exceptions=1\n") == [
       `{"type":"progress","call":"s","columns":0}`,
       `{"type":"key","call":"s","table":"t","columns":["id"],"exact":false,"exceptions":1,`
-        + `"handle":"key/t@308c21e8e383d9b9/0","sample":[{"row":4,"cells":["3","b"],`
+        + `"handle":"key/t@308c21e8e383d9b9e771b38298d1ecf9d4bfdb5b50c1489ba35f098ace28513a/0",`
+        + `"sample":[{"row":4,"cells":["3","b"],`
         + `"clashes_with":{"row":3,"cells":["3","a"]}}]}`,
       `{"type":"progress","call":"s","columns":1}`,
       `{"type":"key","call":"s","table":"t","columns":["id","branch"],"exact":true,"exceptions":0,`
-        + `"handle":"key/t@308c21e8e383d9b9/0,1","sample":[]}`,
+        + `"handle":"key/t@308c21e8e383d9b9e771b38298d1ecf9d4bfdb5b50c1489ba35f098ace28513a/0,1",`
+        + `"sample":[]}`,
       `{"type":"progress","call":"s","columns":2}`,
       `{"type":"done","call":"s"}`,
     ]

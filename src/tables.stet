@@ -43,7 +43,7 @@ pub proof fn codes_stand_for_cells(column: Column, a: Size, b: Size) {
 
 pub type Table {
   pub readonly name: Text,
-  pub readonly version: Text,  // a hash of the upload, which tells apart tables that had one name
+  pub readonly version: Text,  // the upload's SHA-256, which tells apart tables that had one name
   pub readonly columns: List<Column>,
   pub readonly row_count: Size,
 }
@@ -117,7 +117,7 @@ pub fn parse(name: Str, upload: [u8]) -> Table {
     }
   }
 
-  Table { name, version: codec.hex(sha256.sha256(upload)[..8]), columns, row_count }
+  Table { name, version: codec.hex(sha256.sha256(upload)), columns, row_count }
 }
 
 fn read_columns(text: Str) -> (List<Column>, Size) {
