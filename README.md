@@ -11,7 +11,7 @@ Searches run side by side, from small sets of columns to larger ones, and share 
     stet build
     tmp/main --port 7000
 
-It listens on 127.0.0.1, has no sign-in, and keeps its tables in memory. `--cache-mb N` sets how much memory keeps groupings for later calls, which is 512 by default.
+It listens on 127.0.0.1, has no sign-in, and keeps its tables in memory. `--cache-mb N` sets how much memory keeps groupings for later calls, which is 512 by default. The server as a whole stays within the machine's or container's memory, or within `STET_MEMORY`, as in `STET_MEMORY=8G`.
 
 Then, in bash:
 
@@ -63,10 +63,12 @@ A finding is `exact` if it has no `exceptions`. Its `sample` has the first three
 
 An exact key or dependency is reported if it wouldn't be exact without any one of its columns. A near one is reported if, without any one of them, it would have more than `max_exceptions`. Links point to the keys that `keys TO` reports with the same bounds.
 
-A handle works on any connection, for as long as its tables are there. Each page counts the exceptions afresh, which can take a second on the largest tables.
+A handle works on any connection, for as long as its tables are there. Each page counts the exceptions afresh, which can take a second on the largest tables, so use `limit=1000` to read many.
 
 ### Limits
 An upload may have 64 MiB, 2,000,000 rows and 256 columns, and a row 1 MiB. A page has up to 1,000 rows, and stops after about 1 MiB. The server holds 1,000 tables, and runs 64 calls at once, 16 for each connection. A search ends with `too_large` if it would have to go on from over 500,000 sets of one size.
+
+Once tables and groupings take half of the memory limit, groupings are evicted whatever `--cache-mb` says. An upload or a call that would take them past 70%, or that runs out of memory while it works, ends with `full`. An upload needs room for 24 times its size.
 
 On four cores, finding the keys or dependencies of up to three columns in 200,000 rows of 31 columns takes about 6 s.
 
@@ -76,11 +78,11 @@ On four cores, finding the keys or dependencies of up to three columns in 200,00
 - A finding's exceptions are exactly the rows described above, in order and each once, and so is each `clashes_with`. These are claims on the type `Finding`, so they cover any code that makes one.
 - A dependency's exceptions are as few as they could be: it holds without them, and wouldn't without any fewer rows.
 - A finding's reply names its rule's tables and columns, and its `exact`, `exceptions` and `blank_rows` are the true counts.
-- A page is made from the rule that its handle was read as. It has the exceptions from its offset on, and `next` skips none. Pages and samples show those rows' own cells.
+- A page has its rule's exceptions from its offset on, and `next` skips none. Pages and samples show those rows' own cells.
 - No key or dependency that a search accepts, exact or near, has a column that it could do without.
-- Counting a dependency's or a link's exceptions is given up only if there are too many. Nor is a column passed over as a link's source if it could be part of one.
+- Counting a dependency's or a link's exceptions is given up only if there are too many. Nor is a column left off the list of a link's possible sources if it could be part of one.
 - A search gets the grouping of the table and columns that it asked for.
-- In the cache, work that a search is waiting for is never discarded because another search leaves, room runs short or a table is dropped.
+- In the cache, work that a search is waiting for is never discarded because another search leaves, the cache is full or a table is dropped.
 - A search doesn't end with `done` if its walk through the sets of columns failed, or if grouping or judging one of them did.
 
 Proofs follow a table through the cache by its name and the SHA-256 of its upload. So for a key or a dependency, they rely on nobody finding two uploads with the same SHA-256.
@@ -88,10 +90,10 @@ Proofs follow a table through the cache by its name and the SHA-256 of its uploa
 **Checked on every call** as well: an exact key needs all of its columns. Before one is sent, the server confirms for each column that two rows agree on all of the key's other columns.
 
 **Only tested:**
-- That a search misses no rule: that it reaches every set of columns that it should, and sends just what it accepts. This is compared with a plain model on generated tables, both directly and through the whole server.
+- That a search misses no rule: that it reaches every set of columns that it should, tries every arrangement of a link's sources that could match, and sends just what it accepts. This is compared with a plain model on generated tables, both directly and through the whole server.
+- That a request's tables, bounds, handle and offset are the ones that reach its search or page.
 - Reading CSV and requests, writing and reading handles, and the JSON text of replies.
 - That groupings are shared, that a job that's waited for is run, and that a cancel reaches only its own call.
 - That a search which is canceled, cut off or too large does fail, and so isn't `done`.
+- That a call or an upload still gets its last reply when memory is short. If memory runs out altogether, a connection may be reset instead.
 - Races between clients, the limits and timeouts, and the largest sizes.
-
-**Neither:** that an upload is refused when the server is short of memory.
