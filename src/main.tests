@@ -284,6 +284,75 @@ test "clients that search at once read the model's findings, with no cache and b
   })
 }
 
+// ## Which links are reported
+
+// Takes CSV with " / " between its lines.
+fn upload_lines(name: Str, lines: Str) {
+  expect outcomes(upload("a", name, lines.replace(" / ", "\n"))) == ["uploaded"]
+}
+
+// Runs a search, and says what each of its replies holds. Rows count from 0 here too.
+fn replies_to(search: Str) -> List<Text> {
+  send("a", "s {search}\n").map(line => match outcomes([line])[0] {
+    "progress" => "progress {json.parse(line).at("columns").int()}"
+    "key" | "link" => describe(line)
+    else => outcomes([line])[0]
+  })
+}
+
+// The findings of a search that has to end with `done`.
+fn findings_of(search: Str) -> List<Text> {
+  replies = replies_to(search)
+  expect replies.last() == "done"
+  replies.filter(reply => reply != "done" and not reply.starts_with("progress"))
+}
+
+test "a small code list is linked to, however many exceptions are allowed" with scenarios {
+  with_server(() => {
+    upload_lines("ccy", "code / GBP / EUR / USD / USD")
+    upload_lines("pay", "id,ccy / 1,GBP / 2,EUR / 3,XXX / 4,YYY / 5,ZZZ / 6,USD")
+    link = `pay["ccy"] points to ccy["code"] but for [2, 3, 4] and 0 blanks`
+    expect findings_of("links pay ccy max_exceptions=3") == [link]
+    expect findings_of("links pay ccy max_exceptions=30") == [link]
+    expect findings_of("links pay ccy max_exceptions=2").is_empty()
+    expect findings_of("keys ccy max_exceptions=3") == ["ccy[] is a key but for [1, 2, 3]"]
+  })
+}
+
+test "a table of one row is linked to, between the progress for 0 columns and for 1"
+    with scenarios {
+  with_server(() => {
+    upload_lines("bank", "bic,name / B1,Main")
+    upload_lines("branch", "id,bic / 1,B1 / 2,B1")
+    link = `branch["bic"] points to bank["bic"] but for [] and 0 blanks`
+    expect replies_to("links branch bank") == ["progress 0", link, "progress 1", "done"]
+    expect replies_to("links branch bank max_columns=0") == ["progress 0", "done"]
+  })
+}
+
+test "beside the empty key, a column that's a key too is linked to once" with scenarios {
+  with_server(() => {
+    upload_lines("kinds", "code,family / A,x / B,x / C,y")
+    upload_lines("held", "kind,fam / A,x / C,y / A,x")
+    to_code = `held["kind"] points to kinds["code"] but for [] and 0 blanks`
+    to_family = `held["fam"] points to kinds["family"] but for [] and 0 blanks`
+    expect findings_of("links held kinds") == [to_code]
+    expect findings_of("links held kinds max_exceptions=1") == [to_code, to_family]
+    expect findings_of("links held kinds max_exceptions=2") == [to_code, to_family]
+  })
+}
+
+test "in a table of one row, equal columns are linked to each other but not to themselves"
+    with scenarios {
+  with_server(() => {
+    upload_lines("me", "a,b / 7,7")
+    expect findings_of("links me me").sorted() == [
+      `me["a"] points to me["b"] but for [] and 0 blanks`,
+      `me["b"] points to me["a"] but for [] and 0 blanks`,
+    ]
+  })
+}
+
 // ## Sharing and dropping
 
 fn stat(name: Str) -> Int { json.parse(send("observer", "s stats\n")[0]).at(name).int() }
