@@ -4,23 +4,26 @@ import ./pool { Groupings }
 with Groupings = pool.new(2000)
 
 // If the two are the same text, they're one table.
-fn links_of(from_csv: Str, to_csv: Str, bounds: Bounds) -> List<model.Link> {
-  var found = List<model.Link>()
+fn events_of(from_csv: Str, to_csv: Str, bounds: Bounds) -> List<Event> {
+  var events = List<Event>()
   tasks.cancel_when(
     () => search(
       Frozen.of(tables.parse("t", from_csv)),
       Frozen.of(tables.parse("t", to_csv)),
       bounds,
-      event => {
-        if event is :found(Finding { rule: :link(from, to), exceptions, blank_rows }) {
-          found.push((from.columns, to.columns, exceptions.map(it => Int(it.row)), blank_rows))
-        }
-      },
+      event => events.push(event),
     ),
     pool.run_workers,
   )
 
-  found
+  events
+}
+
+fn links_of(from_csv: Str, to_csv: Str, bounds: Bounds) -> List<model.Link> {
+  events_of(from_csv, to_csv, bounds).filter_map(event => {
+    :found(Finding { rule: :link(from, to), exceptions, blank_rows }) = event else return none
+    (from.columns, to.columns, exceptions.map(it => Int(it.row)), blank_rows)
+  })
 }
 
 test "each row with a missing value is an exception, and an empty cell isn't" {
@@ -127,4 +130,40 @@ test "the links and their exceptions are the model's" (
   expect links_of(model.csv_of(from), model.csv_of(to), Bounds { max_columns, max_exceptions })
       .sorted()
     == model.links(from, to, max_columns, max_exceptions, is_one_table: from == to).sorted()
+}
+
+test "allowing more exceptions never loses a link of one column" (
+  seed: u64,
+  to_rows: Small,
+  max_exceptions: Small,
+) {
+  from = model.csv_of(model.coin_tosses(seed, 3, 4))
+  to = model.csv_of(model.coin_tosses(seed +% 1, to_rows, 4))
+  strict = links_of(from, to, Bounds { max_exceptions })
+  tolerant = links_of(from, to, Bounds { max_exceptions: max_exceptions + 1 })
+  expect strict.all(link => link.0.size > 1 or tolerant.has(link))
+}
+
+test "each size gets one progress, which follows its links and comes before any larger one" (
+  seed: u64,
+  to_rows: Small,
+  max_columns: Small,
+  max_exceptions: Small,
+) {
+  from = model.csv_of(model.coin_tosses(seed, 3, 4))
+  to = model.csv_of(model.coin_tosses(seed +% 1, to_rows, 4))
+  var size = 0, is_finished = false
+  for event in events_of(from, to, Bounds { max_columns, max_exceptions }) {
+    expect size <= max_columns
+    is_finished = event is :finished_level(_)
+    match event {
+      :found(found) => expect found.rule is :link(source, _) and source.columns.size == size
+      :finished_level(finished) => {
+        expect finished == size
+        size += 1
+      }
+    }
+  }
+
+  expect is_finished and size > min(max_columns, 1)
 }

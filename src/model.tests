@@ -131,7 +131,17 @@ fn arrangements(size: Int) -> List<List<Size>> {
   found
 }
 
-// The columns, the key that they point to, the exceptions and the number of blank rows.
+// The sets of columns that a link may point to: each key, and beside the empty key any one column.
+fn targets(to: Rows, max_columns: Int, max_exceptions: Int) -> List<List<Size>> {
+  reported = keys(to, max_columns, max_exceptions).map(((key, _)) => key)
+  column_sets().filter(set => match set.size {
+    0 => false
+    1 => reported.has(set) or (reported.any(key => key.is_empty()) and max_columns >= 1)
+    else => reported.has(set)
+  })
+}
+
+// The columns, those that they point to, the exceptions and the number of blank rows.
 pub type Link = (List<Size>, List<Size>, List<Int>, Int)
 
 pub fn links(
@@ -142,7 +152,7 @@ pub fn links(
   is_one_table: Bool,
 ) -> List<Link> {
   var found = List<Link>()
-  for (key, _) in keys(to, max_columns, max_exceptions) {
+  for key in targets(to, max_columns, max_exceptions) {
     for columns in arrangements(key.size) {
       filled = List
         .filled_by(from.size, i => i)
