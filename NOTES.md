@@ -5,7 +5,6 @@
 - **Must tables outlast a restart?** They're samples, so they're kept in memory only, and never written to disk.
 - **What is an empty cell?** For keys and dependencies it's a value like any other. For a link, a row whose columns are all empty points nowhere, as with a foreign key that may be null. It's no exception, and the finding says how many such rows there are.
 - **How near is "nearly"?** Each search says how many exceptions a rule may have. The default is none.
-- **Should a small table's key be empty?** A link needs a key with columns. So nothing links to a table of one row, and allowing more exceptions can hide a link: `GBP, EUR, USD, USD` is linked to with `max_exceptions=1`, but not with 3, when its near key is the empty one. The alternative is to link to any set of columns that's a near key by itself.
 - **May an empty cell match in a link of several columns?** It does, if the key has one. That's noisy: 20 unused columns and a three-column key with empty cells gave about 2,860 links, nearly all of them through an unused column. The alternative is SQL's, where a row with any empty cell points nowhere.
 - **Will anyone read very many exceptions?** The server keeps nothing for a handle, so each page counts them all again. On 2,000,000 rows that took 0.8 s a page, which for 100,000 exceptions is 80 s at `limit=1000` and 13 minutes at the default. The alternative is to keep recent findings, at some megabytes each.
 
@@ -22,7 +21,8 @@
 - Cells are compared as exact text, so `7`, `07` and ` 7` differ. A quoted empty cell is the same as an unquoted one.
 - Every column needs a name of its own, and every row a cell for each column. A blank line is a row of one empty cell, so it's refused in a wider table. A byte-order mark is ignored.
 - A table never changes. To replace one, drop it and upload again. Its old handles then work only if the upload is the same, byte for byte.
-- A rule may have no columns. A constant column is determined by none, and the key of a table with one row or none is empty. Nothing links to an empty key.
+- A rule may have no columns. A constant column is determined by none, and the key of a table with one row or none is empty.
+- A link has at least one column. Whenever a search may link to any one column, it sends `progress` for 1, even if the table has no rows.
 - A key determines every other column, and those dependencies are reported like any others.
 - If a group has two most common values, the one that came first is taken to be right.
 - A link needs at least one row that does point somewhere, and columns are never linked to themselves. A row with only some of its link's cells empty has to match like any other.

@@ -61,7 +61,9 @@ A finding is `exact` if it has no `exceptions`. Its `sample` has the first three
 | dependency | the rows without their group's most common value | the first row that has it |
 | link | the rows whose values no row of the other table has, apart from the `blank_rows` | |
 
-An exact key or dependency is reported if it wouldn't be exact without any one of its columns. A near one is reported if, without any one of them, it would have more than `max_exceptions`. Links point to the keys that `keys TO` reports with the same bounds.
+An exact key or dependency is reported if it wouldn't be exact without any one of its columns. A near one is reported if, without any one of them, it would have more than `max_exceptions`.
+
+Links point to the keys that `keys TO` reports with the same bounds. If that reports the empty key, as it does when TO has at most `max_exceptions` + 1 rows, they may also point to any one column of TO. So a small code list is linked to however high the tolerance is.
 
 A handle works on any connection, for as long as its tables are there. Each page counts the exceptions afresh, which can take a second on the largest tables, so use `limit=1000` to read many.
 

@@ -17,11 +17,28 @@ pub fn search<E>(
   report: fn(Event) fails E,
 ) {
   var search = Search { from, max_exceptions: bounds.max_exceptions }
+  var has_empty_key = false
   keys.search(to, bounds, event => match event {
     :found(found) => {
       :key(key) = found.rule else panic("a search for keys finds only keys")
-      if not key.columns.is_empty() { search.try_key(key, report) }
+      if key.columns.is_empty() {
+        has_empty_key = true
+      } else if key.columns.size > 1 or not has_empty_key {
+        search.try_key(key, report)
+      }
     }
+
+    // Beside the empty key, any one column will do. So they're all tried here, in place of the
+    // level of keys with one column, which a table of one row doesn't have.
+    :finished_level(0) if has_empty_key and bounds.max_columns > 0 => {
+      report(event)
+      for column in 0..to.columns.size {
+        search.try_key(Columns { table: to, columns: [column] }, report)
+      }
+
+      report(:finished_level(1))
+    }
+    :finished_level(1) if has_empty_key => {}
     :finished_level(_) => report(event)
   })
 }

@@ -46,19 +46,20 @@ test "a table may point into itself, but a column isn't linked to itself" {
 
 test "wherever a cancel lands, a search either fails or has reported everything" {
   table = Frozen.of(tables.parse("t", "a,b,c,d\n1,1,1,2\n1,2,2,1\n2,1,1,1\n"))
-  whole = events_within(table, 100_000) else panic("this search isn't canceled")
+  bounds = Bounds { max_exceptions: each(0, 2) }  // With 2, the table has the empty key.
+  whole = events_within(table, bounds, 100_000) else panic("this search isn't canceled")
   var turns = 0
-  while events_within(table, turns) is none { turns += 1 }
-  expect turns > 10 and events_within(table, turns) == whole
+  while events_within(table, bounds, turns) is none { turns += 1 }
+  expect turns > 10 and events_within(table, bounds, turns) == whole
 }
 
 // Counts a search's events, or returns none if it says that it was canceled after this many turns.
-fn events_within(table: Frozen<Table>, turns: Int) -> Int? {
+fn events_within(table: Frozen<Table>, bounds: Bounds, turns: Int) -> Int? {
   var events = 0
   with Groupings = pool.new(0) {
     tasks.cancel_when(
       () => tasks.cancel_when(
-        () => search(table, table, Bounds {}, _ => {
+        () => search(table, table, bounds, _ => {
           events += 1
           _ = tasks.yield_now()
         }),

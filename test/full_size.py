@@ -59,6 +59,11 @@ def check_longest_table(client):
     ], found
     assert client.exception_rows(found[2]) == orphans
 
+    # A tolerance that suits the accounts is far more than this code list has rows.
+    client.upload("regions", ["code"] + list("01234566"))
+    [link] = findings(client.ask("links accounts regions max_exceptions=1500"))
+    assert link["columns"] == ["region"] and client.exception_rows(link) == list(misplaced)
+
 
 def check_widest_table(client):
     rng = random.Random(2)
