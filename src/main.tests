@@ -353,6 +353,44 @@ test "in a table of one row, equal columns are linked to each other but not to t
   })
 }
 
+test "a spare column doesn't stand in for a suffix that's often empty" with scenarios {
+  with_server(() => {
+    upload_lines("accts", "sort,no,suffix / 10,1, / 10,1,A / 10,2, / 20,1,")
+    upload_lines("moves", "sort,no,suffix,spare / 10,1,A, / 20,1,, / ,,,")
+    columns = ["sort", "no", "suffix"]
+    expect findings_of("links moves accts")
+      == ["moves{columns} points to accts{columns} but for [] and 1 blanks"]
+  })
+}
+
+test "a column that's filled in only for an exception is no part of a link" with scenarios {
+  with_server(() => {
+    upload_lines("parts", "no,suffix / 1, / 1,A / 2, / 2,A")
+    upload_lines("stray", "no,spare / 1, / 2, / 2,Z")
+    upload_lines("uses", "no,spare / 1, / 2, / 2,A")
+    expect findings_of("links stray parts max_exceptions=1").is_empty()
+    expect findings_of("links uses parts max_exceptions=1")
+      == [`uses["no", "spare"] points to parts["no", "suffix"] but for [] and 0 blanks`]
+  })
+}
+
+test "nor is it if the other table has that value, in a row that doesn't match" with scenarios {
+  with_server(() => {
+    upload_lines("parts", "no,suffix / 1, / 1,A / 1,B / 2, / 3,")
+    upload_lines("uses", "no,spare / 1, / 2, / 2,A")
+    expect findings_of("links uses parts max_exceptions=1").is_empty()
+  })
+}
+
+test "a link's columns needn't be filled in for the same row" with scenarios {
+  with_server(() => {
+    upload_lines("pairs", "x,y / 1, / ,2 / 1,2")
+    upload_lines("halves", "p,q / 1, / ,2")
+    expect findings_of("links halves pairs")
+      == [`halves["p", "q"] points to pairs["x", "y"] but for [] and 0 blanks`]
+  })
+}
+
 // ## Sharing and dropping
 
 fn stat(name: Str) -> Int { json.parse(send("observer", "s stats\n")[0]).at(name).int() }

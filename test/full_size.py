@@ -105,6 +105,15 @@ def check_unused_columns(client):
         ["number", "day", "branch"],
     ], found
 
+    # Most suffixes are empty, so an unused column would match them.
+    rows = [f"s{n % 50},{n // 50}," for n in range(100_000)]
+    rows += [row + "A" for row in rows[::7]]
+    client.upload("books", ["sort,no,suffix"] + rows)
+    header = "sort,no,suffix" + "".join(f",spare{n}" for n in range(100))
+    client.upload("payments", [header] + [row + "," * 100 for row in rows])
+    found = findings(client.ask("links payments books"))
+    assert summary(found, "columns") == [(["sort", "no", "suffix"],)], len(found)
+
 
 def check_too_many_open_sets(client):
     # Each column marks a row of its own, so all 508,080 sets of three columns stay open.
