@@ -76,9 +76,8 @@ fn Search.try_key<E>(edit self, key: Columns, report: fn(Event) fails E) {
       built = index else build_index(key)
       index = built
       from = Columns { table: @from, columns }
-      outcome = cores.compute(() => built.finding_within(from, @max_exceptions))
-        else fail Canceled {}
-      if outcome is some(found) and points_somewhere(found) { report(:found(found)) }
+      outcome = cores.compute(() => built.link_from(from, @max_exceptions)) else fail Canceled {}
+      if outcome is some(found) { report(:found(found)) }
     }
   }
 }
@@ -182,6 +181,19 @@ pub spec fn is_stray(from: Columns, to: Columns, row: Int) -> Bool {
   not is_blank(from, row) and not is_matched(from, to, row)
 }
 
+// Whether the link is within the bound, and each of its columns is filled in for some row that has
+// a match.
+pub spec fn is_link(from: Columns, to: Columns, allowed: Int) -> Bool {
+  stray_count(from, to) <= allowed
+    and every column in from.columns { is_filled_for_a_match(from, to, column) }
+}
+
+spec fn is_filled_for_a_match(from: Columns, to: Columns, column: Int) -> Bool {
+  any row in 0..from.table.row_count {
+    from.table.text(column, row) != "" and is_matched(from, to, row)
+  }
+}
+
 spec fn stray_count(from: Columns, to: Columns) -> Int {
   range_list(0, from.table.row_count).count(row => is_stray(from, to, row))
 }
@@ -241,6 +253,18 @@ fn Index.has_match(self, from: Columns, row: Size) -> Bool {
   }
 
   codes.size == 1 or @combinations.has(codes)
+}
+
+// Returns the finding if it's one that a search may report.
+fn Index.link_from(self, from: Columns, allowed: Size) -> Finding? {
+  require from.columns.size == @to.columns.size, not from.columns.is_empty()
+  claim (result is not none) == is_link(from, @to, allowed)
+  claim if result is some(found) {
+    found.rule is :link(source, target) and identical(source, from) and identical(target, @to)
+  }
+
+  found = try @finding_within(from, allowed)
+  if points_somewhere(found) { found } else { none }
 }
 
 // Returns none if the link has more exceptions than are allowed.

@@ -108,6 +108,20 @@ test "empty columns cost no tries of a key that has no empty cell" (
   expect turns_of(wider, to, max_exceptions) == turns_of(from, to, max_exceptions)
 }
 
+test "empty columns make no link and cost no tries, whatever the key holds" (
+  seed: u64,
+  empty_columns: Small,
+  max_exceptions: Small,
+) {
+  from = model.patchy_rows(seed, 3)
+  to = model.patchy_rows(seed +% 1, 7)
+  wider = from.map(row => row + List<Text>.filled(empty_columns, ""))
+  bounds = Bounds { max_exceptions }
+  expect links_of(model.csv_of(wider, 4 + empty_columns), model.csv_of(to), bounds)
+    == links_of(model.csv_of(from), model.csv_of(to), bounds)
+  expect turns_of(wider, to, max_exceptions) == turns_of(from, to, max_exceptions)
+}
+
 test "columns that point nowhere cost no tries of any key" (
   from_cells: [[Cell; 4]; 3],
   to_cells: [[Cell; 4]; 5],
@@ -131,6 +145,16 @@ test "the links and their exceptions are the model's" (
   expect links_of(model.csv_of(from), model.csv_of(to), Bounds { max_columns, max_exceptions })
       .sorted()
     == model.links(from, to, max_columns, max_exceptions, is_one_table: from == to).sorted()
+}
+
+test "the links are the model's when keys have several columns, and empty cells" (
+  seed: u64,
+  max_exceptions: Small,
+) {
+  from = model.patchy_rows(seed, 4)
+  to = model.patchy_rows(seed +% 1, each(4, 8))
+  expect links_of(model.csv_of(from), model.csv_of(to), Bounds { max_exceptions }).sorted()
+    == model.links(from, to, 3, max_exceptions, is_one_table: from == to).sorted()
 }
 
 test "allowing more exceptions never loses a link of one column" (

@@ -19,6 +19,12 @@ pub fn coin_tosses(seed: u64, row_count: Size, width: Size) -> Rows {
   List.filled_by(row_count, _ => List.filled_by(width, _ => "{rng.below(2)}"))
 }
 
+// A third of these cells are empty, so a key of several columns often has some.
+pub fn patchy_rows(seed: u64, row_count: Size) -> Rows {
+  var rng = random.new(seed)
+  List.filled_by(row_count, _ => List.filled_by(4, _ => ["", "x", "y"][rng.below(3)]))
+}
+
 // The columns are named c0, c1 and so on.
 pub fn csv_of(rows: Rows, width: Size = 4) -> Text {
   header = List.filled_by(width, at => "c{at}").join(",")
@@ -158,8 +164,10 @@ pub fn links(
         .filled_by(from.size, i => i)
         .filter(i => pick(from[i], columns).any(cell => cell != ""))
       missing = filled.filter(i => not to.any(row => pick(row, key) == pick(from[i], columns)))
+      matched = from.filter(source => to.any(row => pick(row, key) == pick(source, columns)))
+      uses_all = columns.all(column => matched.any(row => row[column] != ""))
       is_itself = is_one_table and columns == key
-      if missing.size <= max_exceptions and missing.size < filled.size and not is_itself {
+      if missing.size <= max_exceptions and uses_all and not is_itself {
         found.push((columns, key, missing, from.size - filled.size))
       }
     }
