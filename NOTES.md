@@ -5,17 +5,17 @@
 - **Must tables outlast a restart?** They're samples, so they're kept in memory only, and never written to disk.
 - **What is an empty cell?** For keys and dependencies it's a value like any other. For a link, a row whose columns are all empty points nowhere, as with a foreign key that may be null. It's no exception, and the finding says how many such rows there are.
 - **How near is "nearly"?** Each search says how many exceptions a rule may have. The default is none.
-- **May an empty cell match in a link of several columns?** It does, if the key has one. That's noisy: 20 unused columns and a three-column key with empty cells gave about 2,860 links, nearly all of them through an unused column. The alternative is SQL's, where a row with any empty cell points nowhere.
 - **Will anyone read very many exceptions?** The server keeps nothing for a handle, so each page counts them all again. On 2,000,000 rows that took 0.8 s a page, which for 100,000 exceptions is 80 s at `limit=1000` and 13 minutes at the default. The alternative is to keep recent findings, at some megabytes each.
 
 ## Rules that must always hold
 1. A rule called exact holds for every row that I uploaded.
 2. An exception count is exact, and paging through the handle gives me just those rows, each once.
 3. A reported key or dependency has no column that it could do without.
-4. A search that ends with `done` has missed no rule within the bounds that I gave it. One that's cut short never ends with `done`.
+4. A search that ends with `done` has reported every rule within the bounds that I gave it, each once. One that's cut short never ends with `done`.
 5. Canceling a search, or losing its connection, never discards work that another is still using.
 6. Searches that need the same row grouping share it.
 7. A call that the server has no memory for ends with an error. It never hangs, and it works again once there's room.
+8. Every column of a reported link is filled in for some row that has a match.
 
 ## Other rules that a user would notice
 - Cells are compared as exact text, so `7`, `07` and ` 7` differ. A quoted empty cell is the same as an unquoted one.
@@ -25,7 +25,7 @@
 - A link has at least one column. Whenever a search may link to any one column, it sends `progress` for 1, even if the table has no rows.
 - A key determines every other column, and those dependencies are reported like any others.
 - If a group has two most common values, the one that came first is taken to be right.
-- A link needs at least one row that does point somewhere, and columns are never linked to themselves. A row with only some of its link's cells empty has to match like any other.
+- A column is never linked to itself, nor a key of several columns. But a link within one table may share some columns with its key, as `branch, manager` does with `branch, id`.
 - Uploads arrive side by side, but are parsed one at a time, so one may wait some seconds for others.
 - A search's findings come in the same order every time.
 - A search pauses while its client isn't reading. A client that reads nothing for 60 s while replies are waiting is disconnected, and so is one that sends no first request in that time.

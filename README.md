@@ -65,6 +65,8 @@ An exact key or dependency is reported if it wouldn't be exact without any one o
 
 Links point to the keys that `keys TO` reports with the same bounds. If that reports the empty key, as it does when TO has at most `max_exceptions` + 1 rows, they may also point to any one column of TO. So a small code list is linked to however high the tolerance is.
 
+A link is reported only if each of its columns is filled in for some row that has a match, though not always the same row. A row whose link columns are all empty is one of the `blank_rows`. In any other, an empty cell matches an empty cell of the key, as an optional suffix would. A sample can't tell a spare column from a real one that it never fills in, so **a link through such a column isn't found.** Upload some rows that use it.
+
 A handle works on any connection, for as long as its tables are there. Each page counts the exceptions afresh, which can take a second on the largest tables, so use `limit=1000` to read many.
 
 ### Limits
@@ -82,6 +84,7 @@ On four cores, finding the keys or dependencies of up to three columns in 200,00
 - A finding's reply names its rule's tables and columns, and its `exact`, `exceptions` and `blank_rows` are the true counts.
 - A page has its rule's exceptions from its offset on, and `next` skips none. Pages and samples show those rows' own cells.
 - No key or dependency that a search accepts, exact or near, has a column that it could do without.
+- Of the links that a search tries, it accepts just those that are within `max_exceptions` and have each column filled in for some row with a match.
 - Counting a dependency's or a link's exceptions is given up only if there are too many. Nor is a column left off the list of a link's possible sources if it could be part of one.
 - A search gets the grouping of the table and columns that it asked for.
 - In the cache, work that a search is waiting for is never discarded because another search leaves, the cache is full or a table is dropped.

@@ -43,14 +43,10 @@ pub fn search<E>(
   })
 }
 
-// A column that could point to a column of a key. A link needs a row that points somewhere, so at
-// least one of its sources has to share a value that isn't empty.
-data Source { column: Size, shares_filled: Bool }
-
 type Search {
   from: Frozen<Table>,
   max_exceptions: Size,
-  sources: Map<Size, List<Source>> = Map(),  // for each column of a key
+  sources: Map<Size, List<Size>> = Map(),  // the columns that could point to each column of a key
 }
 
 // Tries each way to give every column of the key a source of its own.
@@ -60,17 +56,12 @@ fn Search.try_key<E>(edit self, key: Columns, report: fn(Event) fails E) {
     if @sources[column].is_empty() { return }
   }
 
-  last_chance =
-    key.columns.find_last_where(column => @sources[column].any(it => it.shares_filled)) else return
-  var unfinished: List<(List<Size>, Bool)> = [([], false)], index: Frozen<Index>? = none
-  while unfinished.pop() is some((columns, has_filled)) {
+  var unfinished: List<List<Size>> = [[]], index: Frozen<Index>? = none
+  while unfinished.pop() is some(columns) {
     if not tasks.yield_now() { fail Canceled {} }
     if key.columns.get(columns.size) is some(next) {
       for source in reverse @sources[next] {
-        is_filled = has_filled or source.shares_filled
-        if not columns.has(source.column) and (is_filled or columns.size < last_chance) {
-          unfinished.push((columns + [source.column], is_filled))
-        }
+        if not columns.has(source) { unfinished.push(columns + [source]) }
       }
     } else if @from.id() != key.table.id() or columns != key.columns {
       built = index else build_index(key)
@@ -90,71 +81,61 @@ fn build_index(key: Columns) -> Frozen<Index> {
   cores.compute(() => Frozen.of(Index.new(key))) else fail Canceled {}
 }
 
-// A column can't be part of a link to the target if it has too many values that the target lacks,
-// or none that it has.
-fn Search.find_sources(self, to: Frozen<Table>, target: Size) -> List<Source> {
+// A column can't be part of a link to the target unless it would be a link by itself.
+fn Search.find_sources(self, to: Frozen<Table>, target: Size) -> List<Size> {
+  spec to_set = Columns { table: to, columns: [target] }
   claim if succeeds {
-    every column in 0..@from.columns.size, row in 0..@from.row_count {
-      if may_point(
-        Columns { table: @from, columns: [column] },
-        Columns { table: to, columns: [target] },
-        @max_exceptions,
-        row,
-      ) {
-        any source in result {
-          source.column == column and (source.shares_filled or @from.text(column, row) == "")
-        }
+    every column in 0..@from.columns.size {
+      if is_link(Columns { table: @from, columns: [column] }, to_set, @max_exceptions) {
+        result.has(column)
       }
     }
   }
 
   columns = List.filled_by(@from.columns.size, column => Size(column))
-  cores.compute(() => columns.filter_map(column => @source(column, to, target)))
+  cores.compute(() => columns.filter(column => @is_source(column, to, target)))
     else fail Canceled {}
 }
 
-fn Search.source(self, column: Size, to: Frozen<Table>, target: Size) -> Source? {
-  spec from_set = Columns { table: @from, columns: [column] }
-  spec to_set = Columns { table: to, columns: [target] }
-  claim every row in 0..@from.row_count {
-    if may_point(from_set, to_set, @max_exceptions, row) {
-      result is some(source)
-        and source.column == column
-        and (source.shares_filled or @from.text(column, row) == "")
-    }
+fn Search.is_source(self, column: Size, to: Frozen<Table>, target: Size) -> Bool {
+  claim result == is_link(
+    Columns { table: @from, columns: [column] },
+    Columns { table: to, columns: [target] },
+    @max_exceptions,
+  )
+
+  // It has to share a value that isn't empty. If either column has few values, as an unused one
+  // does, it's quicker to look at those than to count rows until there are too many exceptions.
+  ours = @from.columns[column].texts
+  theirs = to.columns[target].texts
+  if min(ours.size, theirs.size) <= @max_exceptions + 1 and not share_a_filled_value(ours, theirs) {
+    return false
   }
 
   index = Index.new(Columns { table: to, columns: [target] })
-  _ = try index.finding_within(Columns { table: @from, columns: [column] }, @max_exceptions)
-  ours = @from.columns[column].texts
-  theirs = to.columns[target].texts
-  shares_filled = ours.any(text => text != "" and theirs.has(text))
-  if not shares_filled and not (ours.has("") and theirs.has("")) { return none }
-  Source { column, shares_filled }
+  index.link_from(Columns { table: @from, columns: [column] }, @max_exceptions) is not none
 }
 
-// Whether the link is within the bound, and this row has a match.
-pub spec fn may_point(from: Columns, to: Columns, allowed: Int, row: Int) -> Bool {
-  stray_count(from, to) <= allowed and is_matched(from, to, row)
+fn share_a_filled_value(a: Set<Text>, b: Set<Text>) -> Bool {
+  if a.size <= b.size {
+    a.any(text => text != "" and b.has(text))
+  } else {
+    b.any(text => text != "" and a.has(text))
+  }
 }
 
 // What holds of a link holds of each pair of its columns, so `find_sources` hides no link.
-pub proof fn each_pair_may_point(from: Columns, to: Columns, allowed: Int, matched: Int, at: Size) {
-  require at < from.columns.size, at < to.columns.size, may_point(from, to, allowed, matched)
+pub proof fn each_pair_is_a_link(from: Columns, to: Columns, allowed: Int, at: Size) {
+  require at < from.columns.size, at < to.columns.size, is_link(from, to, allowed)
 
   spec source = Columns { table: from.table, columns: [from.columns[at]] }
   spec target = Columns { table: to.table, columns: [to.columns[at]] }
   claim stray_count(source, target) <= stray_count(from, to)
-  claim may_point(source, target, allowed, matched)
+  claim is_link(source, target, allowed)
 
   prove every row in 0..from.table.row_count {
     if is_stray(source, target, row) { is_stray(from, to, row) }
   }
-}
-
-// Without this, a column that's nearly all empty would be linked to every key.
-fn points_somewhere(link: Finding) -> Bool {
-  link.exceptions.size + link.blank_rows < link.rule.table().row_count
 }
 
 pub fn finding(from: Columns, to: Columns) -> Finding {
@@ -264,7 +245,18 @@ fn Index.link_from(self, from: Columns, allowed: Size) -> Finding? {
   }
 
   found = try @finding_within(from, allowed)
-  if points_somewhere(found) { found } else { none }
+  if from.columns.all(column => @has_filled_match(from, column)) { found } else { none }
+}
+
+fn Index.has_filled_match(self, from: Columns, column: Size) -> Bool {
+  proved require from.columns.size == @to.columns.size
+  claim result == is_filled_for_a_match(from, @to, column)
+
+  for row in 0..from.table.row_count {
+    if from.table.columns[column].cell(row) != "" and @has_match(from, row) { return true }
+  }
+
+  false
 }
 
 // Returns none if the link has more exceptions than are allowed.
