@@ -406,6 +406,14 @@ test "calls of every kind that run at once make each grouping once" with scenari
   })
 }
 
+test "a search for links makes no grouping for a column that's empty in every row" with scenarios {
+  with_server(() => {
+    upload_lines("t", "spare,id,unused,branch / ,1,,a / ,2,,a / ,3,,a / ,3,,b")
+    expect findings_of("links t t").is_empty()
+    expect stat("computed") == 4  // The two other columns have four sets.
+  })
+}
+
 test "a table can't be dropped until its search ends, as it does when its client leaves"
     with scenarios {
   request = each("s keys t\n", "s links t t\n")
