@@ -79,7 +79,7 @@ fn events_within(table: Frozen<Table>, bounds: Bounds, turns: Int) -> Int? {
 // Counts the turns that a search takes. It takes at least one for each link that it tries.
 fn turns_of(from: model.Rows, to: model.Rows, max_exceptions: Size) -> Int {
   from_table = Frozen.of(tables.parse("from", model.csv_of(from, from[0].size)))
-  to_table = Frozen.of(tables.parse("to", model.csv_of(to)))
+  to_table = Frozen.of(tables.parse("to", model.csv_of(to, to[0].size)))
   with Groupings = pool.new(1 << 20) {
     tasks.cancel_when(
       () => tasks.cancel_when(
@@ -120,6 +120,20 @@ test "empty columns make no link and cost no tries, whatever the key holds" (
   expect links_of(model.csv_of(wider, 4 + empty_columns), model.csv_of(to), bounds)
     == links_of(model.csv_of(from), model.csv_of(to), bounds)
   expect turns_of(wider, to, max_exceptions) == turns_of(from, to, max_exceptions)
+}
+
+test "empty columns in the other table make no link and cost no turns either" (
+  seed: u64,
+  empty_columns: Small,
+  max_exceptions: Small,
+) {
+  from = model.patchy_rows(seed, 3)
+  to = model.patchy_rows(seed +% 1, 7)
+  wider = to.map(row => row + List<Text>.filled(empty_columns, ""))
+  bounds = Bounds { max_exceptions }
+  expect links_of(model.csv_of(from), model.csv_of(wider, 4 + empty_columns), bounds)
+    == links_of(model.csv_of(from), model.csv_of(to), bounds)
+  expect turns_of(from, wider, max_exceptions) == turns_of(from, to, max_exceptions)
 }
 
 test "columns that point nowhere cost no tries of any key" (
