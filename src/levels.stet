@@ -140,6 +140,9 @@ fn extensions<T: Notes + Copy>(
   for column in start..scope.table.columns.size {
     invariant every it in found { identical(it.scope, scope) }
 
+    // It would split no group, and it takes no grouping to see that.
+    if scope.table.columns[column].is_unused() { continue }
+
     columns: List<Size> = base + [column]
     var subsets = List<OpenSet<T>>()
     for at in 0..columns.size {

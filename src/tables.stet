@@ -36,6 +36,13 @@ fn Column.push(edit self, text: Str) {
 
 pub fn Column.cell(self, row: Int) -> Str { @texts.key_at(@codes[row]) }
 
+// Whether it's empty in every row. This looks at two texts at most.
+pub fn Column.is_unused(self) -> Bool {
+  claim result == every row in 0..@codes.size { @cell(row) == "" }
+
+  @texts.all(text => text == "")
+}
+
 pub proof fn codes_stand_for_cells(column: Column, a: Size, b: Size) {
   require a < column.codes.size, b < column.codes.size
   claim (column.codes[a] == column.codes[b]) == (column.cell(a) == column.cell(b))
