@@ -1,11 +1,7 @@
 # Notes
 
 ## Open questions about the spec
-- **Who may call?** The spec has no accounts, and the rows are a bank's. So the server listens on 127.0.0.1 only, and everyone who can reach it shares all of its tables.
-- **Must tables outlast a restart?** They're samples, so they're kept in memory only, and never written to disk.
-- **What is an empty cell?** For keys and dependencies it's a value like any other. For a link, a row whose columns are all empty points nowhere, as with a foreign key that may be null. It's no exception, and the finding says how many such rows there are.
-- **How near is "nearly"?** Each search says how many exceptions a rule may have. The default is none.
-- **Will anyone read very many exceptions?** The server keeps nothing for a handle, so each page counts them all again. On 2,000,000 rows that took 0.8 s a page, which for 100,000 exceptions is 80 s at `limit=1000` and 13 minutes at the default. The alternative is to keep recent findings, at some megabytes each.
+None.
 
 ## Rules that must always hold
 1. A rule called exact holds for every row that I uploaded.
@@ -18,6 +14,11 @@
 8. Every column of a reported link is filled in for some row that has a match.
 
 ## Other rules that a user would notice
+- The server listens on 127.0.0.1 only, with no sign-in. Everyone who can reach it shares all of its tables.
+- Tables are kept in memory only, and never written to disk, so a restart loses them.
+- Each search has its own tolerance, `max_exceptions`, which is 0 unless it's given.
+- In keys and dependencies, an empty cell is a value like any other.
+- The server keeps nothing for a handle, so each page counts the exceptions afresh.
 - Cells are compared as exact text, so `7`, `07` and ` 7` differ. A quoted empty cell is the same as an unquoted one.
 - Every column needs a name of its own, and every row a cell for each column. A blank line is a row of one empty cell, so it's refused in a wider table. A byte-order mark is ignored.
 - A table never changes. To replace one, drop it and upload again. Its old handles then work only if the upload is the same, byte for byte.

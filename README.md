@@ -63,7 +63,7 @@ A finding is `exact` if it has no `exceptions`. Its `sample` has the first three
 
 An exact key or dependency is reported if it wouldn't be exact without any one of its columns. A near one is reported if, without any one of them, it would have more than `max_exceptions`.
 
-Links point to the keys that `keys TO` reports with the same bounds. If that reports the empty key, as it does when TO has at most `max_exceptions` + 1 rows, they may also point to any one column of TO. So a small code list is linked to however high the tolerance is.
+Links point to the keys that `keys TO` reports with the same bounds. If that reports the empty key, as it does when TO has at most `max_exceptions` + 1 rows, they may also point to any one column of TO. So raising `max_exceptions` never loses a link of one column. It can lose a link to a near key of several, once fewer of them are enough for a key.
 
 A link is reported only if each of its columns is filled in for some row that has a match, though not always the same row. A row whose link columns are all empty is one of the `blank_rows`. In any other, an empty cell matches an empty cell of the key, as an optional suffix would. A sample can't tell a spare column from a real one that it never fills in, so **a link through such a column isn't found.** Upload some rows that use it.
 
@@ -95,7 +95,8 @@ Proofs follow a table through the cache by its name and the SHA-256 of its uploa
 **Checked on every call** as well: an exact key needs all of its columns. Before one is sent, the server confirms for each column that two rows agree on all of the key's other columns.
 
 **Only tested:**
-- That a search misses no rule: that it reaches every set of columns that it should, tries every arrangement of a link's sources that could match, and sends just what it accepts. This is compared with a plain model on generated tables, both directly and through the whole server.
+- That a search misses no rule and repeats none: that it reaches every set of columns that it should, tries every column of TO beside the empty key and every arrangement of a link's sources, and sends just what it accepts. This is compared with a plain model on generated tables, both directly and through the whole server.
+- The order of findings and `progress`, and that columns which are empty in every row add no tries or groupings to a search for links.
 - That a request's tables, bounds, handle and offset are the ones that reach its search or page.
 - Reading CSV and requests, writing and reading handles, and the JSON text of replies.
 - That groupings are shared, that a job that's waited for is run, and that a cancel reaches only its own call.
