@@ -274,6 +274,7 @@ fn Index.finding_within(self, from: Columns, allowed: Size) -> Finding? {
 
   var exceptions = List<Exception>(), blank_rows: Size = 0
   for row in 0..from.table.row_count {
+    // Only stray rows have been listed.
     invariant every exception in exceptions {
       exception.row < row and is_stray(from, @to, exception.row) and exception.clashes_with is none
     }
