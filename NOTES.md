@@ -1,7 +1,8 @@
 # Notes
 
 ## Open questions about the spec
-None.
+1. A view's definition is part of its request, and a request still has at most 4,096 bytes. That's too few to name every column of a very wide table, and a longer line closes the connection. Should `view` be allowed more?
+2. `tables` gives a view's `definition` as a JSON object, without the spaces that it was written with. So a view that's made again from the listing may not take the old one's handles. Should it be a string of the exact bytes?
 
 ## Rules that must always hold
 1. A rule called exact holds for every row that I uploaded.
@@ -12,6 +13,9 @@ None.
 6. Searches that need the same row grouping share it.
 7. A call that the server has no memory for ends with an error. It never hangs, and it works again once there's room.
 8. Every column of a reported link is filled in for some row that has a match.
+9. A rule called exact on a view holds for every row of that view, as cleaned, and its exception counts are exact.
+10. An exception always shows the number and cells of the row that I uploaded.
+11. Making, searching or dropping a view never changes an answer about its table or another view.
 
 ## Other rules that a user would notice
 - The server listens on 127.0.0.1 only, with no sign-in. Everyone who can reach it shares all of its tables.
@@ -19,15 +23,19 @@ None.
 - Each search has its own tolerance, `max_exceptions`, which is 0 unless it's given.
 - In keys and dependencies, an empty cell is a value like any other.
 - The server keeps nothing for a handle, so each page counts the exceptions afresh.
-- Cells are compared as exact text, so `7`, `07` and ` 7` differ. A quoted empty cell is the same as an unquoted one.
+- Cells are compared as exact text, so `7`, `07` and ` 7` differ unless a view cleans them. A quoted empty cell is the same as an unquoted one.
 - Every column needs a name of its own, and every row a cell for each column. A blank line is a row of one empty cell, so it's refused in a wider table. A byte-order mark is ignored.
 - A table never changes. To replace one, drop it and upload again. Its old handles then work only if the upload is the same, byte for byte.
 - A rule may have no columns. A constant column is determined by none, and the key of a table with one row or none is empty.
 - A link has at least one column. Whenever a search may link to any one column, it sends `progress` for 1, even if the table has no rows.
 - A key determines every other column, and those dependencies are reported like any others.
 - If a group has two most common values, the one that came first is taken to be right.
-- A column is never linked to itself, nor a key of several columns. But a link within one table may share some columns with its key, as `branch, manager` does with `branch, id`.
-- Uploads arrive side by side, but are parsed one at a time, so one may wait some seconds for others.
+- A column is never linked to itself, nor a key of several columns, even between a view and its table or two views of one table. Two uploads of the same bytes are two tables. But a link within one table may share some columns with its key, as `branch, manager` does with `branch, id`.
+- Uploads arrive side by side, but they're parsed and views are made one at a time, so one may wait some seconds for others.
+- A view's definition runs from the first byte after the spaces that follow TABLE to the end of the line, so a space at its end counts for handles. The name of the view's table doesn't.
+- A list in a definition may name a column twice. `null` is a value of the wrong type, and half a surrogate pair is bad JSON. In `filled`, `where` and `without`, `*` is just a column's name.
+- A `view` with several faults is refused for its table first, then its name, and then its definition. If its table is dropped while it's being made, it's `unknown_table`.
+- A view keeps every row if its `filled` and `where` happen to remove none. It then also shares the groupings of a column that it names, if cleaning changes none of that column's cells.
 - A search's findings come in the same order every time.
 - A search pauses while its client isn't reading. A client that reads nothing for 60 s while replies are waiting is disconnected, and so is one that sends no first request in that time.
 - A shutdown doesn't wait for searches. They end without `done`.
