@@ -1,6 +1,7 @@
 // A slow, plain model of the spec for tests to compare with. It works on rows of text, and calls
 // none of the server's code.
 
+import json
 import random
 
 // With so few values, rows often agree.
@@ -177,3 +178,103 @@ pub fn links(
 }
 
 pub type Small = Int where 0 <= it <= 4
+
+// ## Views
+
+// Cells that cleaning may or may not make alike.
+const messy_cells: List<Text> = ["", " ", "1", "01", " 1", "001 ", "0", "00", "N", " N", "0N"]
+
+pub fn messy_rows(seed: u64, row_count: Size) -> Rows {
+  var rng = random.new(seed)
+  List.filled_by(row_count, _ => List.filled_by(4, _ => messy_cells[rng.below(messy_cells.size)]))
+}
+
+// A view of a table with four columns. It names them as csv_of does.
+pub data Definition {
+  trim: List<Text>,
+  unpad: List<Text>,
+  empty: Map<Text, List<Text>>,
+  filled: List<Text>,
+  wanted: Map<Text, List<Text>>,
+  without: List<Text>,
+}
+
+// About half of these keep every row, and none leaves out c3.
+pub fn some_definition(seed: u64) -> Definition {
+  var rng = random.new(seed)
+  names: List<Text> = ["c0", "c1", "c2", "c3"]
+  starred: List<Text> = names + ["*"]
+  Definition {
+    trim: some_of(edit rng, starred, 4),
+    unpad: some_of(edit rng, starred, 4),
+    empty: Map.of(
+      some_of(edit rng, starred, 5),
+      it => (copy it, some_of(edit rng, messy_cells, 6)),
+    ),
+    filled: some_of(edit rng, names, 10),
+    wanted: Map.of(
+      some_of(edit rng, names, 10),
+      it => (copy it, some_of(edit rng, messy_cells, 2)),
+    ),
+    without: some_of(edit rng, names[..3], 4),
+  }
+}
+
+fn some_of(edit rng: random.Rng, choices: [Text], one_in: Int) -> List<Text> {
+  choices.filter(_ => rng.below(one_in) == 0)
+}
+
+// The fields are written in the opposite order to the one in which they apply.
+pub fn Definition.text(self) -> Text {
+  json.object()
+    .put("without", @without)
+    .put("where", @wanted)
+    .put("filled", @filled)
+    .put("empty", @empty)
+    .put("unpad", @unpad)
+    .put("trim", @trim)
+    .finish()
+}
+
+fn Definition.tidy(self, name: Text, cell: Text) -> Text {
+  var text = copy cell
+  if @trim.has(name) or @trim.has("*") {
+    while text.starts_with(" ") { text = copy text[1..] }
+    while text.ends_with(" ") { text = copy text[..text.size - 1] }
+  }
+
+  if (@unpad.has(name) or @unpad.has("*")) and text.parse_digits(10) is some(number) {
+    text = "{number}"
+  }
+
+  text
+}
+
+fn Definition.clean(self, name: Text, cell: Text) -> Text {
+  is_emptied = @empty.any((named, texts) => {
+    (named == name or named == "*") and texts.any(it => @tidy(name, it) == @tidy(name, cell))
+  })
+
+  if is_emptied { "" } else { @tidy(name, cell) }
+}
+
+// A table's cells, and where its rows and columns are in the upload.
+pub data Viewed { cells: Rows, rows: List<Int>, columns: List<Size> }
+
+pub fn view(upload: Rows, definition: Definition) -> Viewed {
+  columns = List.filled_by(4, at => Size(at)).filter(at => not definition.without.has("c{at}"))
+  var viewed = Viewed { cells: [], rows: [], columns }
+  for at, row in upload {
+    cleaned = Map.of(List.filled_by(4, i => i), i => ("c{i}", definition.clean("c{i}", row[i])))
+    is_kept = definition.filled.all(name => cleaned[name] != "")
+      and definition.wanted.all(
+        (name, texts) => texts.any(it => definition.clean(name, it) == cleaned[name])
+      )
+    if is_kept {
+      viewed.cells.push(pick(cleaned.values(), columns))
+      viewed.rows.push(at)
+    }
+  }
+
+  viewed
+}

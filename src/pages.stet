@@ -1,14 +1,14 @@
 // A page shows some of a finding's exceptions, with their rows' cells.
 import json { Json }
 import ./rules { Exception, Finding }
-import ./tables { Table }
+import ./tables { Row, Table }
 
 pub const max_page_rows = 1000
 const max_page_bytes = 1 << 20
 
 pub type Limit = Int where 1 <= it <= max_page_rows
 
-// Rows are numbered from 1, not counting the header.
+// Rows are shown as they were uploaded, and numbered from 1, not counting the header.
 pub data ShownRow { row: Int, cells: List<Text> }
 pub data ShownException { row: Int, cells: List<Text>, clashes_with: ShownRow? }
 
@@ -17,13 +17,19 @@ pub data Page { total: Int, rows: List<ShownException>, next: Int? }
 
 pub Page is Json
 
+// Whether these are the number and the cells that this row of the table has in its upload.
+spec fn is_as_uploaded(table: Table, row: Int, number: Int, cells: [Text]) -> Bool {
+  if table.view is some(view) {
+    number == view.position_of(row) + 1 and view.upload.has_cells(number - 1, cells)
+  } else {
+    number == row + 1 and table.has_cells(row, cells)
+  }
+}
+
 pub spec fn ShownException.shows(self, table: Table, exception: Exception) -> Bool {
-  @row == exception.row + 1
-    and table.has_cells(exception.row, @cells)
+  is_as_uploaded(table, exception.row, @row, @cells)
     and if exception.clashes_with is some(other) {
-      @clashes_with is some(shown)
-        and shown.row == other + 1
-        and table.has_cells(other, shown.cells)
+      @clashes_with is some(shown) and is_as_uploaded(table, other, shown.row, shown.cells)
     } else {
       @clashes_with is none
     }
@@ -49,13 +55,19 @@ pub fn page(finding: Finding, offset: Size, limit: Limit) -> Page {
   var rows = List<ShownException>(), bytes = 0
   while offset + rows.size < total and rows.size < limit and bytes < max_page_bytes {
     exception = finding.exceptions[offset + rows.size]
-    cells = table.cells(exception.row)
-    other =
-      exception.clashes_with.map(row => ShownRow { row: Int(row) + 1, cells: table.cells(row) })
+    ShownRow { row, cells } = show(table.value, exception.row)
+    other = exception.clashes_with.map(it => show(table.value, it))
     bytes += cells.sum(cell => cell.size) + (other?.cells.sum(cell => cell.size) else 0)
-    rows.push(ShownException { row: Int(exception.row) + 1, cells, clashes_with: other })
+    rows.push(ShownException { row, cells, clashes_with: other })
   }
 
   end = offset + rows.size
   Page { total, rows, next: if end < total { end } else { none } }
+}
+
+fn show(table: Table, row: Row) -> ShownRow {
+  claim is_as_uploaded(table, row, result.row, result.cells)
+
+  uploaded = table.uploaded_row(row)
+  ShownRow { row: uploaded + 1, cells: table.upload().cells(uploaded) }
 }

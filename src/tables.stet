@@ -1,8 +1,9 @@
-// An uploaded table. It never changes, so what's been worked out about it is never stale.
+// An uploaded table, or a view of one. It never changes, so nothing known of it is ever stale.
 import codec
 import csv
 import sha256
 import ./refusal { refusal }
+import ./views { Source, View }
 
 pub const max_upload_size = 64 << 20
 pub const max_rows = 2_000_000
@@ -50,9 +51,10 @@ pub proof fn codes_stand_for_cells(column: Column, a: Size, b: Size) {
 
 pub type Table {
   pub readonly name: Text,
-  pub readonly version: Text,  // the upload's SHA-256, which tells apart tables that had one name
-  pub readonly columns: List<Column>,
+  pub readonly version: Text,  // made of SHA-256 hashes, to tell apart tables that had one name
+  pub readonly columns: List<Frozen<Column>>,
   pub readonly row_count: Size,
+  pub readonly view: View? = none,  // how it was made, if it wasn't uploaded
 }
   claim @row_count <= max_rows
   claim every column in @columns { column.codes.size == @row_count }
@@ -90,7 +92,7 @@ pub proof fn codes_compare_by_text(table: Table, a: Int, b: Int) {
   prove every at, column in table.columns {
     (table.text(at, a) == table.text(at, b)) == (table.code(at, a) == table.code(at, b))
   } by {
-    codes_stand_for_cells(column, a, b)
+    codes_stand_for_cells(column.value, a, b)
   }
 }
 
@@ -113,6 +115,35 @@ pub fn Table.cells(self, row: Int) -> List<Text> {
   @columns.map(column => column.cell(row))
 }
 
+// The uploaded table that this one is, or is a view of.
+pub fn Table.upload(self) -> read Table {
+  if @view is some(view) { view.upload.value } else { self }
+}
+
+// The position of one of its rows in that upload.
+pub fn Table.uploaded_row(self, row: Int) -> Int {
+  if @view is some(view) { view.uploaded_row(row) } else { row }
+}
+
+// Makes a table of the view's cleaned cells, kept rows and kept columns.
+pub fn of_view(name: Str, take view: View) -> Table {
+  // An upload's version is one hash, so no upload can pass for a view.
+  version = "{view.upload.version}-{hash_of(view.definition)}"
+  columns = view.sources.map(source => column_of(view, source))
+  Table { name, version, columns, row_count: view.row_count(), view }
+}
+
+fn column_of(view: View, source: Source) -> Frozen<Column> {
+  uploaded = view.upload.columns[source.column]
+  if view.shares(source) { return uploaded }
+
+  var column = Column { name: uploaded.name }
+  for row in 0..view.row_count() { column.push(view.cell(source, row)) }
+  Frozen.of(column)
+}
+
+fn hash_of(bytes: [u8]) -> Text { codec.hex(sha256.sha256(bytes)) }
+
 // Reads CSV whose first row names the columns.
 pub fn parse(name: Str, upload: [u8]) -> Table {
   text = upload.utf8() else fail refusal(:bad_csv, "the upload isn't UTF-8")
@@ -124,10 +155,10 @@ pub fn parse(name: Str, upload: [u8]) -> Table {
     }
   }
 
-  Table { name, version: codec.hex(sha256.sha256(upload)), columns, row_count }
+  Table { name, version: hash_of(upload), columns, row_count }
 }
 
-fn read_columns(text: Str) -> (List<Column>, Size) {
+fn read_columns(text: Str) -> (List<Frozen<Column>>, Size) {
   claim if succeeds { result.1 <= max_rows }
   claim if succeeds {
     every column in result.0 { column.codes.size == result.1 }
@@ -159,7 +190,9 @@ fn read_columns(text: Str) -> (List<Column>, Size) {
     row_count += 1
   }
 
-  (columns, row_count)
+  var frozen = List<Frozen<Column>>()
+  for column in take columns { frozen.push(Frozen.of(column)) }
+  (frozen, row_count)
 }
 
 fn check_size(row: [Text]) {
