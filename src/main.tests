@@ -295,7 +295,7 @@ fn upload_lines(name: Str, lines: Str) {
 fn replies_to(search: Str) -> List<Text> {
   send("a", "s {search}\n").map(line => match outcomes([line])[0] {
     "progress" => "progress {json.parse(line).at("columns").int()}"
-    "key" | "link" => describe(line)
+    "key" | "dependency" | "link" => describe(line)
     else => outcomes([line])[0]
   })
 }
@@ -460,6 +460,196 @@ test "an old handle is refused even if the new upload's hash begins with the sam
     _ = send("a", "d drop t\n")
     _ = upload("a", "t", "id\nnlbaeihficjdgeap\n")
     expect outcomes(send("a", "p exceptions {handle}\n")) == ["unknown_table"]
+  })
+}
+
+// ## Views
+
+// Makes a view, and returns its number of rows.
+fn view(arguments: Str) -> Int {
+  json.parse(send("a", "v view {arguments}\n")[0]).at("rows").int()
+}
+
+fn outcome_of(request: Str) -> Text { outcomes(send("a", "r {request}\n")).join(" ") }
+
+// The line of a search's only finding.
+fn only_finding(search: Str) -> Text {
+  [line] = send("a", "s {search}\n").filter(it => it.contains(`"handle"`))
+    else panic("the search has one finding")
+  line
+}
+
+const people = "id,ni / 1, / 2,A / 3, / 4,B / 5,A / 6,"
+const with_ni = `p people {"filled":["ni"],"without":["id"]}`
+const acct = "no,status,product,rate / 1,C,S,9 / 2,A,S,2 / 3,A,S,9 / 4,A,L,5 / 5,A,L,5 / 6,X,L,7"
+
+test "the next request can use a view, and every client sees it listed" with scenarios {
+  with_server(() => {
+    upload_lines("t", "id,town / 1,New  York / 2,Leeds")
+    definition = `{ "where": {"town": ["New  York"]} }`
+    lines = send("a", " 1  view\tv  t  {definition} \r\n2 keys v\n")
+    expect lines[0]
+      == `{"type":"view","call":"1","name":"v","of":"t","rows":1,"columns":["id","town"]}`
+    expect outcomes(lines[1..]) == ["key", "progress", "done"]
+    expect send("b", "3 tables\n") == [
+      `{"type":"tables","call":"3","tables":[{"name":"t","rows":2,"columns":["id","town"]},`
+        + `{"name":"v","of":"t","rows":1,"columns":["id","town"],`
+        + `"definition":{"where":{"town":["New  York"]}}}]}`,
+    ]
+  })
+}
+
+test "a column that's unique where it's filled in is a key of a view, and is linked to"
+    with scenarios {
+  with_server(() => {
+    upload_lines("people", people)
+    expect send("a", "v view {with_ni}\n")
+      == [`{"type":"view","call":"v","name":"p","of":"people","rows":3,"columns":["ni"]}`]
+    expect findings_of("keys p max_exceptions=1") == [`p["ni"] is a key but for [4]`]
+
+    key = only_finding("keys p max_exceptions=1")
+    rows = `[{"row":5,"cells":["5","A"],"clashes_with":{"row":2,"cells":["2","A"]}}]`
+    expect key.contains(`"sample":` + rows)
+    expect send("a", "e exceptions {handles_in([key])[0]}\n")[0].contains(`"rows":` + rows)
+
+    upload_lines("claims", "ni / B / A / C")
+    expect findings_of("links claims p max_exceptions=1")
+      == [`claims["ni"] points to p["ni"] but for [2] and 0 blanks`]
+    expect findings_of("links claims people max_exceptions=1").is_empty()
+  })
+}
+
+test "a view may choose rows by a column that it leaves out, and may have none" with scenarios {
+  with_server(() => {
+    upload_lines("acct", acct)
+    expect view(`open acct {"without":["no","status"],"where":{"status":["A"]}}`) == 4
+    expect findings_of("dependencies open max_exceptions=1") == [
+      `open["product"] determines rate but for [2]`,
+      `open["rate"] determines product but for []`,
+    ]
+    expect send("a", "s dependencies open max_exceptions=1\n")[1]
+      .contains(`[{"row":3,"cells":["3","A","S","9"],"clashes_with":{"row":2,`)
+
+    expect view(`none acct {"where":{"status":["Z"]}}`) == 0
+    expect findings_of("keys none") == ["none[] is a key but for []"]
+  })
+}
+
+test "numbers that differ only by padding clash in a view, and not in its table" with scenarios {
+  with_server(() => {
+    upload_lines("n", "v / 000 / 0 / -07 / -7 / 0A / A / 007 / 7")
+    expect view(`n1 n {"unpad":["v"]}`) == 8
+    expect findings_of("keys n1 max_exceptions=2") == [`n1["v"] is a key but for [1, 7]`]
+    expect only_finding("keys n1 max_exceptions=2").contains(
+      `[{"row":2,"cells":["0"],"clashes_with":{"row":1,"cells":["000"]}},`
+        + `{"row":8,"cells":["7"],"clashes_with":{"row":7,"cells":["007"]}}]`
+    )
+    expect findings_of("keys n") == [`n["v"] is a key but for []`]
+    expect view(`n2 n {"filled":["v"],"empty":{"v":["00"]},"unpad":["v"]}`) == 6
+    expect view(`n3 n {"unpad":["v"],"where":{"v":["07"]}}`) == 2
+  })
+}
+
+test "a view keeps its table, and its handles work only on the same upload and definition"
+    with scenarios {
+  with_server(() => {
+    upload_lines("people", people)
+    _ = view(with_ni)
+    handle = handles_in([only_finding("keys p max_exceptions=1")])[0]
+    expect send("a", "d drop people\n")
+      == [`{"type":"error","call":"d","code":"in_use","message":"people has the view p"}`]
+
+    expect outcome_of("drop p") == "dropped"
+      and outcome_of("exceptions {handle}") == "unknown_table"
+    for other in [`p people {}`, "{with_ni} "] {
+      _ = view(other)
+      expect outcome_of("exceptions {handle}") == "unknown_table"
+        and outcome_of("drop p") == "dropped"
+    }
+
+    _ = view(with_ni)
+    expect pages_of("b", handle, 10) == [[5]]
+    expect outcome_of("drop p") == "dropped" and outcome_of("drop people") == "dropped"
+    expect stat("groupings") == 0
+
+    // These uploads differ only in a row that the view doesn't keep.
+    upload_lines("people", "{people} / 7,")
+    _ = view(with_ni)
+    expect outcome_of("exceptions {handle}") == "unknown_table"
+  })
+}
+
+test "a view that's refused makes nothing, and the connection goes on" with scenarios {
+  with_server(() => {
+    upload_lines("cust", "id,ref / 1,2")
+    upload_lines("acct", acct)
+    _ = view(`c cust {}`)
+    listed = send("a", "t tables\n")
+    expect outcome_of(`view x nope {}`) == "unknown_table"
+    expect outcome_of(`view c cust {}`) == "name_taken"
+    expect outcome_of(`view acct cust {}`) == "name_taken"
+    expect outcomes(upload("a", "c", "id\n")) == ["name_taken"]
+    for arguments in [
+      `x c {}`,
+      `x cust {`,
+      `x cust []`,
+      `x cust {"strip":["id"]}`,
+      `x cust {"trim":["Id"]}`,
+      `x cust {"trim":"id"}`,
+      `x cust {"trim":["id"],"trim":["ref"]}`,
+      `x cust {"where":{"id":[1]}}`,
+      `x cust {"without":["id","ref"]}`,
+      `x/y cust {}`,
+      `x cust`,
+      `x`,
+    ] {
+      expect outcomes(of_call("r", send("a", "r view {arguments}\n"))) == ["bad_request"]
+    }
+
+    not_utf8 = concat([`r view x cust {"empty":{"id":["`, [0xff], "\"]}}\n"])
+    expect outcomes(lines_of(write_bytes("a", not_utf8, 1s).bytes())) == ["bad_request"]
+    expect send("a", "t tables\n") == listed
+  })
+}
+
+test "views count toward the 1,000 tables" with scenarios {
+  with_server(() => {
+    upload_lines("t", "a / 1")
+    requests = List.filled_by(1000, i => "v view v{i} t \{}\n").join("")
+    expect outcomes(send("a", requests)) == List<Text>.filled(999, "view") + ["full"]
+    expect outcomes(upload("a", "u", "a\n")) == ["full"]
+    expect outcome_of("drop v0") == "dropped" and view(`v999 t {}`) == 1
+  })
+}
+
+test "only a call that's reading a view keeps it from being dropped" with scenarios {
+  (request, outcome) = each(
+    ("keys v", "in_use"),
+    ("links t v", "in_use"),
+    ("keys t", "dropped"),
+    ("keys other", "dropped"),
+  )
+  with_server(() => {
+    _ = upload("a", "t", wordy_table())
+    _ = view(`v t {}`)
+    _ = view(`other t {}`)
+    send_only("slow", "s {request}\n")
+    wait(1s)
+    expect stat("running_calls") == 1 and outcome_of("drop v") == outcome
+  })
+}
+
+test "a view that races its table's replacement is of the table that's there, or is refused"
+    with scenarios {
+  with_server(() => {
+    upload_lines("t", "id / 1")
+    requests = ["v view v t \{}\n", "d drop t\nu upload t 7\nid\n1\n2\n"]
+    replies = simulate(only: [], () => tasks.map_index(2, i => send("c{i}", requests[i])))
+    ends = outcomes(replies.flatten()).join(" ")
+    rows =
+      json.parse(send("a", "t tables\n")[0]).at("tables").items().map(it => it.at("rows").int())
+    expect ("{ends} {rows}") is "view in_use name_taken [1, 1]" | "view dropped uploaded [2, 2]"
+      | "unknown_table dropped uploaded [2]"
   })
 }
 

@@ -1,6 +1,6 @@
 // Writes what the server sends. Each reply is a JSON object on a line of its own.
 import format { Flat }
-import json { Json }
+import json { Json, RawJson }
 import ./handles
 import ./pages { Page, ShownException }
 import ./refusal { Code, Refusal }
@@ -11,6 +11,7 @@ const sample_size = 3  // A finding comes with this many of its exceptions.
 
 pub type Reply =
   | uploaded(TableInfo)
+  | view(TableInfo)
   | tables(TableList)
   | dropped
   | stats(Stats)
@@ -27,7 +28,15 @@ pub type Reply =
 
 pub Reply is Json { tag = :member("type") }
 
-pub data TableInfo { name: Text, rows: Int, columns: List<Text> }
+// Only a view has `of`, and only in a TableList does it have its `definition`.
+pub data TableInfo {
+  name: Text,
+  of: Text?,
+  rows: Int,
+  columns: List<Text>,
+  definition: RawJson? = none,
+}
+
 pub data TableList { tables: List<TableInfo> }
 pub data Stats { running_calls: Int, groupings: Int, cached_bytes: Int, computed: Int, shared: Int }
 pub data KeyFound { table: Text, columns: List<Text>, evidence: Flat<Evidence> }
@@ -60,7 +69,18 @@ pub fn line(tag: Str?, reply: Reply) -> Text {
 }
 
 pub fn table_info(table: Table) -> TableInfo {
-  TableInfo { name: table.name, rows: table.row_count, columns: table.columns.map(it => it.name) }
+  TableInfo {
+    name: table.name,
+    of: table.view?.upload.name,
+    rows: table.row_count,
+    columns: table.columns.map(it => it.name),
+  }
+}
+
+pub fn listing(table: Table) -> TableInfo {
+  definition =
+    table.view.map(view => RawJson.read_json(view.definition) else panic("it was read as JSON"))
+  TableInfo { ..table_info(table), definition }
 }
 
 spec fn Evidence.is_true_of(self, finding: Finding) -> Bool {

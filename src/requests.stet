@@ -15,6 +15,7 @@ fn is_name_byte(byte: u8) -> Bool {
 
 pub type Command =
   | upload(name: Name, size: Size)
+  | view(name: Name, table: Name, definition: List<u8>)
   | tables
   | drop(Name)
   | stats
@@ -29,12 +30,32 @@ pub type Command =
 pub data Request { tag: Name, command: Command }
 
 pub fn parse(line: [u8]) -> Request {
+  (tag, after_tag) = first_word(line)
+  (command, arguments) = first_word(after_tag)
+  if command == "view" {
+    return Request { tag: parse_name(tag), command: parse_view(arguments) catch e { :refused(e) } }
+  }
+
   words = (line.utf8() else fail refusal(:bad_request, "a request has to be UTF-8")).words().list()
   if words.size < 2 {
     fail refusal(:bad_request, "a request is a tag and then a command")
   }
 
   Request { tag: parse_name(words[0]), command: parse_command(words[1..]) }
+}
+
+// Also returns what follows the word.
+fn first_word(bytes: [u8]) -> (Text, [u8]) {
+  text = bytes.trim_start()
+  end = text.find_where(byte => byte.is_space()) else text.size
+  (text[..end].utf8_lossy(), text[end..])
+}
+
+// The definition isn't words, and whatever is wrong with it ends only its own call.
+fn parse_view(arguments: [u8]) -> Command {
+  (name, after_name) = first_word(arguments)
+  (table, definition) = first_word(after_name)
+  :view(parse_name(name), parse_name(table), definition.trim_start())
 }
 
 fn parse_command(words: [Str]) -> Command {

@@ -23,14 +23,39 @@ pub fn new() -> SharedState<State> { shared_state.new(State {}, State.visit_tabl
 
 pub fn State.add_table(edit self, take table: Frozen<Table>) {
   name = copy table.name
-  if @tables.has(name) { fail refusal(:name_taken, "there's already a table {name}") }
+
+  // A view's table may have been dropped, or even replaced, while the view was being made.
+  if table.view is some(view) and @table(view.upload.name).id() != view.upload.id() {
+    fail refusal(:unknown_table, "the table {view.upload.name} was dropped")
+  }
+
+  @check_name_is_free(name)
   if @tables.size() >= max_tables { fail refusal(:full, "the server has {max_tables} tables") }
   @tables.put(name, table)
+}
+
+fn State.check_name_is_free(self, name: Str) {
+  if @tables.has(name) { fail refusal(:name_taken, "there's already a table {name}") }
+}
+
+// Returns the table that a new view is to be made of. This saves making one that can't be added.
+pub fn State.upload_for_view(self, name: Str, of: Str) -> Frozen<Table> {
+  table = @table(of)
+  @check_name_is_free(name)
+  if table.view is not none {
+    fail refusal(:bad_request, "{of} is a view, so it can't have views")
+  }
+
+  table
 }
 
 // A table that a call is reading stays, so that the call's handles work when they arrive.
 pub fn State.drop_table(edit self, name: Str) -> Frozen<Table> {
   table = @table(name)
+  if @tables.keys_where((_, it) => it.view?.upload.name == name).min() is some(view) {
+    fail refusal(:in_use, "{name} has the view {view}")
+  }
+
   if @calls.is_reading(name) { fail refusal(:in_use, "a running call is reading {name}") }
   @tables.remove(name)
   table

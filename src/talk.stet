@@ -6,14 +6,16 @@ import shared_state
 import server/listener
 import server/slots
 import ./calls { CallId, ClientId, Task }
+import ./definitions
 import ./handles
 import ./pool { Groupings }
 import ./refusal { Refusal, refusal, shutting_down }
-import ./replies { Reply, Stats, TableList }
+import ./replies { Reply, Stats, TableInfo, TableList }
 import ./requests { Command, Request }
 import ./settling
 import ./state { Shared, State }
-import ./tables
+import ./tables { Table }
+import ./views { View }
 
 pub const options: listener.Options = listener.Options {
   shutdown_timeout: 4s,
@@ -92,9 +94,10 @@ fn send_output(edit connection: listener.Connection, client: ClientId) {
 fn answer(edit connection: listener.Connection, id: CallId, command: Command) -> Reply? {
   match command {
     :upload(name, size) => upload(name, connection.read_exact(size))
+    :view(name, table, definition) => view(name, table, definition)
     :tables => {
       all = shared_state.read(Shared, state => state.all_tables())
-      :tables(TableList { tables: all.map(table => replies.table_info(table.value)) })
+      :tables(TableList { tables: all.map(table => replies.listing(table.value)) })
     }
     :drop(name) => {
       table = shared_state.change(Shared, (state, _) => state.drop_table(name))
@@ -154,23 +157,38 @@ fn stats() -> Stats {
   })
 }
 
-// Uploads are parsed one at a time, so that two can't both count on the same spare memory.
 fn upload(name: Str, csv: [u8]) -> Reply {
-  slots.run_when_free(
-    "upload",
-    () => 1,
-    forever,
-    () => settling.isolated(() => add_table(name, csv)),
-  ) else fail listener.EndReason.draining
+  one_at_a_time(() => {
+    :uploaded(add_table(memory_per_uploaded_byte * csv.size, () => tables.parse(name, csv)))
+  })
 }
 
-fn add_table(name: Str, csv: [u8]) -> Reply {
-  pool.make_room(memory_per_uploaded_byte * csv.size)
-  table = cores.compute(() => Frozen.of(tables.parse(name, csv))) else fail shutting_down()
+fn view(name: Str, of: Str, source: [u8]) -> Reply {
+  one_at_a_time(() => {
+    table = shared_state.read(Shared, state => state.upload_for_view(name, of))
+    (plan, max_bytes) = cores.compute(() => {
+      made = View(table, definitions.parse(source, table.columns.map(it => it.name)))
+      bytes = made.max_bytes()
+      (made, bytes)
+    }) else fail shutting_down()
+
+    :view(add_table(max_bytes, () => tables.of_view(name, plan)))
+  })
+}
+
+// Tables and views are made one at a time, so that two can't both count on the same spare memory.
+fn one_at_a_time(work: concurrent fn() -> Reply fails Refusal) -> Reply {
+  slots.run_when_free("upload", () => 1, forever, () => settling.isolated(work))
+    else fail listener.EndReason.draining
+}
+
+fn add_table(max_bytes: Int, make: pure fn() -> Table fails Refusal) -> TableInfo {
+  pool.make_room(max_bytes)
+  table = cores.compute(() => Frozen.of(make())) else fail shutting_down()
   pool.make_room(0)  // That was an estimate, and other work has gone on meanwhile.
-  reply: Reply = :uploaded(replies.table_info(table.value))
+  info = replies.table_info(table.value)
   shared_state.change(Shared, (state, _) => state.add_table(table))
-  reply
+  info
 }
 
 // The listener calls this whenever a connection ends, unless handle_connection returned normally.

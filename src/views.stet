@@ -3,6 +3,10 @@
 import ./definitions { Cleaning, Definition, Treatment }
 import ./tables { Row, Table }
 
+// A copied column's lists may have as much room to spare as they use.
+const bytes_per_cell = 8
+const bytes_per_different_text = 128
+
 // Where one of a view's columns comes from. There's no cleaning if it would change no cell.
 pub data Source { column: Size, cleaning: Cleaning? }
 
@@ -62,6 +66,17 @@ pub fn View.uploaded_row(self, row: Int) -> Int {
 pub fn View.cell(self, source: Source, row: Int) -> Str {
   uploaded = @upload.columns[source.column].cell(@uploaded_row(row))
   if source.cleaning is some(cleaning) { cleaning.apply(uploaded) } else { uploaded }
+}
+
+// About the most memory that its table will take, beyond what it shares with the upload.
+pub fn View.max_bytes(self) -> Int {
+  @sources.filter(source => not @shares(source)).sum(source => {
+    texts = @upload.columns[source.column].texts
+    var bytes =
+      bytes_per_cell * @row_count() + bytes_per_different_text * min(@row_count(), texts.size)
+    for text in texts { bytes += text.size }
+    bytes
+  })
 }
 
 // Whether the column is just as it was uploaded, so that the view needs no copy of it.
