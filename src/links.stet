@@ -16,7 +16,7 @@ pub fn search<E>(
   bounds: Bounds,
   report: fn(Event) fails E,
 ) {
-  var search = Search { from, max_exceptions: bounds.max_exceptions }
+  var search = Search { from, to, max_exceptions: bounds.max_exceptions }
   var has_empty_key = false
   keys.search(to, bounds, event => match event {
     :found(found) => {
@@ -45,6 +45,7 @@ pub fn search<E>(
 
 type Search {
   from: Frozen<Table>,
+  to: Frozen<Table>,
   max_exceptions: Size,
   sources: Map<Size, List<Size>> = Map(),  // the columns that could point to each column of a key
 }
@@ -63,7 +64,7 @@ fn Search.try_key<E>(edit self, key: Columns, report: fn(Event) fails E) {
       for source in reverse @sources[next] {
         if not columns.has(source) { unfinished.push(columns + [source]) }
       }
-    } else if @from.id() != key.table.id() or columns != key.columns {
+    } else if not @is_itself(columns, key.columns) {
       built = index else build_index(key)
       index = built
       from = Columns { table: @from, columns }
@@ -71,6 +72,12 @@ fn Search.try_key<E>(edit self, key: Columns, report: fn(Event) fails E) {
       if outcome is some(found) { report(:found(found)) }
     }
   }
+}
+
+// Whether these are the same columns of one upload, through whichever views they're seen.
+fn Search.is_itself(self, columns: [Size], key: [Size]) -> Bool {
+  @from.upload().id() == @to.upload().id()
+    and @from.uploaded_columns(columns) == @to.uploaded_columns(key)
 }
 
 fn build_index(key: Columns) -> Frozen<Index> {

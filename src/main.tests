@@ -499,6 +499,44 @@ test "the next request can use a view, and every client sees it listed" with sce
   })
 }
 
+test "a cleaned column is linked, and none to itself through a view" with scenarios {
+  with_server(() => {
+    upload_lines("cust", `id,ref / 1,NULL / 2,001 / 3," NULL " / 4,"2 " / 5,09`)
+    definition = `{"trim": ["*"], "unpad": ["ref"], "empty": {"*": ["NULL"]}}`
+    expect send("a", "v view c cust {definition}\n")
+      == [`{"type":"view","call":"v","name":"c","of":"cust","rows":5,"columns":["id","ref"]}`]
+    for to in ["c", "cust"] {
+      expect findings_of("links c {to} max_exceptions=1")
+        == [`c["ref"] points to ` + to + `["id"] but for [4] and 2 blanks`]
+      expect only_finding("links c {to} max_exceptions=1")
+        .contains(`"sample":[{"row":5,"cells":["5","09"]}]`)
+    }
+
+    expect findings_of("links cust cust max_exceptions=1").is_empty()
+  })
+}
+
+test "a column is known by its place in the upload, and not by its place in a view" with scenarios {
+  with_server(() => {
+    for name in ["staff", "twin"] { upload_lines(name, "manager,id / 1,1 / 1,2 / 2,3") }
+    _ = view(`ids staff {"without":["manager"]}`)
+    _ = view(`managers staff {"without":["id"]}`)
+    expect findings_of("links managers ids")
+      == [`managers["manager"] points to ids["id"] but for [] and 0 blanks`]
+    expect findings_of("links ids staff").is_empty()
+    expect findings_of("links ids twin")
+      == [`ids["id"] points to twin["id"] but for [] and 0 blanks`]
+  })
+}
+
+test "a key of several columns isn't linked to itself through a view" with scenarios {
+  with_server(() => {
+    upload_lines("t", "kind,branch,no / x,a,1 / x,a,2 / x,b,1")
+    _ = view(`v t {"without":["kind"]}`)
+    expect findings_of("links v t").is_empty() and findings_of("links t v").is_empty()
+  })
+}
+
 test "a column that's unique where it's filled in is a key of a view, and is linked to"
     with scenarios {
   with_server(() => {

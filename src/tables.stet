@@ -125,6 +125,10 @@ pub fn Table.uploaded_row(self, row: Int) -> Int {
   if @view is some(view) { view.uploaded_row(row) } else { row }
 }
 
+pub fn Table.uploaded_columns(self, columns: [Size]) -> List<Size> {
+  if @view is some(view) { columns.map(column => view.sources[column].column) } else { columns }
+}
+
 // Makes a table of the view's cleaned cells, kept rows and kept columns.
 pub fn of_view(name: Str, take view: View) -> Table {
   // An upload's version is one hash, so no upload can pass for a view.
