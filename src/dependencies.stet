@@ -123,7 +123,7 @@ fn has_more_clashes_than(grouping: Grouping, target: Size, allowed: Size) -> Boo
   claim if result { vote.outvoted_count() > allowed }
 
   codes = grouping.table.columns[target].codes
-  if is_exact(grouping.repeats, codes) { return false }
+  if is_exact(grouping.repeats.value, codes) { return false }
 
   // Each group's rows that aren't in a pair yet all have the same code.
   var unpaired = Map<Row, Votes>(), pairs = 0
@@ -220,7 +220,7 @@ fn outvoted_rows(grouping: Grouping, target: Size) -> List<Exception> {
   }
 
   codes = grouping.table.columns[target].codes
-  if is_exact(grouping.repeats, codes) { return [] }
+  if is_exact(grouping.repeats.value, codes) { return [] }
 
   firsts = grouping.firsts()
   winners = most_common(grouping, target)
@@ -341,10 +341,10 @@ proof fn support_from_repeats(grouping: Grouping, target: Int, first: Int, row: 
   require vote.has(first), grouping.is_first(first, row)
 
   claim vote.support(row)
-    == Int(vote.choice(first) == code) + repeats_with(vote, grouping.repeats, first, code)
+    == Int(vote.choice(first) == code) + repeats_with(vote, grouping.repeats.value, first, code)
 
   counting.count_listed(
-    grouping.repeats,
+    grouping.repeats.value,
     repeat => repeat.row,
     repeat => repeat.first == first and vote.choice(repeat.row) == code,
     other => other != first and vote.are_together(row, other) and vote.choice(other) == code,

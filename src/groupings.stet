@@ -34,9 +34,9 @@ pub spec fn are_repeats(table: Table, columns: [Size], repeats: [Repeat], end: I
 pub type Grouping {
   pub readonly table: Frozen<Table>,
   pub readonly columns: List<Size>,
-  pub readonly repeats: List<Repeat>,
+  pub readonly repeats: Frozen<List<Repeat>>,
 }
-  claim are_repeats(@table.value, @columns, @repeats, @table.row_count)
+  claim are_repeats(@table.value, @columns, @repeats.value, @table.row_count)
 
 pub spec fn Grouping.is_first(self, first: Int, row: Int) -> Bool {
   is_first_of(@table.value, @columns, first, row)
@@ -52,7 +52,7 @@ pub proof fn repeats_are_counted(grouping: Grouping) {
   claim grouping.repeats.size == repeat_count(grouping.table.value, grouping.columns)
 
   counting.count_listed(
-    grouping.repeats,
+    grouping.repeats.value,
     repeat => repeat.row,
     _ => true,
     row => any earlier in 0..row { grouping.table.agree(grouping.columns, earlier, row) },
@@ -65,7 +65,7 @@ pub fn of_no_columns(take table: Frozen<Table>) -> Grouping {
   var repeats = List<Repeat>()
   for row in 1..table.row_count { repeats.push(Repeat { row: u32(row), first: 0 }) }
 
-  Grouping { table, columns: [], repeats }
+  Grouping { table, columns: [], repeats: Frozen.of(repeats) }
 }
 
 // Returns the first row of each row's group.
@@ -129,7 +129,17 @@ pub fn Grouping.split_by(self, column: Size) -> Grouping {
     if first != repeat.row { kept.push(Repeat { row: repeat.row, first }) }
   }
 
-  Grouping { table: @table, columns, repeats: kept }
+  Grouping { table: @table, columns, repeats: Frozen.of(kept) }
+}
+
+// Returns the same groups for a view that shares these columns with this grouping's table. That
+// takes no time, since the repeats aren't copied and a Frozen is equal to itself at once.
+pub fn Grouping.for_view(self, take view: Frozen<Table>, columns: [Size]) -> Grouping {
+  require view.row_count == @table.row_count, columns.size == @columns.size
+  require every at, column in columns { view.columns[column] == @table.columns[@columns[at]] }
+  claim identical(result.table, view) and result.columns == columns
+
+  Grouping { table: view, columns, repeats: @repeats }
 }
 
 // Every earlier row of a repeat's group is the group's first, or an earlier repeat.

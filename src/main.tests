@@ -588,6 +588,36 @@ test "numbers that differ only by padding clash in a view, and not in its table"
   })
 }
 
+test "a view of every row uses its table's groupings, and leaves them when it's dropped"
+    with scenarios {
+  definition = each(`{"without":["status"]}`, `{"without":["status"],"filled":["rate"]}`)
+  with_server(() => {
+    upload_lines("acct", acct)
+    keys = findings_of("keys acct")
+    computed = stat("computed")
+    _ = view("slim acct {definition}")
+    expect findings_of("keys slim") == [`slim["no"] is a key but for []`]
+    expect stat("computed") == computed and outcome_of("drop slim") == "dropped"
+    expect findings_of("keys acct") == keys and stat("computed") == computed
+  })
+}
+
+test "a table and its views that are searched at once share the columns that aren't cleaned"
+    with scenarios {
+  with_server(() => {
+    upload_lines("t", "code,id,branch / 0,1,a / 00,1,a / 0,2,a / 0,1,b")
+    _ = view(`v t {"unpad":["code"]}`)
+    _ = view(`w t {"without":["code"]}`)
+    requests = ["s keys t\n", "s keys v\n", "s dependencies w\n"]
+    replies = simulate(only: [], () => tasks.map_index(3, i => send("c{i}", requests[i])))
+    expect replies.map(lines => handles_in(lines).size) == [1, 0, 0]
+
+    // The table has eight sets. In v, `code` is constant, so no larger set has it.
+    expect stat("computed") == 9
+    expect outcome_of("drop v") == "dropped" and stat("groupings") == 8
+  })
+}
+
 test "a view keeps its table, and its handles work only on the same upload and definition"
     with scenarios {
   with_server(() => {

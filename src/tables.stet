@@ -129,6 +129,13 @@ pub fn Table.uploaded_columns(self, columns: [Size]) -> List<Size> {
   if @view is some(view) { columns.map(column => view.sources[column].column) } else { columns }
 }
 
+// Whether this is a view whose rows are grouped by these columns just as its upload's are.
+pub fn Table.shares_grouping(self, columns: [Size]) -> Bool {
+  @view is some(view)
+    and view.rows is none
+    and columns.all(column => view.sources[column].cleaning is none)
+}
+
 // Makes a table of the view's cleaned cells, kept rows and kept columns.
 pub fn of_view(name: Str, take view: View) -> Table {
   // An upload's version is one hash, so no upload can pass for a view.
