@@ -3,7 +3,7 @@
 import json
 import tasks
 import server/scenarios { checkpoint, close, send_sigterm, wait, write_bytes, write_bytes_until }
-import ./model { Cell, Rows, Small }
+import ./model { Cell, Rows, Small, Viewed }
 
 fn with_server(scenario: fn()) { scenarios.run(main, settings: ["--port", "8090"], scenario) }
 
@@ -718,6 +718,81 @@ test "a view that races its table's replacement is of the table that's there, or
       json.parse(send("a", "t tables\n")[0]).at("tables").items().map(it => it.at("rows").int())
     expect ("{ends} {rows}") is "view in_use name_taken [1, 1]" | "view dropped uploaded [2, 2]"
       | "unknown_table dropped uploaded [2]"
+  })
+}
+
+// A table or a view, as the model has it.
+data Subject { name: Text, viewed: Viewed }
+
+fn Subject.set(self, columns: [Size]) -> Text {
+  "{@name}{names(columns.map(at => @viewed.columns[at]))}"
+}
+
+fn Subject.rows(self, rows: [Int]) -> List<Int> { rows.map(at => @viewed.rows[at]) }
+
+// What the model expects of one table or view, and of its links to another of the same upload.
+fn Subject.expected_findings(self, to: Subject, max_exceptions: Int) -> List<Text> {
+  Viewed { cells, columns, .. } = @viewed
+  keys = model.keys(cells, 3, max_exceptions, columns.size).map(((key, _)) => {
+    "{@set(key)} is a key but for {@rows(model.repeats(cells, key).map(it => it.0))}"
+  })
+
+  dependencies = model.dependencies(cells, 3, max_exceptions, columns.size)
+    .map(((from, target, rows)) => {
+      "{@set(from)} determines c{columns[target]} but for {@rows(rows.map(it => it.0))}"
+    })
+
+  links = model.links_between(@viewed, to.viewed, max_exceptions)
+    .map(((from, key, rows, blanks)) => {
+      "{@set(from)} points to {to.set(key)} but for {@rows(rows)} and {blanks} blanks"
+    })
+
+  keys + dependencies + links
+}
+
+fn expect_sample_is_as_uploaded(line: Str, upload: Rows) {
+  for exception in json.parse(line).at("sample").items() {
+    for shown in [exception, exception.get("clashes_with") else exception] {
+      expect shown.at("cells").items().map(it => it.text()) == upload[shown.at("row").int() - 1]
+    }
+  }
+}
+
+test "clients that search a table and its views at once read the model's findings, beside a drop" (
+  seed: u64,
+  max_exceptions: Small,
+) with scenarios {
+  set_time_limit(120s)
+  rows = model.messy_rows(seed, 7)
+  (v, w) = (model.some_definition(seed +% 1), model.some_definition(seed +% 2))
+  subjects = [
+    Subject {
+      name: "t",
+      viewed: Viewed { cells: rows, rows: [0, 1, 2, 3, 4, 5, 6], columns: [0, 1, 2, 3] },
+    },
+    Subject { name: "v", viewed: model.view(rows, v) },
+    Subject { name: "w", viewed: model.view(rows, w) },
+  ]
+
+  with_server(() => {
+    _ = upload("a", "t", model.csv_of(rows))
+    _ = view("v t {v.text()}")
+    _ = view("w t {w.text()}")
+    replies = tasks.map_index(3, i => {
+      (from, to) = (subjects[i].name, subjects[(i + 1) % 3].name)
+      searches = ["k keys {from}", "d dependencies {from}", "l links {from} {to}"]
+      requests = searches.map(it => "{it} max_exceptions={max_exceptions}\n").join("")
+      send("c{i}", "x view twin{i} t {v.text()}\n{requests}x drop twin{i}\n")
+    })
+
+    for i, lines in replies {
+      expect outcomes(of_call("x", lines)) == ["view", "dropped"]
+      expect outcomes(lines).count(it => it == "done") == 3
+      found = lines.filter(line => line.contains(`"handle"`))
+      for line in found { expect_sample_is_as_uploaded(line, rows) }
+      expect found.map(line => describe(line)).sorted()
+        == subjects[i].expected_findings(subjects[(i + 1) % 3], max_exceptions).sorted()
+    }
   })
 }
 

@@ -122,12 +122,12 @@ pub fn dependencies(
 }
 
 // Every list of this many different columns.
-fn arrangements(size: Int) -> List<List<Size>> {
+fn arrangements(size: Int, width: Size) -> List<List<Size>> {
   var found: List<List<Size>> = [[]]
   for _ in 0..size {
     var longer = List<List<Size>>()
     for start in found {
-      for column in 0..4 {
+      for column in 0..width {
         if not start.has(column) { longer.push(start + [column]) }
       }
     }
@@ -139,9 +139,9 @@ fn arrangements(size: Int) -> List<List<Size>> {
 }
 
 // The sets of columns that a link may point to: each key, and beside the empty key any one column.
-fn targets(to: Rows, max_columns: Int, max_exceptions: Int) -> List<List<Size>> {
-  reported = keys(to, max_columns, max_exceptions).map(((key, _)) => key)
-  column_sets().filter(set => match set.size {
+fn targets(to: Rows, max_columns: Int, max_exceptions: Int, width: Size) -> List<List<Size>> {
+  reported = keys(to, max_columns, max_exceptions, width).map(((key, _)) => key)
+  column_sets(width).filter(set => match set.size {
     0 => false
     1 => reported.has(set) or (reported.any(key => key.is_empty()) and max_columns >= 1)
     else => reported.has(set)
@@ -157,10 +157,12 @@ pub fn links(
   max_columns: Int,
   max_exceptions: Int,
   is_one_table: Bool,
+  from_width: Size = 4,
+  to_width: Size = 4,
 ) -> List<Link> {
   var found = List<Link>()
-  for key in targets(to, max_columns, max_exceptions) {
-    for columns in arrangements(key.size) {
+  for key in targets(to, max_columns, max_exceptions, to_width) {
+    for columns in arrangements(key.size, from_width) {
       filled = List
         .filled_by(from.size, i => i)
         .filter(i => pick(from[i], columns).any(cell => cell != ""))
@@ -277,4 +279,10 @@ pub fn view(upload: Rows, definition: Definition) -> Viewed {
   }
 
   viewed
+}
+
+// The links between two views of one upload. Their columns and rows are the views' own.
+pub fn links_between(from: Viewed, to: Viewed, max_exceptions: Int) -> List<Link> {
+  links(from.cells, to.cells, 3, max_exceptions, false, from.columns.size, to.columns.size)
+    .filter(link => link.0.map(at => from.columns[at]) != link.1.map(at => to.columns[at]))
 }
