@@ -132,11 +132,15 @@ pub fn Grouping.split_by(self, column: Size) -> Grouping {
   Grouping { table: @table, columns, repeats: Frozen.of(kept) }
 }
 
-// Returns the same groups for a view that shares these columns with this grouping's table. That
-// takes no time, since the repeats aren't copied and a Frozen is equal to itself at once.
+// Returns the same groups for a view that shares these columns with this grouping's table. The
+// repeats aren't copied. Comparing a list of codes with itself takes no time, where comparing the
+// whole columns would look up every text.
 pub fn Grouping.for_view(self, take view: Frozen<Table>, columns: [Size]) -> Grouping {
   require view.row_count == @table.row_count, columns.size == @columns.size
-  require every at, column in columns { view.columns[column] == @table.columns[@columns[at]] }
+  require every at, column in columns {
+    view.columns[column].codes == @table.columns[@columns[at]].codes
+  }
+
   claim identical(result.table, view) and result.columns == columns
 
   Grouping { table: view, columns, repeats: @repeats }
