@@ -7,7 +7,7 @@ import subprocess
 import time
 
 PORT = int(os.environ["PORT"])
-LAST_TYPES = {"done", "canceled", "error", "page", "uploaded", "dropped", "stats", "bye"}
+LAST_TYPES = {"done", "canceled", "error", "page", "uploaded", "view", "dropped", "stats", "bye"}
 
 
 @contextlib.contextmanager
@@ -44,12 +44,15 @@ class Client:
         self.send("c " + request, body)
         replies = self.read_call()
         if time.monotonic() - start > 0.2:
-            print(f"{time.monotonic() - start:5.1f} s  {request}", flush=True)
+            print(f"{time.monotonic() - start:5.1f} s  {request[:80]}", flush=True)
         return replies
 
     def upload(self, name, lines):
         body = "".join(line + "\n" for line in lines).encode()
         return self.ask(f"upload {name} {len(body)}", body)[0]
+
+    def view(self, name, table, **definition):
+        return self.ask(f"view {name} {table} {json.dumps(definition)}")[0]
 
     def exception_rows(self, finding):
         rows, offset = [], 0

@@ -65,6 +65,42 @@ def check_longest_table(client):
     assert link["columns"] == ["region"] and client.exception_rows(link) == list(misplaced)
 
 
+def check_views_of_longest_table(client):
+    # A view of every row needs no grouping that a search of its table has made.
+    keys = findings(client.ask("keys accounts max_columns=1 max_exceptions=1"))
+    computed = client.ask("stats")[0]["computed"]
+    assert client.view("slim", "accounts", without=["branch"])["rows"] == MAX_ROWS
+    found = findings(client.ask("keys slim max_columns=1 max_exceptions=1"))
+    assert summary(found, "columns", "sample") == summary(keys, "columns", "sample"), found
+    assert client.ask("stats")[0]["computed"] == computed
+
+    # This one has to copy every column. It lacks just the two accounts that have no owner.
+    owned = client.view("owned", "accounts", empty={"*": ["none", "?"]}, filled=["owner"])
+    assert owned["rows"] == MAX_ROWS - 2
+    found = findings(client.ask("keys owned max_columns=1"))
+    assert summary(found, "columns", "exceptions") == [(["id"], 0)], found
+    [link] = findings(client.ask("links owned regions max_exceptions=1"))
+    misplaced = range(1000, MAX_ROWS, 1333)
+    assert (link["columns"], link["blank_rows"]) == (["region"], len(misplaced)), link
+
+    found = findings(client.ask("dependencies owned max_columns=1 max_exceptions=1500"))
+    [rule] = [it for it in found if (it["columns"], it["determines"]) == (["branch"], "region")]
+    assert client.exception_rows(rule) == list(misplaced)
+    assert rule["sample"][0]["cells"][:4] == ["1000", "3", "1", "?"]
+
+
+def check_view_of_most_cells(client):
+    header = ",".join(f"c{n}" for n in range(256))
+    row_count = (MAX_UPLOAD - len(header) - 1) // 512
+    lines = [header, ",".join("-" * 256)] + [",".join("0" * 256)] * (row_count - 1)
+    client.upload("cells", lines)
+    every = header.split(",")
+    view = client.view("tidy", "cells", trim=["*"], unpad=["*"], empty={"*": ["-"]}, filled=every)
+    assert (view["rows"], view["columns"]) == (row_count - 1, every)
+    assert len(findings(client.ask("dependencies tidy"))) == 256
+    assert [client.ask(f"drop {it}")[0]["type"] for it in ["tidy", "cells"]] == ["dropped"] * 2
+
+
 def check_widest_table(client):
     rng = random.Random(2)
     lines = [",".join(f"c{n}" for n in range(256))]
@@ -157,6 +193,8 @@ def check_half_close():
 with running_server() as server:
     client = Client()
     check_longest_table(client)
+    check_views_of_longest_table(client)
+    check_view_of_most_cells(client)
     check_widest_table(client)
     check_silent_search_is_abandoned(client)
     check_unused_columns(client)

@@ -55,7 +55,29 @@ def check_uploads_outgrow_memory(client):
     assert outcome("last") == "uploaded"
 
 
-checks = [check_search_outgrows_memory, check_replies_outgrow_memory, check_uploads_outgrow_memory]
+def check_views_outgrow_memory(client):
+    client.upload("t", ["a,b,c,d"] + [",".join([f" {n:x}"] * 4) for n in range(250_000)])
+
+    # These share their table's cells, so there's room for any number.
+    for n in range(100):
+        assert client.view(f"slim{n}", "t", without=["a"])["type"] == "view"
+
+    # Each of these is as large as the table.
+    names = [f"v{n}" for n in range(12)]
+    replies = [client.view(name, "t", trim=["*"]) for name in names]
+    outcomes = [reply.get("code", reply["type"]) for reply in replies]
+    assert set(outcomes) == {"view", "full"}, outcomes
+    for name, it in zip(names, outcomes):
+        assert (client.ask(f"drop {name}")[0]["type"] == "dropped") == (it == "view")
+    assert client.view("last", "t", trim=["*"])["type"] == "view"
+
+
+checks = [
+    check_search_outgrows_memory,
+    check_replies_outgrow_memory,
+    check_uploads_outgrow_memory,
+    check_views_outgrow_memory,
+]
 for check in checks:
     with running_server(STET_MEMORY="512M"):
         check(Client())
