@@ -12,6 +12,16 @@ pub fn Cleaning.apply(self, cell: Str) -> Str {
 }
 
 fn unpad(cell: Str) -> Str {
+  spec is_number = cell.size > 0 and every byte in cell.bytes { '0' <= byte <= '9' }
+  claim is_number or result == cell
+  claim if is_number {
+    result.size == 1 or (result.size > 1 and result.bytes[0] != '0')
+  }
+
+  // Only zeros are lost, so two different numbers are never made alike.
+  claim result.size <= cell.size and result.bytes == cell.bytes[cell.size - result.size..]
+  claim every at in 0..cell.size - result.size { cell.bytes[at] == '0' }
+
   if cell.is_empty() or not cell.bytes.all(byte => byte.is_digit()) { return cell }
   cell[cell.bytes.find_where(byte => byte != '0') else cell.size - 1..]
 }
@@ -26,6 +36,12 @@ pub data Treatment {
 
 // Whether a row with this cell, as uploaded, may stay.
 pub fn Treatment.admits(self, cell: Str) -> Bool {
+  claim if result and @must_be_filled { @cleaning.apply(cell) != "" }
+  claim if result and @wanted is some(texts) { texts.has(@cleaning.apply(cell)) }
+  claim result
+    or (@must_be_filled and @cleaning.apply(cell) == "")
+    or (@wanted is some(texts) and not texts.has(@cleaning.apply(cell)))
+
   cleaned = @cleaning.apply(cell)
   if @must_be_filled and cleaned == "" { return false }
   if @wanted is some(texts) { texts.has(cleaned) } else { true }

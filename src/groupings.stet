@@ -138,10 +138,18 @@ pub fn Grouping.split_by(self, column: Size) -> Grouping {
 pub fn Grouping.for_view(self, take view: Frozen<Table>, columns: [Size]) -> Grouping {
   require view.row_count == @table.row_count, columns.size == @columns.size
   require every at, column in columns {
-    view.columns[column].codes == @table.columns[@columns[at]].codes
+    column < view.columns.size
+      and @columns[at] < @table.columns.size
+      and view.columns[column].codes == @table.columns[@columns[at]].codes
   }
 
   claim identical(result.table, view) and result.columns == columns
+
+  prove every at in 0..columns.size, row: Int {
+    view.code(columns[at], row) == @table.code(@columns[at], row)
+  }
+
+  prove every a: Int, b: Int { view.agree(columns, a, b) == @table.agree(@columns, a, b) }
 
   Grouping { table: view, columns, repeats: @repeats }
 }

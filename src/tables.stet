@@ -138,6 +138,15 @@ pub fn Table.shares_grouping(self, columns: [Size]) -> Bool {
 
 // Makes a table of the view's cleaned cells, kept rows and kept columns.
 pub fn of_view(name: Str, take view: View) -> Table {
+  claim result.view is some(its_view) and identical(its_view, view)
+  claim result.row_count == view.row_count() and result.columns.size == view.sources.size
+  claim every at, source in view.sources {
+    result.columns[at].name == view.upload.columns.get(source.column)?.name
+      and every row in 0..result.row_count {
+        result.text(at, row) == source.text(view.upload.value, view.position_of(row))
+      }
+  }
+
   // An upload's version is one hash, so no upload can pass for a view.
   version = "{view.upload.version}-{hash_of(view.definition)}"
   columns = view.sources.map(source => column_of(view, source))
@@ -145,11 +154,25 @@ pub fn of_view(name: Str, take view: View) -> Table {
 }
 
 fn column_of(view: View, source: Source) -> Frozen<Column> {
+  claim result.name == view.upload.columns.get(source.column)?.name
+  claim result.codes.size == view.row_count()
+  claim every row in 0..view.row_count() {
+    result.cell(row) == source.text(view.upload.value, view.position_of(row))
+  }
+
   uploaded = view.upload.columns[source.column]
   if view.shares(source) { return uploaded }
 
   var column = Column { name: uploaded.name }
-  for row in 0..view.row_count() { column.push(view.cell(source, row)) }
+  for row in 0..view.row_count() {
+    invariant column.codes.size == row
+    invariant every done in 0..row {
+      column.cell(done) == source.text(view.upload.value, view.position_of(done))
+    }
+
+    column.push(view.cell(source, row))
+  }
+
   Frozen.of(column)
 }
 

@@ -16,9 +16,58 @@ pub type View {
   pub readonly sources: List<Source>,
   pub readonly rows: List<Row>?,  // the upload's rows that it keeps, unless it keeps them all
 }
+  claim @row_count() <= @upload.row_count
+
+// Whether the definition keeps this row of the upload.
+spec fn is_kept(upload: Table, treatments: [Treatment], row: Int) -> Bool {
+  every column, treatment in treatments { treatment.admits(upload.text(column, row)) }
+}
+
+// Whether it has just the rows that the definition keeps, in order and each once.
+spec fn View.has_kept_rows(self, treatments: [Treatment]) -> Bool {
+  (every row in 0..@row_count() {
+    0 <= @position_of(row) < @upload.row_count
+      and is_kept(@upload.value, treatments, @position_of(row))
+  })
+    and (every j in 0..@row_count(), i in 0..j { @position_of(i) < @position_of(j) })
+    and every uploaded in 0..@upload.row_count {
+      if is_kept(@upload.value, treatments, uploaded) {
+        any row in 0..@row_count() { @position_of(row) == uploaded }
+      }
+    }
+}
+
+// Whether it has just the columns that the definition keeps, in order and each once.
+spec fn View.has_kept_columns(self, treatments: [Treatment]) -> Bool {
+  (every source in @sources {
+    source.column < treatments.size and not treatments[source.column].is_left_out
+  })
+    and (every j in 0..@sources.size, i in 0..j { @sources[i].column < @sources[j].column })
+    and every column, treatment in treatments {
+      treatment.is_left_out or any source in @sources { source.column == column }
+    }
+}
+
+// The text that a source has for this row of the upload.
+pub spec fn Source.text(self, upload: Table, row: Int) -> Str {
+  uploaded = upload.text(@column, row)
+  if @cleaning is some(cleaning) { cleaning.apply(uploaded) } else { uploaded }
+}
+
+spec fn Source.cleans_as(self, upload: Table, cleaning: Cleaning) -> Bool {
+  every row in 0..upload.row_count {
+    @text(upload, row) == cleaning.apply(upload.text(@column, row))
+  }
+}
 
 pub fn View.new(take upload: Frozen<Table>, definition: Definition) -> View {
   require definition.treatments.size == upload.columns.size
+  claim identical(result.upload, upload)
+  claim result.has_kept_rows(definition.treatments)
+  claim result.has_kept_columns(definition.treatments)
+  claim every source in result.sources {
+    source.cleans_as(upload.value, definition.treatments[source.column].cleaning)
+  }
 
   var sources = List<Source>()
   for column, treatment in definition.treatments {
@@ -32,14 +81,38 @@ pub fn View.new(take upload: Frozen<Table>, definition: Definition) -> View {
 }
 
 fn source_of(upload: Table, column: Size, cleaning: Cleaning) -> Source {
+  require column < upload.columns.size
+  claim result.column == column and result.cleans_as(upload, cleaning)
+
   changes_a_cell = cleaning != Cleaning {}
     and upload.columns[column].texts.any(text => cleaning.apply(text) != text)
   Source { column, cleaning: if changes_a_cell { cleaning } else { none } }
 }
 
+spec fn are_kept_rows(upload: Table, treatments: [Treatment], rows: [Row]) -> Bool {
+  (every row in rows { row < upload.row_count and is_kept(upload, treatments, row) })
+    and (every j in 0..rows.size, i in 0..j { rows[i] < rows[j] })
+    and every uploaded in 0..upload.row_count {
+      if is_kept(upload, treatments, uploaded) {
+        any row in rows { row == uploaded }
+      }
+    }
+}
+
 fn kept_rows(upload: Table, treatments: [Treatment]) -> List<Row>? {
+  require treatments.size == upload.columns.size
+  claim if result is some(rows) {
+    rows.size < upload.row_count and are_kept_rows(upload, treatments, rows)
+  } else {
+    every row in 0..upload.row_count { is_kept(upload, treatments, row) }
+  }
+
   var rows = List.filled_by(upload.row_count, row => u32(row))
   for column, treatment in treatments {
+    invariant are_kept_rows(upload, treatments[..column], rows)
+    invariant rows.size < upload.row_count
+      or (rows.size == upload.row_count and every at, row in rows { row == at })
+
     if treatment.must_be_filled or treatment.wanted is not none {
       rows.retain(row => treatment.admits(upload.columns[column].cell(row)))
     }
@@ -64,6 +137,8 @@ pub fn View.uploaded_row(self, row: Int) -> Int {
 }
 
 pub fn View.cell(self, source: Source, row: Int) -> Str {
+  claim result == source.text(@upload.value, @position_of(row))
+
   uploaded = @upload.columns[source.column].cell(@uploaded_row(row))
   if source.cleaning is some(cleaning) { cleaning.apply(uploaded) } else { uploaded }
 }
