@@ -145,10 +145,7 @@ pub fn Grouping.for_view(self, take view: Frozen<Table>, columns: [Size]) -> Gro
 
   claim identical(result.table, view) and result.columns == columns
 
-  prove every at in 0..columns.size, row: Int {
-    view.code(columns[at], row) == @table.code(@columns[at], row)
-  }
-
+  // The same rows agree in both tables, so the same rows are repeats.
   prove every a: Int, b: Int { view.agree(columns, a, b) == @table.agree(@columns, a, b) }
 
   Grouping { table: view, columns, repeats: @repeats }

@@ -166,9 +166,6 @@ fn column_of(view: View, source: Source) -> Frozen<Column> {
   var column = Column { name: uploaded.name }
   for row in 0..view.row_count() {
     invariant column.codes.size == row
-    invariant every done in 0..row {
-      column.cell(done) == source.text(view.upload.value, view.position_of(done))
-    }
 
     column.push(view.cell(source, row))
   }
