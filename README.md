@@ -5,7 +5,7 @@ A TCP server that finds the rules nobody wrote down. Upload sample rows as CSV, 
 - **dependencies:** columns that determine another
 - **links:** columns whose values point to a key of another table, or of the same one
 
-Searches run side by side, from small sets of columns to larger ones, and share their row groupings. Each finding is sent as it's found, with the first rows that spoil it and a handle for the rest.
+Searches run side by side, from small sets of columns to larger ones, and share their row groupings. Each finding is sent as it's found, with the first rows that spoil it and a handle for the rest. If padding, placeholders or old rows hide a rule, search a [view](#views) that cleans and narrows the table.
 
 ## Running it
     stet build
@@ -38,8 +38,9 @@ A request is a line, `TAG COMMAND ARGUMENTS`. You choose the tag, and each reply
 | Command | Replies, by `type` |
 |-|-|
 | `upload NAME SIZE`, then SIZE bytes of CSV | `uploaded`. The CSV is UTF-8, and its first row names the columns |
-| `tables` | `tables`, with each one's columns and number of rows |
-| `drop NAME` | `dropped`. It's refused while a call is reading the table |
+| `view NAME TABLE DEFINITION` | `view`, with its `name`, the table that it's `of`, and its `rows` and `columns` |
+| `tables` | `tables`, with each one's columns and number of rows. A view also has `of` and its `definition` |
+| `drop NAME` | `dropped`. It's refused while a call is reading that table or view, and while a table has views |
 | `keys TABLE [BOUNDS]` | a `key` for each finding, and then `done` |
 | `dependencies TABLE [BOUNDS]` | a `dependency` for each, and then `done` |
 | `links FROM TO [BOUNDS]` | a `link` for each, and then `done` |
@@ -69,10 +70,43 @@ A link is reported only if each of its columns is filled in for some row that ha
 
 A handle works on any connection, for as long as its tables are there. Each page counts the exceptions afresh, which can take a second on the largest tables, so use `limit=1000` to read many.
 
-### Limits
-An upload may have 64 MiB, 2,000,000 rows and 256 columns, and a row 1 MiB. A page has up to 1,000 rows, and stops after about 1 MiB. The server holds 1,000 tables, and runs 64 calls at once, 16 for each connection. A search ends with `too_large` if it would have to go on from over 500,000 sets of one size.
+### Views
+A view is a table's cleaned cells, in some of its rows and columns. Here `ref` is padded and writes `NULL` for nothing, so only the view shows that it points to `id`:
 
-Once tables and groupings take half of the memory limit, groupings are evicted whatever `--cache-mb` says. An upload or a call that would take them past 70%, or that runs out of memory while it works, ends with `full`. An upload needs room for 24 times its size.
+```bash
+exec 3<>/dev/tcp/127.0.0.1/7000
+upload cust $'id,ref\n1,NULL\n2,001\n3, NULL \n4,2 \n5,09\n'
+echo 'v view c cust {"trim": ["*"], "unpad": ["ref"], "empty": {"*": ["NULL"]}}' >&3
+echo 'l links c c max_exceptions=1' >&3
+echo 'q quit' >&3
+cat <&3
+```
+
+The link has two `blank_rows`, and its one exception is the row to repair, as it was uploaded: `{"row":5,"cells":["5","09"]}`.
+
+The definition is the rest of the line, a JSON object. Its fields are optional, and apply in this order however they're written:
+
+| Field | Value | Effect |
+|-|-|-|
+| `trim` | a list of columns | Removes spaces (U+0020) at both ends of a cell |
+| `unpad` | a list of columns | A cell of only the digits 0 to 9 loses its leading zeros, but keeps one digit |
+| `empty` | an object, from column to a list of texts | Cells with those texts become empty |
+| `filled` | a list of columns | Keeps the rows where none of them is empty |
+| `where` | as for `empty` | Keeps the rows where each column has one of its texts |
+| `without` | a list of columns | Leaves them out |
+
+In the first three, `*` stands for every column, and adds to what a column is given by name. Texts in `empty` and `where` first go through the same earlier steps as their column's cells. A view may have no rows, but needs a column, and can't be of another view. A bad definition is a `bad_request` that ends only its own call.
+
+Any search takes a view in place of a table, and finds what it would in a table of those cells, with two differences:
+- In samples, pages and `clashes_with`, `row` is the row's number in the upload, and `cells` is the whole row as uploaded.
+- No column or key is linked to itself, even between a view and its table, or two views of one table.
+
+A view never changes. If it's dropped and made again, its old handles work only if the upload and the definition are the same, byte for byte. A view that keeps every row shares the cells and groupings of the columns that it doesn't clean, with its table and with other such views. One that removes a row has its own copy of each column that it keeps.
+
+### Limits
+A request's line may have 4,096 bytes, including a view's definition. An upload may have 64 MiB, 2,000,000 rows and 256 columns, and a row 1 MiB. A page has up to 1,000 rows, and stops after about 1 MiB. The server holds 1,000 tables and views, and runs 64 calls at once, 16 for each connection. A search ends with `too_large` if it would have to go on from over 500,000 sets of one size.
+
+Once tables and groupings take half of the memory limit, groupings are evicted whatever `--cache-mb` says. An upload, a view or a call that would take them past 70%, or that runs out of memory while it works, ends with `full`. An upload needs room for 24 times its size, and a view for the columns that it copies.
 
 On four cores, finding the keys or dependencies of up to three columns in 200,000 rows of 31 columns takes about 6 s.
 
@@ -82,7 +116,8 @@ On four cores, finding the keys or dependencies of up to three columns in 200,00
 - A finding's exceptions are exactly the rows described above, in order and each once, and so is each `clashes_with`. These are claims on the type `Finding`, so they cover any code that makes one.
 - A dependency's exceptions are as few as they could be: it holds without them, and wouldn't without any fewer rows.
 - A finding's reply names its rule's tables and columns, and its `exact`, `exceptions` and `blank_rows` are the true counts.
-- A page has its rule's exceptions from its offset on, and `next` skips none. Pages and samples show those rows' own cells.
+- A page has its rule's exceptions from its offset on, and `next` skips none. Pages and samples show those rows' own numbers and cells in the upload, for a view too.
+- Once its definition has been read, a view has just the rows and columns that it keeps, in order and each once, and each cell is the uploaded one as cleaned. The other claims hold of a view as of any table. `unpad` removes all of a number's leading zeros but a last digit, and changes nothing else. The rest of cleaning a cell is only tested.
 - No key or dependency that a search accepts, exact or near, has a column that it could do without.
 - Of the links that a search tries, it accepts just those that are within `max_exceptions` and have each column filled in for some row with a match.
 - Counting a dependency's or a link's exceptions is given up only if there are too many. Nor is a column left off the list of a link's possible sources if it could be part of one.
@@ -90,16 +125,18 @@ On four cores, finding the keys or dependencies of up to three columns in 200,00
 - In the cache, work that a search is waiting for is never discarded because another search leaves, the cache is full or a table is dropped.
 - A search doesn't end with `done` if its walk through the sets of columns failed, or if grouping or judging one of them did.
 
-Proofs follow a table through the cache by its name and the SHA-256 of its upload. So for a key or a dependency, they rely on nobody finding two uploads with the same SHA-256.
+Proofs follow a table through the cache by its name and the SHA-256 of its upload, and of its definition if it's a view. So for a key or a dependency, they rely on nobody finding two uploads or definitions with the same SHA-256.
 
-**Checked on every call** as well: an exact key needs all of its columns. Before one is sent, the server confirms for each column that two rows agree on all of the key's other columns.
+**Checked on every call** as well: an exact key needs all of its columns. Before one is sent, the server confirms for each column that two rows agree on all of the key's other columns. And before a view uses one of its table's groupings, the server confirms that the two have the same rows in those columns.
 
 **Only tested:**
 - That a search misses no rule and repeats none: that it reaches every set of columns that it should, tries every column of TO beside the empty key and every arrangement of a link's sources, and sends just what it accepts. This is compared with a plain model on generated tables, both directly and through the whole server.
 - The order of findings and `progress`, and that columns which are empty in every row add no tries or groupings to a search for links.
 - That a request's tables, bounds, handle and offset are the ones that reach its search or page.
-- Reading CSV and requests, writing and reading handles, and the JSON text of replies.
+- That `trim` and `empty` do as described, that the steps apply in order, and that no column is linked to itself. Views and their findings are compared with the model too.
+- That making, searching or dropping a view changes no answer about its table or another view, and when a drop is refused.
+- Reading CSV, requests and definitions, writing and reading handles, and the JSON text of replies.
 - That groupings are shared, that a job that's waited for is run, and that a cancel reaches only its own call.
 - That a search which is canceled, cut off or too large does fail, and so isn't `done`.
-- That a call or an upload still gets its last reply when memory is short. If memory runs out altogether, a connection may be reset instead.
+- That a call, an upload or a view still gets its last reply when memory is short. If memory runs out altogether, a connection may be reset instead.
 - Races between clients, the limits and timeouts, and the largest sizes.
