@@ -1,8 +1,7 @@
 # Notes
 
 ## Open questions about the spec
-1. A view's definition is part of its request, and a request still has at most 4,096 bytes. That's too few to name every column of a very wide table, and a longer line closes the connection. Should `view` be allowed more?
-2. `tables` gives a view's `definition` as a JSON object, without the spaces that it was written with. So a view that's made again from the listing may not take the old one's handles. Should it be a string of the exact bytes?
+1. A search with `including=COLUMN` "adds others until they identify a row or determine a column". If the others do that without COLUMN, the finding would break rule 3 below, so it isn't reported. Where `id` is a key, `keys t including=name` doesn't give `id, name`, and where `postcode` determines `town`, `including=name` doesn't give that `name, postcode` does. Is that what's wanted, or should rule 3 let off the named column?
 
 ## Rules that must always hold
 1. A rule called exact holds for every row that I uploaded.
@@ -16,6 +15,8 @@
 9. A rule called exact on a view holds for every row of that view, as cleaned, and its exception counts are exact.
 10. An exception always shows the number and cells of the row that I uploaded.
 11. Making, searching or dropping a view never changes an answer about its table or another view.
+12. Every finding of a search with `including` has the column that I named.
+13. Such a search loses nothing about that column: whatever the whole search finds with it among its `columns` comes too, with the same exceptions and handle.
 
 ## Other rules that a user would notice
 - The server listens on 127.0.0.1 only, with no sign-in. Everyone who can reach it shares all of its tables.
@@ -32,10 +33,14 @@
 - If a group has two most common values, the one that came first is taken to be right.
 - A column is never linked to itself, nor a key of several columns, even between a view and its table or two views of one table. Two uploads of the same bytes are two tables. But a link within one table may share some columns with its key, as `branch, manager` does with `branch, id`.
 - Uploads arrive side by side, but they're parsed and views are made one at a time, so one may wait some seconds for others.
+- A request has at most 4,096 bytes, even with a view's definition, and a longer line closes the connection. So a definition can't name every column of a very wide table.
+- `tables` gives a view's `definition` as a JSON object, without the spaces that it was written with. So a view that's made again from the listing may not take the old one's handles.
 - A view's definition runs from the first byte after the spaces that follow TABLE to the end of the line, so a space at its end counts for handles. The name of the view's table doesn't.
 - A list in a definition may name a column twice. `null` is a value of the wrong type, and half a surrogate pair is bad JSON. In `filled`, `where` and `without`, `*` is just a column's name.
 - A `view` with several faults is refused for its table first, then its name, and then its definition. If its table is dropped while it's being made, it's `unknown_table`.
 - A view keeps every row if its `filled` and `where` happen to remove none. It then also shares the groupings of a column that it names, if cleaning changes none of that column's cells.
-- A search's findings come in the same order every time.
+- A search's findings come in the same order every time. With `including` they keep that order, and `progress` stops once no larger set with the column could give a rule.
+- In `including=COLUMN`, hex digits may be of either case, and `+` and `=` stand for themselves. A bad `%`, a second `including` or one on `links` is refused before the table is looked up, like any bad bound.
+- With `including`, only sets that have the column count toward the 500,000 that a search may go on from.
 - A search pauses while its client isn't reading. A client that reads nothing for 60 s while replies are waiting is disconnected, and so is one that sends no first request in that time.
 - A shutdown doesn't wait for searches. They end without `done`.
