@@ -1,5 +1,5 @@
 import tasks
-import ./model { Cell, Small }
+import ./model { Cell, Position, Small }
 import ./pool { Groupings }
 
 with Groupings = pool.new(2000)
@@ -56,4 +56,38 @@ test "the dependencies are the model's when levels take several batches" {
   expect dependencies_of(model.csv_of(rows, 7), Bounds { max_columns: 7, max_exceptions })
     == model.dependencies(rows, 7, max_exceptions, 7)
       .sorted_by(((from, target, _)) => (from.size, from, target))
+}
+
+// ## From one column
+
+test "an included column is neither determined, nor added to columns that could do without it" {
+  csv = "postcode,town,name\nLS1,Leeds,Ann\nLS1,Leeds,Bo\nLS2,Leeds,Ann\nYO1,York,Ann\n"
+  expect dependencies_of(csv, Bounds { including: 0 }) == [([0], 1, [])]
+  expect dependencies_of(csv, Bounds { including: each(1, 2) }).is_empty()
+}
+
+test "the dependencies from one column are those of the model's that have it" (
+  cells: List<[Cell; 4]>,
+  max_columns: Small,
+  max_exceptions: Small,
+  column: Position,
+) {
+  rows = model.rows_of(cells)
+  bounds = Bounds { max_columns, max_exceptions, including: column }
+  expect dependencies_of(model.csv_of(rows), bounds)
+    == model.dependencies(rows, max_columns, max_exceptions)
+      .filter(((from, _, _)) => from.has(column))
+      .sorted_by(((from, target, _)) => (from.size, from, target))
+}
+
+test "the dependencies from each column are the model's when levels take several batches" {
+  rows = model.coin_tosses(each(1, 2, 3), 12, 7)
+  max_exceptions: Size = each(0, 2)
+  all = model.dependencies(rows, 7, max_exceptions, 7)
+    .sorted_by(((from, target, _)) => (from.size, from, target))
+  for column in 0..7 {
+    bounds = Bounds { max_columns: 7, max_exceptions, including: column }
+    expect dependencies_of(model.csv_of(rows, 7), bounds)
+      == all.filter(((from, _, _)) => from.has(column))
+  }
 }

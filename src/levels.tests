@@ -9,12 +9,17 @@ with Groupings = pool.new(1 << 20)
 const marked_rows = "a,b,c,d\nx,,,\n,x,,\n,,x,\n,,,x\n,,,\n,,,\n"
 
 // Adds each level that the walk finishes to `finished`.
-fn walk_marked_rows(max_columns: Size, max_open_sets: Size, edit finished: List<Size>) {
+fn walk_marked_rows(
+  max_columns: Size,
+  max_open_sets: Size,
+  edit finished: List<Size>,
+  including: Size? = none,
+) {
   table = Frozen.of(tables.parse("t", marked_rows))
   tasks.cancel_when(
     () => walk<NoNotes>(
       table,
-      Bounds { max_columns },
+      Bounds { max_columns, including },
       _ => Verdict { findings: [], notes: NoNotes {} },
       event => if event is :finished_level(size) { finished.push(size) },
       max_open_sets,
@@ -39,4 +44,16 @@ test "the last level's sets don't count, since the walk won't go on from them" {
   var finished = List<Size>()
   walk_marked_rows(2, 5, edit finished)
   expect finished == [0, 1, 2]
+}
+
+// With one column included, the levels have 0, 1, 3, 3 and 1 open sets that have it.
+test "only the sets that have the included column count" {
+  including: Size = each(0, 1, 3)
+  var finished = List<Size>()
+  walk_marked_rows(4, 3, edit finished, including)
+  expect finished == [0, 1, 2, 3, 4]
+
+  finished.clear()
+  expect walk_marked_rows(4, 2, edit finished, including) fails Refusal { code: :too_large, .. }
+  expect finished == [0, 1]
 }

@@ -181,6 +181,9 @@ pub fn links(
 
 pub type Small = Int where 0 <= it <= 4
 
+// One of a table's four columns.
+pub type Position = Int where 0 <= it < 4
+
 // ## Views
 
 // Cells that cleaning may or may not make alike.

@@ -149,7 +149,11 @@ pub spec fn Finding.lists(self, row: Int) -> Bool {
   any exception in @exceptions { exception.row == row }
 }
 
-pub data Bounds { max_columns: Size = 3, max_exceptions: Size = 0 }
+pub data Bounds {
+  max_columns: Size = 3,
+  max_exceptions: Size = 0,
+  including: Size? = none,  // a column that each key or dependency has to have
+}
 
 pub fn columns_of(grouping: Grouping) -> Columns {
   Columns { table: grouping.table, columns: grouping.columns }
