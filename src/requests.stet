@@ -3,6 +3,7 @@
 import ./pages { Limit }
 import ./refusal { Refusal, refusal }
 import ./rules { Bounds }
+import ./tables { Table }
 
 pub const max_line_size = 4096
 
@@ -19,8 +20,8 @@ pub type Command =
   | tables
   | drop(Name)
   | stats
-  | keys(Name, Bounds)
-  | dependencies(Name, Bounds)
+  | keys(Search)
+  | dependencies(Search)
   | links(from: Name, to: Name, bounds: Bounds)
   | exceptions(handle: Text, offset: Size, limit: Limit)
   | cancel
@@ -28,6 +29,16 @@ pub type Command =
   | refused(Refusal)  // a command that was understood, but has a bad argument
 
 pub data Request { tag: Name, command: Command }
+
+// A search of one table, which has yet to be looked up. So its included column is still a name.
+pub type Search { pub readonly table: Name, bounds: Bounds, including: List<u8>? }
+
+pub fn Search.bounds_for(self, table: Table) -> Bounds {
+  name = @including else return @bounds
+  column = table.columns.find_where(it => it.name.bytes == name)
+    else fail refusal(:bad_request, "{table.name} has no column {name.utf8_lossy()}")
+  Bounds { ..@bounds, including: Size(column) }
+}
 
 pub fn parse(line: [u8]) -> Request {
   (tag, after_tag) = first_word(line)
@@ -73,12 +84,31 @@ fn parse_command(words: [Str]) -> Command {
 
 fn parse_call(words: [Str]) -> Command? {
   match words {
-    ["keys", name, ..] => :keys(parse_name(name), parse_bounds(words[2..]))
-    ["dependencies", name, ..] => :dependencies(parse_name(name), parse_bounds(words[2..]))
+    ["keys", name, ..] => :keys(parse_search(name, words[2..]))
+    ["dependencies", name, ..] => :dependencies(parse_search(name, words[2..]))
     ["links", from, to, ..] => :links(parse_name(from), parse_name(to), parse_bounds(words[3..]))
     ["exceptions", handle, ..] => parse_page(handle, words[2..])
     else => none
   }
+}
+
+fn parse_search(name: Str, words: [Str]) -> Search {
+  table = parse_name(name)
+  var including: List<u8>? = none, other_words = List<Str>()
+  for word in words {
+    if word.strip_prefix("including=") is some(column) {
+      if including is not none {
+        fail refusal(:bad_request, "a search may include one column")
+      }
+
+      including = column.bytes.percent_decode()
+        else fail refusal(:bad_request, "{word} has a % without two hex digits")
+    } else {
+      other_words.push(word)
+    }
+  }
+
+  Search { table, bounds: parse_bounds(other_words), including }
 }
 
 fn parse_bounds(words: [Str]) -> Bounds {

@@ -105,8 +105,14 @@ fn answer(edit connection: listener.Connection, id: CallId, command: Command) ->
       :dropped
     }
     :stats => :stats(stats())
-    :keys(name, bounds) => start(id, state => :keys(state.table(name), bounds))
-    :dependencies(name, bounds) => start(id, state => :dependencies(state.table(name), bounds))
+    :keys(search) => start(id, state => {
+      table = state.table(search.table)
+      :keys(table, search.bounds_for(table.value))
+    })
+    :dependencies(search) => start(id, state => {
+      table = state.table(search.table)
+      :dependencies(table, search.bounds_for(table.value))
+    })
     :links(from, to, bounds) =>
       start(id, state => :links(state.table(from), state.table(to), bounds))
     :exceptions(handle, offset, limit) => {
