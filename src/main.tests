@@ -3,7 +3,7 @@
 import json
 import tasks
 import server/scenarios { checkpoint, close, send_sigterm, wait, write_bytes, write_bytes_until }
-import ./model { Cell, Rows, Small, Viewed }
+import ./model { Cell, Position, Rows, Small, Viewed }
 
 fn with_server(scenario: fn()) { scenarios.run(main, settings: ["--port", "8090"], scenario) }
 
@@ -908,6 +908,76 @@ test "a bad `including` ends only its own call" with scenarios {
 
     expect outcome_of("links seq seq including=no") == "bad_request"
     expect findings_of("keys seq including=no").size == 2
+  })
+}
+
+// How many groupings a search makes.
+fn groupings_made_by(search: Str) -> Int {
+  before = stat("computed")
+  _ = findings_of(search)
+  stat("computed") - before
+}
+
+// test/full_size.py tries this with 30 columns, and with 256.
+test "a search from one column makes fewer groupings than the whole search" with scenarios {
+  csv = model.csv_of(model.coin_tosses(1, 100, 12), 12)
+  with_server(() => {
+    _ = upload("a", "wide", csv)
+    expect findings_of("keys wide including=c7").is_empty()
+
+    // Each set of up to two other columns is grouped with c7 and without it.
+    expect stat("computed") == 2 * (1 + 11 + 55)
+    _ = upload("a", "whole", csv)
+    expect groupings_made_by("keys whole") == 1 + 12 + 66 + 220
+  })
+}
+
+test "a search from one column ends once that column has nothing left to show" with scenarios {
+  command = each("keys", "dependencies")
+  rows = model.coin_tosses(1, 50, 12)
+  numbered = List.filled_by(rows.size, at => rows[at] + ["{at}"])
+  with_server(() => {
+    _ = upload("a", "t", model.csv_of(numbered, 13))
+    expect groupings_made_by("{command} t including=c12 max_columns=13") == 2
+  })
+}
+
+test "a search from one column can be canceled, and one beside it misses nothing" with scenarios {
+  name = "{"c".repeat(4000)}7"
+  with_server(() => {
+    _ = upload("a", "t", wordy_table())
+    send_only("slow", "s dependencies t including={name}\n")
+    expect outcomes(send("a", "s keys t including={name}\n")).count(it => it == "key") == 14
+    expect outcome_of("drop t") == "in_use"
+    expect outcomes(send("slow", "s cancel\n")).last() == "canceled"
+  })
+}
+
+test "clients that search at once from one column read just the whole search's lines that have it" (
+  seed: u64,
+  max_exceptions: Small,
+  column: Position,
+) with scenarios {
+  definition = model.some_definition(seed +% 1)
+  name = if definition.without.has("c{column}") { "c3" } else { "c{column}" }
+  searches = ["keys t", "dependencies t", "keys v", "dependencies v"].map(
+    it => "{it} max_exceptions={max_exceptions}"
+  )
+  with_server(() => {
+    _ = upload("a", "t", model.csv_of(model.messy_rows(seed, 7)))
+    _ = view("v t {definition.text()}")
+    replies = tasks.map_index(4, i => {
+      send("c{i}", "x {searches[i]}\ns {searches[i]} including={name}\nx cancel\n")
+    })
+
+    for i, search in searches {
+      lines = of_call("s", replies[i])
+      expect outcomes(lines).last() == "done"
+      expect lines.filter(line => line.contains(`"handle"`)) == send("a", "s {search}\n").filter(
+        line => line.contains(`"handle"`)
+          and json.parse(line).at("columns").items().any(it => it.text() == name)
+      )
+    }
   })
 }
 

@@ -12,6 +12,7 @@ fn tasks_of_every_kind() -> List<Task> {
   [
     :keys(table, Bounds {}),
     :dependencies(table, Bounds {}),
+    :keys(table, Bounds { including: 1 }),
     :links(table, table, Bounds {}),
     :links(table, table, Bounds { max_exceptions: 2 }),  // beside the empty key
     :page(:key(Columns { table, columns: [0, 1] }), 0, 1),
@@ -32,7 +33,7 @@ fn lines_of_call(task: Task, meanwhile: fn()) -> List<Text> {
 fn error_of(line: Str) -> Text? { json.parse(line).at("code").opt_text() }
 
 test "whenever memory runs short, a call ends, and it's whole once there's room" {
-  task = tasks_of_every_kind()[each(0..5)]
+  task = tasks_of_every_kind()[each(0..6)]
   turns = each(0..100)
   sim.allow_panics(10)
   tasks.cancel_when(

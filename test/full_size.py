@@ -65,6 +65,14 @@ def check_longest_table(client):
     assert link["columns"] == ["region"] and client.exception_rows(link) == list(misplaced)
 
 
+def check_longest_table_from_one_column(client):
+    for search in ["keys accounts max_exceptions=1", "dependencies accounts max_exceptions=1500"]:
+        whole = findings(client.ask(search))
+        for column in ["id", "branch", "owner"]:
+            found = findings(client.ask(f"{search} including={column}"))
+            assert found and found == [it for it in whole if column in it["columns"]], found
+
+
 def check_views_of_longest_table(client):
     # A view of every row needs no grouping that a search of its table has made.
     keys = findings(client.ask("keys accounts max_columns=1 max_exceptions=1"))
@@ -193,6 +201,7 @@ def check_half_close():
 with running_server() as server:
     client = Client()
     check_longest_table(client)
+    check_longest_table_from_one_column(client)
     check_views_of_longest_table(client)
     check_view_of_most_cells(client)
     check_widest_table(client)
