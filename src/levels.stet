@@ -37,6 +37,7 @@ pub type OpenSet<T: Notes> {
 data Scope { table: Frozen<Table>, max_exceptions: Size }
 
 spec fn OpenSet.is_of(self, scope: Scope, columns: [Size]) -> Bool {
+  opaque
   @set.table.identity() == scope.table.identity()
     and @set.columns == columns
     and @notes.is_true_of(@set, scope.max_exceptions)
@@ -53,19 +54,36 @@ pub data Verdict<T> { findings: List<Finding>, notes: T? }
 
 pub type Event = found(Finding) | finished_level(Size)
 
-// The open sets of one size, by their columns.
-type Level<T: Notes> = Map<List<Size>, OpenSet<T>>
-
-// What came of a candidate. If it's left open in a search that includes a column, so is the set
-// that adds that column to it.
-data Visit<T: Notes> {
-  findings: List<Finding> = [],
-  open: OpenSet<T>? = none,
-  widened: (List<Size>, OpenSet<T>)? = none,
+// The open sets of one size, by their columns. In a search that includes a column, `sets` has those
+// without it, and `widened` has each of them with it.
+type Level<T: Notes> {
+  scope: Scope,
+  sets: Map<List<Size>, OpenSet<T>> = Map(),
+  widened: Map<List<Size>, OpenSet<T>> = Map(),
 }
+  claim every columns, set in @sets { set.is_of(@scope, columns) }
+  claim every columns, set in @widened { set.is_of(@scope, columns) }
 
 type Candidate<T: Notes> { scope: Scope, columns: List<Size>, subsets: List<OpenSet<T>> }
   claim are_subsets(@scope, @columns, @subsets)
+
+fn Level.keep<T: Notes + Copy + Owned>(
+  edit self,
+  candidate: Candidate<T>,
+  open: OpenSet<T>,
+  included: Size?,
+) {
+  proved require identical(candidate.scope, @scope), open.is_of(@scope, candidate.columns)
+  claim identical(@scope, old @scope)
+
+  columns = candidate.columns
+  if columns.find_where(column => column == included) is some(at) {
+    @sets.put(columns[..at] + columns[at + 1..], candidate.subsets[at])
+    @widened.put(columns, open)
+  } else {
+    @sets.put(columns, open)
+  }
+}
 
 // What a search is given to judge one set by.
 pub type Trial<T: Notes> {
@@ -102,58 +120,62 @@ pub fn walk<T: Notes + Copy + Owned, E>(
   first_size: Size = if bounds.including is none { 0 } else { 1 }
   if first_size > 0 { report(:finished_level(0)) }
 
-  var below = Level<T>(), widened_below = Level<T>()
+  var below = Level<T> { scope }
   for size in first_size..=bounds.max_columns {
-    invariant every columns, set in below { set.is_of(scope, columns) }
-    invariant every columns, set in widened_below { set.is_of(scope, columns) }
+    invariant identical(below.scope, scope)
 
-    var level = Level<T>(), widened_level = Level<T>(), next_base = 0
+    var level = Level<T> { scope }, next_base = 0
     var batch: List<Candidate<T>> = if size == first_size {
       [Candidate { scope, columns: [], subsets: [] }]
     } else {
       []
     }
 
-    while next_base < below.size or not batch.is_empty() {
-      invariant every columns, set in level { set.is_of(scope, columns) }
-      invariant every columns, set in widened_level { set.is_of(scope, columns) }
+    while next_base < below.sets.size or not batch.is_empty() {
+      invariant identical(level.scope, scope)
       invariant every it in batch { identical(it.scope, scope) }
 
       if not tasks.yield_now() { fail Canceled {} }
-      if next_base < below.size and batch.size < batch_size {
-        batch.append(extensions(below, below.key_at(next_base), scope, bounds.including))
+      if next_base < below.sets.size and batch.size < batch_size {
+        batch.append(extensions(below, below.sets.key_at(next_base), bounds.including))
         next_base += 1
         continue
       }
 
       later = batch.split_off(min(batch.size, batch_size))
-      visits = tasks.map(batch, candidate => if bounds.including is some(column) {
-        visit_with(column, candidate, widened_below, judge)
-      } else {
-        visit(candidate, judge)
-      })
-
-      for at, Visit { findings, open, widened } in visits {
-        invariant every columns, set in level { set.is_of(scope, columns) }
-        invariant every columns, set in widened_level { set.is_of(scope, columns) }
-
-        for finding in findings { report(:found(finding)) }
-        if size == bounds.max_columns { continue }
-        if open is some(set) { level.put(batch[at].columns, set) }
-        if widened is some((columns, set)) { widened_level.put(columns, set) }
+      visits = tasks.map(batch, candidate => visit(candidate, judge))
+      prove every at, visited in visits {
+        if visited.1 is some(set) { set.is_of(scope, batch[at].columns) }
       }
 
-      if level.size > max_open_sets {
+      var wider = List<Candidate<T>>()
+      for at, (findings, open) in visits {
+        invariant identical(level.scope, scope)
+        invariant every it in wider { identical(it.scope, scope) }
+
+        candidate = batch[at]
+        prove if open is some(set) { set.is_of(scope, candidate.columns) }
+        if bounds.including is some(column) and not candidate.columns.has(column) {
+          if open is some(set) { wider.push(widen(candidate.columns, set, column, below)) }
+          continue
+        }
+
+        for finding in findings { report(:found(finding)) }
+        if size < bounds.max_columns and open is some(set) {
+          level.keep(candidate, set, bounds.including)
+        }
+      }
+
+      if level.sets.size > max_open_sets {
         fail refusal(:too_large, "there are too many sets of {size} columns to go on from")
       }
 
-      batch = later
+      batch = wider + later
     }
 
     report(:finished_level(size))
-    if level.is_empty() { return }
+    if level.sets.is_empty() { return }
     below = level
-    widened_below = widened_level
   }
 }
 
@@ -161,18 +183,17 @@ pub fn walk<T: Notes + Copy + Owned, E>(
 fn extensions<T: Notes + Copy>(
   below: Level<T>,
   base: [Size],
-  scope: Scope,
   included: Size?,
 ) -> List<Candidate<T>> {
-  proved require every columns, set in below { set.is_of(scope, columns) }
-  claim every it in result { identical(it.scope, scope) }
+  claim every it in result { identical(it.scope, below.scope) }
 
+  scope = below.scope
   var found = List<Candidate<T>>()
   start = if base.last() is some(last) { last + 1 } else { 0 }
   for column in start..scope.table.columns.size {
     invariant every it in found { identical(it.scope, scope) }
 
-    if column == included { continue }  // `visit_with` adds it.
+    if column == included { continue }  // `widen` adds it.
 
     // It would split no group, and it takes no grouping to see that.
     if scope.table.columns[column].is_unused() { continue }
@@ -183,7 +204,7 @@ fn extensions<T: Notes + Copy>(
       invariant subsets.size == at
       invariant every i, subset in subsets { subset.is_of(scope, columns.without(i)) }
 
-      subsets.push(below.get(columns[..at] + columns[at + 1..]) else break)
+      subsets.push(below.sets.get(columns[..at] + columns[at + 1..]) else break)
     }
 
     if subsets.size == columns.size { found.push(Candidate { scope, columns, subsets }) }
@@ -192,45 +213,37 @@ fn extensions<T: Notes + Copy>(
   found
 }
 
-// Judges the set that adds `column` to the candidate, unless the candidate by itself leaves nothing
-// to show. It's given the same subsets as in a walk of all sets, and so has the same findings.
-fn visit_with<T: Notes + Copy + Owned>(
+// Adds the included column to an open set. That set was a candidate, so its subsets are open with
+// the column too. The wider set gets the same subsets as in a walk of all sets, and so has the same
+// findings.
+fn widen<T: Notes + Copy>(
+  base: [Size],
+  open: OpenSet<T>,
   column: Size,
-  candidate: Candidate<T>,
-  widened_below: Level<T>,
-  judge: pure fn(Trial<T>) -> Verdict<T>,
-) -> Visit<T> {
-  proved require every columns, set in widened_below { set.is_of(candidate.scope, columns) }
+  below: Level<T>,
+) -> Candidate<T> {
+  proved require open.is_of(below.scope, base)
+  claim identical(result.scope, below.scope)
 
-  others = visit(candidate, judge).open else return Visit {}
-
-  place = candidate.columns.partition_point(other => other < column)
-  columns: List<Size> = candidate.columns[..place] + [column] + candidate.columns[place..]
+  place = base.partition_point(other => other < column)
+  columns: List<Size> = base[..place] + [column] + base[place..]
+  prove columns.without(place) == base
   var subsets = List<OpenSet<T>>()
   for at in 0..columns.size {
     invariant subsets.size == at
-    invariant every i, subset in subsets { subset.is_of(candidate.scope, columns.without(i)) }
+    invariant every i, subset in subsets { subset.is_of(below.scope, columns.without(i)) }
 
-    // The candidate's subsets are open, so they're open with the column too.
-    subsets.push(
-      if at == place { others } else { widened_below[columns[..at] + columns[at + 1..]] }
-    )
+    subsets.push(if at == place { open } else { below.widened[columns[..at] + columns[at + 1..]] })
   }
 
-  Visit { findings, open, .. } =
-    visit(Candidate { scope: candidate.scope, columns, subsets }, judge)
-  if open is some(set) {
-    Visit { findings, open: others, widened: (columns, set) }
-  } else {
-    Visit { findings }
-  }
+  Candidate { scope: below.scope, columns, subsets }
 }
 
 fn visit<T: Notes + Copy + Owned>(
   candidate: Candidate<T>,
   judge: pure fn(Trial<T>) -> Verdict<T>,
-) -> Visit<T> {
-  claim if succeeds and result.open is some(open) { open.is_of(candidate.scope, candidate.columns) }
+) -> (List<Finding>, OpenSet<T>?) {
+  claim if succeeds and result.1 is some(open) { open.is_of(candidate.scope, candidate.columns) }
 
   claim if succeeds { pool.grouping returned _ }
 
@@ -238,7 +251,7 @@ fn visit<T: Notes + Copy + Owned>(
   repeat_count = grouping.repeats.size
 
   // A column that splits no group is unnecessary, here and in every larger set.
-  if candidate.subsets.any(subset => subset.repeat_count == repeat_count) { return Visit {} }
+  if candidate.subsets.any(subset => subset.repeat_count == repeat_count) { return ([], none) }
 
   trial = Trial {
     grouping,
@@ -253,8 +266,8 @@ fn visit<T: Notes + Copy + Owned>(
     proof groupings.repeats_are_counted(grouping.value)
     set: ProofOnly<Columns> =
       proof_only(Columns { table: grouping.table, columns: grouping.columns })
-    Visit { findings: verdict.findings, open: OpenSet { set, repeat_count, first_repeat, notes } }
+    (verdict.findings, OpenSet { set, repeat_count, first_repeat, notes })
   } else {
-    Visit { findings: verdict.findings }
+    (verdict.findings, none)
   }
 }
