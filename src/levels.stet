@@ -114,6 +114,11 @@ pub fn walk<T: Notes + Copy + Owned, E>(
   // If a set couldn't be judged, the walk fails, so that its search isn't called done.
   claim if succeeds { visit never failed } except [report]
 
+  // Every finding of a search from one column has that column.
+  claim before report_finding(found, _) {
+    if bounds.including is some(column) { found.rule.columns().has(column) }
+  } except [report]
+
   scope = Scope { table, max_exceptions: bounds.max_exceptions }
 
   // Sizes count the included column, so with one there's no rule of size 0.
@@ -148,6 +153,10 @@ pub fn walk<T: Notes + Copy + Owned, E>(
         if visited.1 is some(set) { set.is_of(scope, batch[at].columns) }
       }
 
+      prove every at, visited in visits {
+        every found in visited.0 { found.rule.columns() == batch[at].columns }
+      }
+
       var wider = List<Candidate<T>>()
       for at, (findings, open) in visits {
         invariant identical(level.scope, scope)
@@ -160,7 +169,12 @@ pub fn walk<T: Notes + Copy + Owned, E>(
           continue
         }
 
-        for finding in findings { report(:found(finding)) }
+        prove every found in findings { found.rule.columns() == candidate.columns }
+        prove if bounds.including is some(column) {
+          every found in findings { found.rule.columns().has(column) }
+        }
+
+        for finding in findings { report_finding(finding, report) }
         if size < bounds.max_columns and open is some(set) {
           level.keep(candidate, set, bounds.including)
         }
@@ -178,6 +192,9 @@ pub fn walk<T: Notes + Copy + Owned, E>(
     below = level
   }
 }
+
+// A claim can't name the calls of `report` itself, so every finding goes through this.
+fn report_finding<E>(finding: Finding, report: fn(Event) fails E) { report(:found(finding)) }
 
 // Returns the sets that add a later column to `base`, and whose subsets are all open.
 fn extensions<T: Notes + Copy>(
@@ -244,6 +261,9 @@ fn visit<T: Notes + Copy + Owned>(
   judge: pure fn(Trial<T>) -> Verdict<T>,
 ) -> (List<Finding>, OpenSet<T>?) {
   claim if succeeds and result.1 is some(open) { open.is_of(candidate.scope, candidate.columns) }
+  claim if succeeds {
+    every found in result.0 { found.rule.columns() == candidate.columns }
+  }
 
   claim if succeeds { pool.grouping returned _ }
 

@@ -34,6 +34,20 @@ pub data Request { tag: Name, command: Command }
 pub type Search { pub readonly table: Name, bounds: Bounds, including: List<u8>? }
 
 pub fn Search.bounds_for(self, table: Table) -> Bounds {
+  claim if succeeds {
+    result.max_columns == @bounds.max_columns and result.max_exceptions == @bounds.max_exceptions
+  }
+
+  claim if @including is some(name) {
+    if succeeds {
+      result.including is some(column)
+        and column < table.columns.size
+        and table.columns[column].name.bytes == name
+    } else {
+      every column in table.columns { column.name.bytes != name }
+    }
+  }
+
   name = @including else return @bounds
   column = table.columns.find_where(it => it.name.bytes == name)
     else fail refusal(:bad_request, "{table.name} has no column {name.utf8_lossy()}")

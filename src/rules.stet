@@ -19,6 +19,13 @@ pub fn Rule.table(self) -> Frozen<Table> {
   }
 }
 
+// The columns that its reply gives as `columns`.
+pub spec fn Rule.columns(self) -> [Size] {
+  match self {
+    :key(from) | :dependency(from, _) | :link(from, _) => from.columns
+  }
+}
+
 spec fn Columns.is_same(self, other: Columns) -> Bool {
   @table.identity() == other.table.identity() and @columns == other.columns
 }
