@@ -5,7 +5,7 @@ A TCP server that finds the rules nobody wrote down. Upload sample rows as CSV, 
 - **dependencies:** columns that determine another
 - **links:** columns whose values point to a key of another table, or of the same one
 
-Searches run side by side, from small sets of columns to larger ones, and share their row groupings. Each finding is sent as it's found, with the first rows that spoil it and a handle for the rest. If padding, placeholders or old rows hide a rule, search a [view](#views) that cleans and narrows the table.
+Searches run side by side, from small sets of columns to larger ones, and share their row groupings. Each finding is sent as it's found, with the first rows that spoil it and a handle for the rest. If padding, placeholders or old rows hide a rule, search a [view](#views) that cleans and narrows the table. If you have a column in mind, [start from it](#starting-from-one-column).
 
 ## Running it
     stet build
@@ -41,8 +41,8 @@ A request is a line, `TAG COMMAND ARGUMENTS`. You choose the tag, and each reply
 | `view NAME TABLE DEFINITION` | `view`, with its `name`, the table that it's `of`, and its `rows` and `columns` |
 | `tables` | `tables`, with each one's columns and number of rows. A view also has `of` and its `definition` |
 | `drop NAME` | `dropped`. It's refused while a call is reading that table or view, and while a table has views |
-| `keys TABLE [BOUNDS]` | a `key` for each finding, and then `done` |
-| `dependencies TABLE [BOUNDS]` | a `dependency` for each, and then `done` |
+| `keys TABLE [BOUNDS] [including=COLUMN]` | a `key` for each finding, and then `done` |
+| `dependencies TABLE [BOUNDS] [including=COLUMN]` | a `dependency` for each, and then `done` |
 | `links FROM TO [BOUNDS]` | a `link` for each, and then `done` |
 | `exceptions HANDLE [offset=0] [limit=100]` | `page`, with `total`, `rows` and, if there are more, the `next` offset |
 | `cancel`, with a running call's tag | none of its own. That call ends with `canceled`, unless it ends first |
@@ -69,6 +69,26 @@ Links point to the keys that `keys TO` reports with the same bounds. If that rep
 A link is reported only if each of its columns is filled in for some row that has a match, though not always the same row. A row whose link columns are all empty is one of the `blank_rows`. In any other, an empty cell matches an empty cell of the key, as an optional suffix would. A sample can't tell a spare column from a real one that it never fills in, so **a link through such a column isn't found.** Upload some rows that use it.
 
 A handle works on any connection, for as long as its tables are there. Each page counts the exceptions afresh, which can take a second on the largest tables, so use `limit=1000` to read many.
+
+### Starting from one column
+`keys` and `dependencies` take `including=COLUMN`, anywhere among their bounds, on a table or a view:
+
+```bash
+exec 3<>/dev/tcp/127.0.0.1/7000
+upload seq $'branch,no,sort code\nA,1,x\nA,2,x\nB,1,y\nB,2,y\nC,1,z\n'
+echo 'k keys seq including=sort%20code' >&3
+echo 'd dependencies seq including=branch' >&3
+echo 'q quit' >&3
+cat <&3
+```
+
+The first gives only the key `no, sort code`, and the second only that `branch` determines `sort code`.
+
+You get just those findings of the whole search that have COLUMN among their `columns`, with the same exceptions and handles. So COLUMN counts toward `max_columns`, is never the column that's determined, and **isn't added to a rule that could do without it:** where `id` is a key, `including=name` doesn't give `id, name`.
+
+COLUMN is the exact name, in which `%` and two hex digits stand for a byte, so `%20` is a space and `%25` is `%`. A column that isn't there, any other `%`, a second `including` or one on `links` is a `bad_request` that ends only its own call.
+
+On a wide table it's far less work. For up to three of 30 columns it makes at most 872 groupings, where the whole search makes up to 4,526.
 
 ### Views
 A view is a table's cleaned cells, in some of its rows and columns. Here `ref` is padded and writes `NULL` for nothing, so only the view shows that it points to `id`:
@@ -119,6 +139,7 @@ On four cores, finding the keys or dependencies of up to three columns in 200,00
 - A page has its rule's exceptions from its offset on, and `next` skips none. Pages and samples show those rows' own numbers and cells in the upload, for a view too.
 - Once its definition has been read, a view has just the rows and columns that it keeps, in order and each once, and each cell is the uploaded one as cleaned. The other claims hold of a view as of any table. `unpad` removes all of a number's leading zeros but a last digit, and changes nothing else. The rest of cleaning a cell is only tested.
 - No key or dependency that a search accepts, exact or near, has a column that it could do without.
+- Every finding that a search from one column reports has that column. Once its name has been read from the request, it's the column with just that name, and the search is refused for it only if there's none.
 - Of the links that a search tries, it accepts just those that are within `max_exceptions` and have each column filled in for some row with a match.
 - Counting a dependency's or a link's exceptions is given up only if there are too many. Nor is a column left off the list of a link's possible sources if it could be part of one.
 - A search gets the grouping of the table and columns that it asked for.
@@ -131,8 +152,9 @@ Proofs follow a table through the cache by its name and the SHA-256 of its uploa
 
 **Only tested:**
 - That a search misses no rule and repeats none: that it reaches every set of columns that it should, tries every column of TO beside the empty key and every arrangement of a link's sources, and sends just what it accepts. This is compared with a plain model on generated tables, both directly and through the whole server.
+- That a search from one column loses none of the whole search's findings that have it, and how much work it saves. It's compared with the model, and line for line with the whole search.
 - The order of findings and `progress`, and that columns which are empty in every row add no tries or groupings to a search for links.
-- That a request's tables, bounds, handle and offset are the ones that reach its search or page.
+- That a request's tables, bounds, included column, handle and offset are the ones that reach its search or page.
 - That `trim` and `empty` do as described, that the steps apply in order, and that no column is linked to itself. Views and their findings are compared with the model too.
 - That making, searching or dropping a view changes no answer about its table or another view, and when a drop is refused.
 - Reading CSV, requests and definitions, writing and reading handles, and the JSON text of replies.
