@@ -133,32 +133,32 @@ On four cores, finding the keys or dependencies of up to three columns in 200,00
 ## How sure it is
 **Proved,** from a table in memory to the values in a reply:
 - A rule called exact holds for every row. For a link, that's every row that isn't blank.
-- A finding's exceptions are exactly the rows described above, in order and each once, and so is each `clashes_with`. These are claims on the type `Finding`, so they cover any code that makes one.
+- A finding's exceptions are exactly the rows described above, in order and each once, and each `clashes_with` is the right row.
 - A dependency's exceptions are as few as they could be: it holds without them, and wouldn't without any fewer rows.
 - A finding's reply names its rule's tables and columns, and its `exact`, `exceptions` and `blank_rows` are the true counts.
 - A page has its rule's exceptions from its offset on, and `next` skips none. Pages and samples show those rows' own numbers and cells in the upload, for a view too.
-- Once its definition has been read, a view has just the rows and columns that it keeps, in order and each once, and each cell is the uploaded one as cleaned. The other claims hold of a view as of any table. `unpad` removes all of a number's leading zeros but a last digit, and changes nothing else. The rest of cleaning a cell is only tested.
 - No key or dependency that a search accepts, exact or near, has a column that it could do without.
-- Every finding that a search from one column reports has that column. Once its name has been read from the request, it's the column with just that name, and the search is refused for it only if there's none.
 - Of the links that a search tries, it accepts just those that are within `max_exceptions` and have each column filled in for some row with a match.
-- Counting a dependency's or a link's exceptions is given up only if there are too many. Nor is a column left off the list of a link's possible sources if it could be part of one.
-- A search gets the grouping of the table and columns that it asked for.
-- In the cache, work that a search is waiting for is never discarded because another search leaves, the cache is full or a table is dropped.
-- A search doesn't end with `done` if its walk through the sets of columns failed, or if grouping or judging one of them did.
+- Two shortcuts lose no rule: giving up on a dependency or a link that has too many exceptions, and ruling out a column that can't be part of a link.
+- A search from one column reports only findings that have that column. Looking up the column's name gives the column with exactly that name, and fails only if there's none.
+- A view has just the rows and columns that its definition keeps, in order and each once. Each cell is the uploaded one as cleaned, though the cleaning itself is only tested. The other rules here hold of a view as of any table.
+- A search gets the row grouping of the table and columns that it asked for. If one can't be made, the search doesn't end with `done`.
+- While a search has its place in the cache, the work that it waits for isn't discarded when another search leaves, the cache is full or a table is dropped.
 
-Proofs follow a table through the cache by its name and the SHA-256 of its upload, and of its definition if it's a view. So for a key or a dependency, they rely on nobody finding two uploads or definitions with the same SHA-256.
+The cache knows a table by its name and the SHA-256 of its upload, and of its definition if it's a view. The proofs about keys, dependencies and groupings assume that this tells any two tables apart. That the hashes cover those bytes is only tested.
 
 **Checked on every call** as well: an exact key needs all of its columns. Before one is sent, the server confirms for each column that two rows agree on all of the key's other columns. And before a view uses one of its table's groupings, the server confirms that the two have the same rows in those columns.
 
 **Only tested:**
-- That a search misses no rule and repeats none: that it reaches every set of columns that it should, tries every column of TO beside the empty key and every arrangement of a link's sources, and sends just what it accepts. This is compared with a plain model on generated tables, both directly and through the whole server.
+- That a search misses no rule and repeats none: that it tries every set of columns and every link that it should, and sends just what it accepts. This is compared with a plain model on generated tables, both directly and through the whole server.
+- That a search which is cut short in any other way doesn't end with `done`, as when it's canceled, cut off, too large, or has no memory to try a link.
 - That a search from one column loses none of the whole search's findings that have it, and how much work it saves. It's compared with the model, and line for line with the whole search.
 - The order of findings and `progress`, and that columns which are empty in every row add no tries or groupings to a search for links.
 - That a request's tables, bounds, included column, handle and offset are the ones that reach its search or page.
-- That `trim` and `empty` do as described, that the steps apply in order, and that no column is linked to itself. Views and their findings are compared with the model too.
+- That `trim`, `unpad` and `empty` do as described, in order and to the right columns. One part is proved: unpadding a cell removes a number's leading zeros, keeps at least one digit, and changes nothing else. Views and their findings are compared with the model too.
+- That no column is linked to itself.
 - That making, searching or dropping a view changes no answer about its table or another view, and when a drop is refused.
 - Reading CSV, requests and definitions, writing and reading handles, and the JSON text of replies.
-- That groupings are shared, that a job that's waited for is run, and that a cancel reaches only its own call.
-- That a search which is canceled, cut off or too large does fail, and so isn't `done`.
+- That groupings are shared, that a search keeps its place in the cache for as long as it waits, that the work it waits for is run, and that a cancel reaches only its own call.
 - That a call, an upload or a view still gets its last reply when memory is short. If memory runs out altogether, a connection may be reset instead.
 - Races between clients, the limits and timeouts, and the largest sizes.
