@@ -353,6 +353,51 @@ test "in a table of one row, equal columns are linked to each other but not to t
   })
 }
 
+const ac = "sort,no / A,1 / A,2 / A,3 / B,3 / B,4 / B,5 / B,5"
+const mv = "sort,no / A,1 / B,3 / B,1 / A,4"
+const no_to_no = `mv["no"] points to ac["no"] but for [] and 0 blanks`
+const both_to_both = `mv["sort", "no"] points to ac["sort", "no"] but for [2, 3] and 0 blanks`
+
+test "a link may point to a key that only a lower tolerance reports" with scenarios {
+  with_server(() => {
+    upload_lines("ac", ac)
+    upload_lines("mv", mv)
+    search = "links mv ac max_exceptions=2"
+    expect findings_of(search) == [no_to_no, both_to_both]
+    expect replies_to(search).first_items(5)
+      == ["progress 0", no_to_no, "progress 1", both_to_both, "progress 2"]
+    for lower in [0, 1] {
+      expect findings_of("links mv ac max_exceptions={lower}").is_empty()
+    }
+
+    expect findings_of("keys ac max_exceptions=2") == [`ac["no"] is a key but for [3, 6]`]
+  })
+}
+
+test "such a link comes once, within max_columns, and never from the key itself" with scenarios {
+  with_server(() => {
+    upload_lines("ac", ac)
+    upload_lines("mv", mv)
+    sort_to_sort = `mv["sort"] points to ac["sort"] but for [] and 0 blanks`
+    for higher in [5, 6, 30] {
+      expect findings_of("links mv ac max_exceptions={higher}")
+        == [sort_to_sort, no_to_no, both_to_both]
+    }
+
+    expect findings_of("links mv ac max_exceptions=2 max_columns=1") == [no_to_no]
+    expect findings_of("links ac ac max_exceptions=2").is_empty()
+  })
+}
+
+test "no link points to columns that no tolerance reports as a key" with scenarios {
+  with_server(() => {
+    upload_lines("ad", "sort,no / A,1 / A,2 / B,3 / B,4 / B,4")
+    upload_lines("mv", mv)
+    expect findings_of("links mv ad max_exceptions=2")
+      == [`mv["no"] points to ad["no"] but for [] and 0 blanks`]
+  })
+}
+
 test "a spare column doesn't stand in for a suffix that's often empty" with scenarios {
   with_server(() => {
     upload_lines("accts", "sort,no,suffix / 10,1, / 10,1,A / 10,2, / 20,1,")

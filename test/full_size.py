@@ -159,6 +159,19 @@ def check_unused_columns(client):
     assert summary(found, "columns") == [(["sort", "no", "suffix"],)], len(found)
 
 
+def check_wrong_branches(client):
+    # Two accounts were exported twice, and two more repeat a number by chance.
+    accounts = [(n % 50, n) for n in range(34_998)] + [(7, 100), (7, 200), (0, 300), (0, 400)]
+    misdirected = range(1000, 21_000, 1000)
+    paid = [((n + (n in misdirected)) % 50, n) for n in range(1, 30_000)]
+    for name, rows in [("ledger", accounts), ("paid", paid)]:
+        client.upload(name, ["sort,no"] + [f"s{sort},{no}" for sort, no in rows])
+    for tolerance in [20, 1000]:
+        found = findings(client.ask(f"links paid ledger max_exceptions={tolerance}"))
+        assert summary(found, "columns", "exceptions") == [(["no"], 0), (["sort", "no"], 20)], found
+        assert client.exception_rows(found[1]) == list(misdirected)
+
+
 def check_too_many_open_sets(client):
     # Each column marks a row of its own, so all 508,080 sets of three columns stay open.
     columns = range(146)
@@ -207,6 +220,7 @@ with running_server() as server:
     check_widest_table(client)
     check_silent_search_is_abandoned(client)
     check_unused_columns(client)
+    check_wrong_branches(client)
     check_too_many_open_sets(client)
     check_largest_upload(client)
     check_half_close()
