@@ -171,16 +171,16 @@ test "the links are the model's when keys have several columns, and empty cells"
     == model.links(from, to, 3, max_exceptions, is_one_table: from == to).sorted()
 }
 
-test "allowing more exceptions never loses a link of one column" (
+test "allowing more exceptions never loses a link" (
   seed: u64,
   to_rows: Small,
   max_exceptions: Small,
 ) {
   from = model.csv_of(model.coin_tosses(seed, 3, 4))
-  to = model.csv_of(model.coin_tosses(seed +% 1, to_rows, 4))
+  to = model.csv_of(model.coin_tosses(seed +% 1, to_rows + each(0, 4), 4))
   strict = links_of(from, to, Bounds { max_exceptions })
   tolerant = links_of(from, to, Bounds { max_exceptions: max_exceptions + 1 })
-  expect strict.all(link => link.0.size > 1 or tolerant.has(link))
+  expect strict.all(link => tolerant.has(link))
 }
 
 test "each size gets one progress, which follows its links and comes before any larger one" (

@@ -138,9 +138,13 @@ fn arrangements(size: Int, width: Size) -> List<List<Size>> {
   found
 }
 
-// The sets of columns that a link may point to: each key, and beside the empty key any one column.
+// The sets of columns that a link may point to: each key at this tolerance or a lower one, and
+// beside the empty key any one column.
 fn targets(to: Rows, max_columns: Int, max_exceptions: Int, width: Size) -> List<List<Size>> {
-  reported = keys(to, max_columns, max_exceptions, width).map(((key, _)) => key)
+  reported = List
+    .filled_by(max_exceptions + 1, lower => keys(to, max_columns, lower, width))
+    .flatten()
+    .map(((key, _)) => key)
   column_sets(width).filter(set => match set.size {
     0 => false
     1 => reported.has(set) or (reported.any(key => key.is_empty()) and max_columns >= 1)
