@@ -17,6 +17,7 @@
 11. Making, searching or dropping a view never changes an answer about its table or another view.
 12. Every finding of a search with `including` has the column that I named.
 13. Such a search loses nothing about that column: whatever the whole search finds with it among its `columns` comes too, with the same exceptions and handle.
+14. Raising `max_exceptions` never loses a link.
 
 ## Other rules that a user would notice
 - The server listens on 127.0.0.1 only, with no sign-in. Everyone who can reach it shares all of its tables.

@@ -64,7 +64,7 @@ A finding is `exact` if it has no `exceptions`. Its `sample` has the first three
 
 An exact key or dependency is reported if it wouldn't be exact without any one of its columns. A near one is reported if, without any one of them, it would have more than `max_exceptions`.
 
-Links point to the keys that `keys TO` reports with the same bounds. If that reports the empty key, as it does when TO has at most `max_exceptions` + 1 rows, they may also point to any one column of TO. So raising `max_exceptions` never loses a link of one column. It can lose a link to a near key of several, once fewer of them are enough for a key.
+A link may point to any key that `keys TO` reports with the same `max_columns`, at the search's `max_exceptions` or any lower one. If that includes the empty key, as it does when TO has at most `max_exceptions` + 1 rows, it may also point to any one column of TO. Each link is judged by the search's own `max_exceptions`, and comes once. So **raising `max_exceptions` never loses a link:** one to `sort, no` is still found when `no` alone passes for a key.
 
 A link is reported only if each of its columns is filled in for some row that has a match, though not always the same row. A row whose link columns are all empty is one of the `blank_rows`. In any other, an empty cell matches an empty cell of the key, as an optional suffix would. A sample can't tell a spare column from a real one that it never fills in, so **a link through such a column isn't found.** Upload some rows that use it.
 

@@ -16,6 +16,11 @@ pub fn search<E>(table: Frozen<Table>, bounds: Bounds, report: fn(Event) fails E
   levels.walk<NoNotes>(table, bounds, judge, report)
 }
 
+// Finds each key that `search` reports with these bounds, or with any lower `max_exceptions`.
+pub fn search_every_tolerance<E>(table: Frozen<Table>, bounds: Bounds, report: fn(Event) fails E) {
+  levels.walk<NoNotes>(table, bounds, judge_at_every_tolerance, report)
+}
+
 // Whether no two rows agree on these columns.
 spec fn is_key(table: Table, columns: [Size]) -> Bool {
   every b in 0..table.row_count, a in 0..b { not table.agree(columns, a, b) }
@@ -75,12 +80,27 @@ spec fn is_minimal(table: Table, columns: [Size], max_exceptions: Int) -> Bool {
     and every at in 0..columns.size { groupings.repeat_count(table, columns.without(at)) > allowed }
 }
 
-// An open set is never an exact key, so an exact key that gets here needs all of its columns. It's
-// reported even if it contains a near key, so that allowing exceptions hides no exact rule.
-fn judge(trial: Trial<NoNotes>) -> Verdict<NoNotes> {
+fn judge(trial: Trial<NoNotes>) -> Verdict<NoNotes> { judge_at(trial, trial.max_exceptions) }
+
+// If any tolerance reports a set, the lowest one that allows its repeats does.
+fn judge_at_every_tolerance(trial: Trial<NoNotes>) -> Verdict<NoNotes> {
   spec table = trial.grouping.table.value
   claim if trial.has_one_table() {
-    result.findings.size == Int(is_minimal(table, trial.grouping.columns, trial.max_exceptions))
+    result.findings.size == Int(any lower in 0..=trial.max_exceptions {
+      is_minimal(table, trial.grouping.columns, lower)
+    })
+  }
+
+  proof groupings.repeats_are_counted(trial.grouping.value)
+  judge_at(trial, min(trial.grouping.repeats.size, trial.max_exceptions))
+}
+
+// An open set is never an exact key, so an exact key that gets here needs all of its columns. It's
+// reported even if it contains a near key, so that allowing exceptions hides no exact rule.
+fn judge_at(trial: Trial<NoNotes>, max_exceptions: Size) -> Verdict<NoNotes> {
+  spec table = trial.grouping.table.value
+  claim if trial.has_one_table() {
+    result.findings.size == Int(is_minimal(table, trial.grouping.columns, max_exceptions))
   }
 
   claim every found in result.findings {
@@ -100,8 +120,8 @@ fn judge(trial: Trial<NoNotes>) -> Verdict<NoNotes> {
     check_needs_all(grouping.table.value, grouping.columns, trial.subsets)
   }
 
-  is_near = grouping.repeats.size <= trial.max_exceptions
-    and trial.subsets.all(subset => subset.repeat_count > trial.max_exceptions)
+  is_near = grouping.repeats.size <= max_exceptions
+    and trial.subsets.all(subset => subset.repeat_count > max_exceptions)
   Verdict {
     findings: if is_exact or is_near { [finding(grouping)] } else { [] },
     notes: NoNotes {},

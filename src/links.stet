@@ -9,7 +9,8 @@ import ./rules { Bounds, Columns, Exception, Finding }
 import ./tables { Table }
 import ./counting
 
-// Tries each key of `to` as it's found, so links also come from small to large.
+// Tries each key of `to` as it's found, so links also come from small to large. The keys of lower
+// tolerances count too, since a link may have more exceptions than the key that it points to.
 pub fn search<E>(
   from: Frozen<Table>,
   to: Frozen<Table>,
@@ -18,7 +19,7 @@ pub fn search<E>(
 ) {
   var search = Search { from, to, max_exceptions: bounds.max_exceptions }
   var has_empty_key = false
-  keys.search(to, bounds, event => match event {
+  keys.search_every_tolerance(to, bounds, event => match event {
     :found(found) => {
       :key(key) = found.rule else panic("a search for keys finds only keys")
       if key.columns.is_empty() {
