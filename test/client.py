@@ -2,11 +2,13 @@
 import contextlib
 import json
 import os
+import random
 import socket
 import subprocess
 import time
 
 PORT = int(os.environ["PORT"])
+TIMEOUT = 120
 LAST_TYPES = {"done", "canceled", "error", "page", "uploaded", "view", "dropped", "stats", "bye"}
 
 
@@ -24,7 +26,7 @@ def running_server(**settings):
 
 class Client:
     def __init__(self):
-        self.socket = socket.create_connection(("127.0.0.1", PORT), timeout=120)
+        self.socket = socket.create_connection(("127.0.0.1", PORT), timeout=TIMEOUT)
         self.lines = self.socket.makefile("rb")
 
     def send(self, line, body=b""):
@@ -47,6 +49,17 @@ class Client:
             print(f"{time.monotonic() - start:5.1f} s  {request[:80]}", flush=True)
         return replies
 
+    def ask_within(self, seconds, request):
+        deadline = time.monotonic() + seconds
+        self.socket.settimeout(seconds)
+        self.send("c " + request)
+        replies = []
+        while not replies or replies[-1]["type"] not in LAST_TYPES:
+            replies.append(self.read())
+            assert time.monotonic() < deadline, f"{request} took over {seconds} s"
+        self.socket.settimeout(TIMEOUT)
+        return replies
+
     def upload(self, name, lines):
         body = "".join(line + "\n" for line in lines).encode()
         return self.ask(f"upload {name} {len(body)}", body)[0]
@@ -61,6 +74,14 @@ class Client:
             rows += [exception["row"] for exception in page["rows"]]
             offset = page.get("next")
         return rows
+
+
+def random_table(rows, columns, values, id_prefix=""):
+    rng, texts = random.Random(1), [str(n) for n in range(values)]
+    header = "id," + ",".join(f"c{n}" for n in range(columns))
+    return [header] + [
+        f"{id_prefix}{n}," + ",".join(rng.choices(texts, k=columns)) for n in range(rows)
+    ]
 
 
 def findings(replies):
