@@ -22,5 +22,35 @@ def check_beside_four_long_tables(client):
     assert findings(beside) and beside == client.ask("keys small")
 
 
+def check_every_kind_beside(client, lines, search, count):
+    # No two of these tables share any work.
+    for n in range(count):
+        client.upload(f"large{n}", lines)
+    for name in ["a", "b", "c"]:
+        client.upload(name, random_table(1000, 24, 100))
+    others = [Client() for _ in range(4)]
+    for n in range(count):
+        others[n % 4].send(f"{n} " + search.format(f"large{n}"))
+    time.sleep(1)
+
+    keys = findings(client.ask_within(10, "keys a"))
+    assert client.ask_within(10, f"exceptions {keys[-1]['handle']}")[0]["type"] == "page"
+    assert findings(client.ask_within(10, "dependencies b"))
+    assert findings(client.ask_within(10, "links c a max_columns=2"))
+    assert client.ask("stats")[0]["running_calls"] == count
+
+
 with running_server():
     check_beside_four_long_tables(Client())
+
+# A search can be large for its rows, its sets of columns, or the work of judging each set.
+long_table = random_table(300_000, 40, 10)
+for load in [
+    (long_table, "keys {0}", 16),
+    (long_table, "links {0} {0}", 8),
+    (long_table, "dependencies {0} max_exceptions=10000", 4),
+    (random_table(1000, 200, 4), "keys {0}", 60),
+    (random_table(4000, 100, 10), "dependencies {0} max_exceptions=1000", 60),
+]:
+    with running_server():
+        check_every_kind_beside(Client(), *load)
