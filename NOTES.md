@@ -7,7 +7,7 @@
 1. A rule called exact holds for every row that I uploaded.
 2. An exception count is exact, and paging through the handle gives me just those rows, each once.
 3. A reported key or dependency has no column that it could do without.
-4. A search that ends with `done` has reported every rule within the bounds that I gave it, each once. One that's cut short never ends with `done`.
+4. A search that ends with `done` has reported every rule within the bounds that I gave it, each once, whatever else is running. One that's cut short never ends with `done`.
 5. Canceling a search, or losing its connection, never discards work that another is still using.
 6. Searches that need the same row grouping share it.
 7. A call that the server has no memory for ends with an error. It never hangs, and it works again once there's room.
@@ -43,5 +43,6 @@
 - A search's findings come in the same order every time. With `including` they keep that order, and `progress` stops once no larger set with the column could give a rule.
 - In `including=COLUMN`, hex digits may be of either case, and `+` and `=` stand for themselves. A bad `%`, a second `including` or one on `links` is refused before the table is looked up, like any bad bound.
 - With `including`, only sets that have the column count toward the 500,000 that a search may go on from.
+- Searches of about one size take turns, whoever started them. A much smaller one doesn't wait in line behind them, though it shares the cores.
 - A search pauses while its client isn't reading. A client that reads nothing for 60 s while replies are waiting is disconnected, and so is one that sends no first request in that time.
 - A shutdown doesn't wait for searches. They end without `done`.

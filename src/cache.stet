@@ -2,6 +2,7 @@
 // search that waits for one holds a ticket, and nothing is discarded while it has a ticket out.
 import shared_state { KeyQueue, Visitor }
 import ./groupings { Grouping }
+import ./lanes
 import ./refusal { Refusal }
 import ./tables { Table }
 
@@ -23,7 +24,7 @@ data Entry { work: Work, tickets: List<Ticket> = [] }
 pub type Cache {
   max_bytes: Size,
   entries: shared_state.Table<GroupingId, Entry> = shared_state.Table(),
-  queue: KeyQueue<GroupingId> = KeyQueue(),
+  queues: shared_state.Table<Size, KeyQueue<GroupingId>> = shared_state.Table(),  // by lane
   by_last_use: KeyQueue<GroupingId> = KeyQueue(),  // has every ready entry that has no ticket out
   last_ticket: Ticket = 0,
   pub readonly bytes: Int = 0,
@@ -42,7 +43,7 @@ pub fn Cache.new(max_bytes: Size) -> Cache { Cache { max_bytes } }
 
 pub fn Cache.visit_tables(edit self, edit visitor: Visitor) {
   @entries.visit(edit visitor)
-  @queue.visit(edit visitor)
+  @queues.visit_with_rows(edit visitor, KeyQueue.visit)
   @by_last_use.visit(edit visitor)
 }
 
@@ -57,13 +58,18 @@ pub fn Job.id(self) -> GroupingId {
   }
 }
 
-// The most memory that its grouping's repeats can take.
-pub fn Job.max_bytes(self) -> Int {
-  bytes_per_repeat * match self {
+// How many rows it goes through.
+fn Job.rows(self) -> Size {
+  match self {
     :start(table) => table.row_count
     :split(base, _) => base.repeats.size
   }
 }
+
+pub fn Job.lane(self) -> Size { lanes.of_rows(@rows()) }
+
+// The most memory that its grouping's repeats can take.
+pub fn Job.max_bytes(self) -> Int { bytes_per_repeat * @rows() }
 
 pub fn Job.run(self) -> Grouping {
   claim @id().names(result)
@@ -81,6 +87,8 @@ pub fn Cache.work(self, id: GroupingId) -> Work? {
 
   @entries.get(id)?.work
 }
+
+pub fn Cache.tickets(self, id: GroupingId) -> List<Ticket> { @entries.get(id)?.tickets else [] }
 
 // Whether this ticket is out for this grouping.
 pub spec fn Cache.is_held(self, id: GroupingId, ticket: Ticket) -> Bool {
@@ -123,7 +131,7 @@ pub fn Cache.order(edit self, job: Job) -> Ticket {
   if @join(id) is some(ticket) { return ticket }
   @last_ticket += 1
   @entries.put(id, Entry { work: :queued(job), tickets: [@last_ticket] })
-  @queue.push_back(id)
+  @queues.get_or_insert(job.lane(), KeyQueue()).push_back(id)
   @last_ticket
 }
 
@@ -144,12 +152,13 @@ pub fn Cache.leave(edit self, id: GroupingId, ticket: Ticket) {
 
 // ## What workers do
 
-pub fn Cache.take_job(edit self) -> Job? {
+pub fn Cache.take_job(edit self, lane: Size) -> Job? {
   claim every id: GroupingId, ticket: Ticket {
     @is_held(id, ticket) == (old self).is_held(id, ticket)
   }
 
-  id = try @queue.pop_front()
+  edit queue = try @queues.get_to_edit(lane)
+  id = try queue.pop_front()
   entry = @entries.at(id)
   :queued(job) = copy entry.work else panic("the queue has only jobs that haven't started")
   @entries.put(id, Entry { ..entry, work: :running })
@@ -247,7 +256,7 @@ fn Cache.remove_unless_held(edit self, id: GroupingId) {
 
 fn Cache.remove(edit self, id: GroupingId) {
   if @work(id) is :ready(grouping) { @bytes -= bytes_of(grouping.value) }
+  if @work(id) is :queued(job) { @queues.at_to_edit(job.lane()).remove(id) }
   @entries.remove(id)
-  @queue.remove(id)
   @by_last_use.remove(id)
 }

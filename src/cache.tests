@@ -3,7 +3,7 @@ import ./refusal { short_of_memory }
 fn start_of(name: Str) -> Job { :start(Frozen.of(tables.parse(name, "a\n1\n"))) }
 
 fn Cache.run_next_job(edit self) {
-  job = @take_job() else panic("no job is queued")
+  job = @take_job(0) else panic("no job is queued")
   @finish(Frozen.of(job.run()))
 }
 
@@ -14,7 +14,7 @@ test "a job outlasts the search that ordered it, if another waits for it" {
   second = cache.order(job)
   cache.leave(job.id(), first)
   cache.run_next_job()
-  expect cache.take_job() is none
+  expect cache.take_job(0) is none
   expect cache.work(job.id()) is :ready(_)
 
   cache.leave(job.id(), second)
@@ -26,7 +26,21 @@ test "a job that nobody waits for any more isn't started" {
   job = start_of("t")
   ticket = cache.order(job)
   cache.leave(job.id(), ticket)
-  expect cache.take_job() is none
+  expect cache.take_job(0) is none
+}
+
+test "a job waits in line only with those of its own size, and leaves its own line" {
+  var cache = Cache.new(0)
+  long = Job.start(Frozen.of(tables.parse("long", "a\n".repeat(10_000))))
+  short = start_of("short")
+  ticket = cache.order(long)
+  _ = cache.order(short)
+  expect cache.take_job(short.lane())?.id() == short.id()
+  expect cache.take_job(short.lane()) is none
+
+  is_wanted = each(true, false)
+  if not is_wanted { cache.leave(long.id(), ticket) }
+  expect (cache.take_job(long.lane()) is not none) == is_wanted
 }
 
 test "the grouping that was used longest ago is evicted first" {
@@ -56,7 +70,7 @@ test "whatever others do, a ticket's job is run, and then the cache is within it
         (id, ticket) = held.remove(Int(at) % held.size)
         cache.leave(id, ticket)
       }
-      :take_job => if cache.take_job() is some(job) { running.push(job) }
+      :take_job => if cache.take_job(0) is some(job) { running.push(job) }
       :finish(at) => if not running.is_empty() {
         job = running.remove(Int(at) % running.size)
         cache.finish(Frozen.of(job.run()))
@@ -70,7 +84,7 @@ test "whatever others do, a ticket's job is run, and then the cache is within it
   }
 
   for job in running { cache.finish(Frozen.of(job.run())) }
-  while not cache.queue.is_empty() { cache.run_next_job() }
+  while cache.take_job(0) is some(job) { cache.finish(Frozen.of(job.run())) }
   for (id, ticket) in held {
     expect cache.work(id) is :ready(_) or (cache.work(id) is :failed(_) and failed.has(id))
     cache.leave(id, ticket)
@@ -91,7 +105,7 @@ test "dropping a table keeps the work that a search waits for" {
 test "a job that outlasts its table leaves nothing behind" {
   var cache = Cache.new(1024)
   ticket = cache.order(start_of("t"))
-  job = cache.take_job() else panic("no job is queued")
+  job = cache.take_job(0) else panic("no job is queued")
   cache.leave(job.id(), ticket)
   cache.forget(job.id().table)
   if each(true, false) {
@@ -106,7 +120,7 @@ test "a job that outlasts its table leaves nothing behind" {
 test "a job that outlasts its table doesn't disturb a search of the same upload" {
   var cache = Cache.new(1024)
   ticket = cache.order(start_of("t"))
-  job = cache.take_job() else panic("no job is queued")
+  job = cache.take_job(0) else panic("no job is queued")
   cache.leave(job.id(), ticket)
   cache.forget(job.id().table)
   _ = cache.order(job)

@@ -7,6 +7,7 @@
 import cores
 import tasks
 import ./groupings { Grouping, Repeat }
+import ./lanes
 import ./pool { Canceled }
 import ./refusal { refusal }
 import ./rules { Bounds, Columns, Finding }
@@ -148,7 +149,10 @@ pub fn walk<T: Notes + Copy + Owned, E>(
       }
 
       later = batch.split_off(min(batch.size, batch_size))
-      visits = tasks.map(batch, candidate => visit(candidate, judge))
+      visits = lanes.take_turn(table.row_count, below.sets.size, batch.size, () => {
+        tasks.map(batch, candidate => visit(candidate, judge))
+      }) else fail Canceled {}
+
       prove every at, visited in visits {
         if visited.1 is some(set) { set.is_of(scope, batch[at].columns) }
       }

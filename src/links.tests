@@ -48,9 +48,13 @@ test "wherever a cancel lands, a search either fails or has reported everything"
   table = Frozen.of(tables.parse("t", "a,b,c,d\n1,1,1,2\n1,2,2,1\n2,1,1,1\n"))
   bounds = Bounds { max_exceptions: each(0, 2) }  // With 2, the table has the empty key.
   whole = events_within(table, bounds, 100_000) else panic("this search isn't canceled")
-  var turns = 0
-  while events_within(table, bounds, turns) is none { turns += 1 }
-  expect turns > 10 and events_within(table, bounds, turns) == whole
+  var turns = 0, events = events_within(table, bounds, 0)
+  while events is none {
+    turns += 1
+    events = events_within(table, bounds, turns)
+  }
+
+  expect turns > 10 and events == whole
 }
 
 // Counts a search's events, or returns none if it says that it was canceled after this many turns.

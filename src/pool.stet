@@ -2,17 +2,18 @@
 // cancel can reach them.
 import cores
 import runtime
-import shared_state { SharedState }
+import shared_state { SharedState, Tx }
 import tasks
 import server/config
 import ./cache { Cache, GroupingId, Job, Ticket }
 import ./groupings { Grouping }
+import ./lanes
 import ./refusal { Refusal, short_of_memory, shutting_down }
 import ./settling
 import ./tables { Table }
 
-const job_queued = tasks.Notify.new()
-const job_ended = tasks.Notify.new()
+const job_queued = tasks.Notify.new()  // derived for each lane
+const job_ended = tasks.Notify.new()   // derived for each ticket
 
 pub shared port Groupings = SharedState<Cache>
 
@@ -63,7 +64,7 @@ pub fn grouping(table: Frozen<Table>, columns: [Size]) -> Frozen<Grouping> {
 
 fn order(job: Job) -> Ticket {
   shared_state.change(Groupings, (cache, tx) => {
-    tx.wake_all(job_queued)
+    tx.wake_all(job_queued.derive(job.lane()))
     cache.order(job)
   })
 }
@@ -71,7 +72,7 @@ fn order(job: Job) -> Ticket {
 fn wait_for(take hold: Hold) -> Frozen<Grouping> {
   claim if succeeds { hold.id.names(result.value) }
 
-  _ = job_ended.wait_until(forever, () => {
+  _ = job_ended.derive(hold.ticket).wait_until(forever, () => {
     shared_state.read(Groupings, cache => cache.work(hold.id) is :ready(_) | :failed(_))
   })
 
@@ -84,13 +85,17 @@ fn wait_for(take hold: Hold) -> Frozen<Grouping> {
   }
 }
 
-// Runs jobs until it's canceled.
+// Runs jobs until it's canceled. Each lane has workers of its own, so a small job doesn't wait for
+// a large one to start, or to end.
 pub fn run_workers() {
+  tasks.each_index(lanes.row_lane_count, lane => run_lane(lane))
+}
+
+fn run_lane(lane: Size) {
   tasks.workers(
     max_tasks: cores.count(),
-    () => job_queued.wait_for_item(
-      () => shared_state.change(Groupings, (cache, _) => cache.take_job())
-    ),
+    () => job_queued.derive(lane)
+      .wait_for_item(() => shared_state.change(Groupings, (cache, _) => cache.take_job(lane))),
     job => settling.run_or_give_up(() => run(job), why => give_up(job, why)),
   )
 }
@@ -100,15 +105,19 @@ fn run(job: Job) {
   made = cores.compute(() => Frozen.of(job.run())) else fail shutting_down()
   shared_state.change(Groupings, (cache, tx) => {
     cache.finish(made)
-    tx.wake_all(job_ended)
+    wake_waiters(edit tx, cache, job)
   })
 }
 
 fn give_up(job: Job, why: Refusal) {
   shared_state.change(Groupings, (cache, tx) => {
     cache.give_up(job.id(), why)
-    tx.wake_all(job_ended)
+    wake_waiters(edit tx, cache, job)
   })
+}
+
+fn wake_waiters(edit tx: Tx, cache: Cache, job: Job) {
+  for ticket in cache.tickets(job.id()) { tx.wake_all(job_ended.derive(ticket)) }
 }
 
 // Call this before making a large Frozen value. Those count as shared state, and once that nears
