@@ -24,6 +24,12 @@ def running_server(**settings):
         server.wait()
 
 
+def cpu_seconds(server):
+    with open(f"/proc/{server.pid}/stat") as stat:
+        user, system = stat.read().split()[13:15]
+    return (int(user) + int(system)) / os.sysconf("SC_CLK_TCK")
+
+
 class Client:
     def __init__(self):
         self.socket = socket.create_connection(("127.0.0.1", PORT), timeout=TIMEOUT)

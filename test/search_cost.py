@@ -1,0 +1,30 @@
+#!/usr/bin/env python3
+# Checks that searches cost about what they should, on tables that could lead them to waste work.
+# Costs are compared in CPU time, since the other scripts are running too.
+from client import Client, cpu_seconds, findings, random_table, running_server, summary
+
+
+def found_and_cost(server, client, search):
+    before = cpu_seconds(server)
+    found = findings(client.ask(search))
+    return found, cpu_seconds(server) - before
+
+
+def check_oldest_rows_first(server, client):
+    header, *rows = random_table(100_000, 30, 10)
+    rows[:90_000] = [",".join(row.split(",")[:11] + [""] * 20) for row in rows[:90_000]]
+    costs = []
+    for name, lines in [("aged", rows), ("reversed", rows[::-1])]:
+        client.upload(name, [header] + lines)
+        found, cost = found_and_cost(server, client, f"dependencies {name}")
+        assert summary(found, "columns", "determines") == [(["id"], f"c{n}") for n in range(30)]
+        costs.append(cost)
+    assert max(costs) <= 2 * min(costs), costs
+
+
+checks = [
+    check_oldest_rows_first,
+]
+for check in checks:
+    with running_server() as server:
+        check(server, Client())
