@@ -1,4 +1,5 @@
 import tasks
+import ./costs { Age }
 import ./model { Cell, Position, Small }
 import ./pool { Groupings }
 
@@ -56,6 +57,22 @@ test "the dependencies are the model's when levels take several batches" {
   expect dependencies_of(model.csv_of(rows, 7), Bounds { max_columns: 7, max_exceptions })
     == model.dependencies(rows, 7, max_exceptions, 7)
       .sorted_by(((from, target, _)) => (from.size, from, target))
+}
+
+fn steps_of(rows: model.Rows, bounds: Bounds) -> Int {
+  table = Frozen.of(tables.parse("t", model.csv_of(rows, rows[0].size)))
+  costs.steps_of(() => search(table, bounds, _ => {}))
+}
+
+test "a search costs about the same, wherever the rows that spoil its candidates are" (
+  seed: u64,
+  age: Age,
+  max_exceptions: Small,
+) {
+  set_time_limit(120s)
+  rows = age.apply(model.random_rows(seed, 600, 24, 10), from_column: 4)
+  bounds = Bounds { max_columns: 1, max_exceptions }
+  costs.expect_alike(costs.orders_of(rows).map(it => steps_of(it, bounds)))
 }
 
 // ## From one column

@@ -1,3 +1,4 @@
+import ./costs { Age }
 import ./model { Cell, Small }
 import ./pool { Groupings }
 
@@ -150,6 +151,22 @@ test "columns that point nowhere cost no tries of any key" (
   to = model.rows_of(to_cells)
   twice_as_wide = from.map(row => row + row)
   expect turns_of(twice_as_wide, to, max_exceptions) == turns_of(from, to, max_exceptions)
+}
+
+fn steps_of(from: model.Rows, to: model.Rows, bounds: Bounds) -> Int {
+  from_table = Frozen.of(tables.parse("from", model.csv_of(from, from[0].size)))
+  to_table = Frozen.of(tables.parse("to", model.csv_of(to, to[0].size)))
+  costs.steps_of(() => search(from_table, to_table, bounds, _ => {}))
+}
+
+test "a search costs about the same, wherever the rows that spoil its tries are" (
+  seed: u64,
+  age: Age,
+) {
+  set_time_limit(120s)
+  from = age.apply(model.random_rows(seed, 600, 12, 4), from_column: 0)
+  to: model.Rows = [["0", "0"], ["0", "1"], ["1", "1"], ["2", "2"], ["3", "3"]]
+  costs.expect_alike(costs.orders_of(from).map(it => steps_of(it, to, Bounds {})))
 }
 
 test "the links and their exceptions are the model's" (

@@ -16,14 +16,19 @@ pub fn rows_of(cells: [[Cell; 4]]) -> Rows {
 
 // Generated lists are short and full of blanks. In these rows it takes many columns to make a rule.
 pub fn coin_tosses(seed: u64, row_count: Size, width: Size) -> Rows {
-  var rng = random.new(seed)
-  List.filled_by(row_count, _ => List.filled_by(width, _ => "{rng.below(2)}"))
+  random_rows(seed, row_count, width, 2)
 }
 
 // A third of these cells are empty, so a key of several columns often has some.
 pub fn patchy_rows(seed: u64, row_count: Size) -> Rows {
   var rng = random.new(seed)
   List.filled_by(row_count, _ => List.filled_by(4, _ => ["", "x", "y"][rng.below(3)]))
+}
+
+// Random whole numbers from 0 up.
+pub fn random_rows(seed: u64, row_count: Size, width: Size, values: Int) -> Rows {
+  var rng = random.new(seed)
+  List.filled_by(row_count, _ => List.filled_by(width, _ => "{rng.below(values)}"))
 }
 
 // The columns are named c0, c1 and so on.
