@@ -6,6 +6,7 @@ import ./counting
 import ./groupings { Grouping, Repeat }
 import ./levels { Event, Notes, Trial, Verdict }
 import ./rules { Bounds, Columns, Exception, Finding }
+import ./scanning
 import ./tables { Row, Table }
 import ./voting { Vote }
 
@@ -117,23 +118,26 @@ spec fn is_about(found: Finding, grouping: Grouping, target: Int) -> Bool {
 }
 
 // Pairs off rows that are in one group and differ. One row of each pair has to be an exception, so
-// this rules out most candidates in their first few rows.
+// this rules out most candidates in a few rows, by starting from a clash and working outward.
 fn has_more_clashes_than(grouping: Grouping, target: Size, allowed: Size) -> Bool {
   spec vote = vote_on(grouping, target)
   claim if result { vote.outvoted_count() > allowed }
 
   codes = grouping.table.columns[target].codes
-  if is_exact(grouping.repeats.value, codes) { return false }
+  repeats = grouping.repeats.value
+  start = find_clash(repeats, codes) else return false
 
   // Each group's rows that aren't in a pair yet all have the same code.
   var unpaired = Map<Row, Votes>(), pairs = 0
   spec var seen: List<Int> = []  // the rows that it has looked at
-  for at, repeat in grouping.repeats {
+  for step in 0..repeats.size {
     invariant seen.all_distinct(row => row)
     invariant every row in seen {
-      vote.has(row)
-        and row < grouping.row_at(at)
-        and (unpaired.has(u32(row)) or not grouping.is_first(row, row))
+      vote.has(row) and (unpaired.has(u32(row)) or not grouping.is_first(row, row))
+    }
+
+    invariant every later in step..repeats.size {
+      not seen.has(repeats[scanning.outward_from(start, later, repeats.size)].row)
     }
 
     invariant every first, votes in unpaired {
@@ -143,6 +147,7 @@ fn has_more_clashes_than(grouping: Grouping, target: Size, allowed: Size) -> Boo
     // Each pair has an exception of its own, besides those that aren't paired yet.
     invariant pairs + outvoted_among(vote, unpaired) <= seen.count(row => vote.is_outvoted(row))
 
+    repeat = repeats[scanning.outward_from(start, step, repeats.size)]
     spec seen = if unpaired.has(repeat.first) { seen } else { seen + [repeat.first] }
     spec seen = seen + [repeat.row]
     proof voting.no_more_are_outvoted(vote, seen)
@@ -162,6 +167,29 @@ fn has_more_clashes_than(grouping: Grouping, target: Size, allowed: Size) -> Boo
   false
 }
 
+// Returns the position of some repeat that differs from its group's first row. It works inward from
+// both ends in ever longer runs, and looks in between after each, so their order hardly matters.
+fn find_clash(repeats: [Repeat], codes: [u32]) -> Size? {
+  claim if result is some(at) { at < repeats.size }
+
+  var front: Size = 0, step: Size = 0
+  while 2 * front < repeats.size {
+    run = 1 + front / 16
+    for start in [front, repeats.size - front - run] {
+      if repeats[start..start + run].find_where(it => differs(it, codes)) is some(at) {
+        return start + at
+      }
+    }
+
+    between = scanning.scattered(step, repeats.size)
+    if differs(repeats[between], codes) { return between }
+    front += run
+    step += 1
+  }
+
+  none
+}
+
 spec fn outvoted_among(vote: Vote, unpaired: Map<Row, Votes>) -> Int {
   claim result >= 0
 
@@ -169,8 +197,10 @@ spec fn outvoted_among(vote: Vote, unpaired: Map<Row, Votes>) -> Int {
 }
 
 fn is_exact(repeats: [Repeat], codes: [u32]) -> Bool {
-  repeats.all(repeat => codes[repeat.row] == codes[repeat.first])
+  repeats.all(repeat => not differs(repeat, codes))
 }
+
+fn differs(repeat: Repeat, codes: [u32]) -> Bool { codes[repeat.row] != codes[repeat.first] }
 
 spec fn vote_on(grouping: Grouping, target: Int) -> Vote {
   Vote { table: grouping.table.value, columns: grouping.columns, target }

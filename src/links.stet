@@ -6,6 +6,7 @@ import ./keys
 import ./levels { Event }
 import ./pool { Canceled }
 import ./rules { Bounds, Columns, Exception, Finding }
+import ./scanning
 import ./tables { Table }
 import ./counting
 
@@ -252,8 +253,41 @@ fn Index.link_from(self, from: Columns, allowed: Size) -> Finding? {
     found.rule is :link(source, target) and identical(source, from) and identical(target, @to)
   }
 
+  // A sample only pays if it leaves out most rows.
+  is_long = 4 * sample_size(from.table.row_count, allowed) < from.table.row_count
+  if is_long and @samples_too_many_strays(from, allowed) { return none }
+
   found = try @finding_within(from, allowed)
   if from.columns.all(column => @has_filled_match(from, column)) { found } else { none }
+}
+
+// Counts the strays in a sample of the rows, which rules out most tries wherever their strays are.
+fn Index.samples_too_many_strays(self, from: Columns, allowed: Size) -> Bool {
+  proved require from.columns.size == @to.columns.size
+  claim if result { stray_count(from, @to) > allowed }
+
+  row_count = from.table.row_count
+  size = sample_size(row_count, allowed)
+  var strays = Set<Int>()
+  for step in 0..size {
+    invariant every row in strays { 0 <= row < row_count and is_stray(from, @to, row) }
+
+    row = if size == row_count { step } else { scanning.sampled(step, row_count) }
+    if not has_no_value(from, row) and not @has_match(from, row) { strays.add(row) }
+    proof counting.count_distinct(strays.keys(), it => is_stray(from, @to, it), row_count)
+    if strays.size > allowed { return true }
+  }
+
+  false
+}
+
+// It's enough if about one row in 30 is a stray.
+fn sample_size(row_count: Size, allowed: Size) -> Size {
+  if allowed < row_count / 64 { 64 * (allowed + 1) } else { row_count }
+}
+
+fn has_no_value(from: Columns, row: Size) -> Bool {
+  from.columns.all(column => from.table.columns[column].cell(row) == "")
 }
 
 fn Index.has_filled_match(self, from: Columns, column: Size) -> Bool {
@@ -298,7 +332,7 @@ fn Index.finding_within(self, from: Columns, allowed: Size) -> Finding? {
       }
     }
 
-    if from.columns.all(column => from.table.columns[column].cell(row) == "") {
+    if has_no_value(from, row) {
       blank_rows += 1
     } else if not @has_match(from, row) {
       proof counting.count_grows(done => is_stray(from, @to, done), row, from.table.row_count)
