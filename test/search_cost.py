@@ -22,8 +22,22 @@ def check_oldest_rows_first(server, client):
     assert max(costs) <= 2 * min(costs), costs
 
 
+def check_columns_of_one_range(_, client):
+    header, *rows = random_table(1000, 36, 100, id_prefix="C")
+    client.upload("s", [header] + rows)
+    assert findings(client.ask_within(10, "links s s")) == []
+
+    key = findings(client.ask("keys s"))[-1]["columns"]
+    first, second, third = [header.split(",").index(name) for name in key]
+    cells = [row.split(",") for row in rows[:200]]
+    client.upload("part", ["x,y,z"] + [f"{it[third]},{it[first]},{it[second]}" for it in cells])
+    found = findings(client.ask_within(10, "links part s"))
+    assert summary(found, "columns", "to_columns", "exact") == [(["y", "z", "x"], key, True)], found
+
+
 checks = [
     check_oldest_rows_first,
+    check_columns_of_one_range,
 ]
 for check in checks:
     with running_server() as server:
