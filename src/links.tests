@@ -1,3 +1,4 @@
+import random
 import ./costs { Age }
 import ./model { Cell, Small }
 import ./pool { Groupings }
@@ -169,6 +170,23 @@ test "a search costs about the same, wherever the rows that spoil its tries are"
   costs.expect_alike(costs.orders_of(from).map(it => steps_of(it, to, Bounds {})))
 }
 
+type Width = Int where 8 <= it <= 12
+
+test "where columns fit singly but not in pairs, links cost a few times what the keys do" (
+  seed: u64,
+  width: Width,
+  max_exceptions: Small,
+  is_one_table: Bool,
+) {
+  set_time_limit(120s)
+  to = model.random_rows(seed, 60, width, 12)
+  from = if is_one_table { to } else { model.random_rows(seed +% 1, 60, width, 12) }
+  bounds = Bounds { max_exceptions }
+  table = Frozen.of(tables.parse("t", model.csv_of(to, width)))
+  for_keys = costs.steps_of(() => keys.search(table, bounds, _ => {}))
+  expect steps_of(from, to, bounds) <= 4 * for_keys
+}
+
 test "the links and their exceptions are the model's" (
   from_cells: List<[Cell; 4]>,
   to_cells: List<[Cell; 4]>?,
@@ -190,6 +208,20 @@ test "the links are the model's when keys have several columns, and empty cells"
   to = model.patchy_rows(seed +% 1, each(4, 8))
   expect links_of(model.csv_of(from), model.csv_of(to), Bounds { max_exceptions }).sorted()
     == model.links(from, to, 3, max_exceptions, is_one_table: from == to).sorted()
+}
+
+test "the links are the model's when some rows are the other table's, with the columns mixed up" (
+  seed: u64,
+  max_exceptions: Small,
+) {
+  set_time_limit(120s)
+  var rng = random.new(seed), order: List<Size> = [0, 1, 2, 3]
+  rng.shuffle(edit order)
+  to = model.patchy_rows(seed, 12)
+  from = to[..8].map(row => order.map(at => row[at])) + model.patchy_rows(seed +% 1, 2)
+  bounds = Bounds { max_columns: 4, max_exceptions }
+  expect links_of(model.csv_of(from), model.csv_of(to), bounds).sorted()
+    == model.links(from, to, 4, max_exceptions, is_one_table: false).sorted()
 }
 
 test "allowing more exceptions never loses a link" (
