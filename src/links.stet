@@ -1,5 +1,6 @@
 // Finds the columns of one table whose values point to a key of another, or of the same one. A
 // link's exceptions are the rows whose values no row of the other table has.
+import bitset { BitSet }
 import cores
 import tasks
 import ./keys
@@ -9,6 +10,9 @@ import ./rules { Bounds, Columns, Exception, Finding }
 import ./scanning
 import ./tables { Table }
 import ./counting
+
+// Starting a try takes about as long as reading this many rows.
+const rows_per_try = 16
 
 // Tries each key of `to` as it's found, so links also come from small to large. The keys of lower
 // tolerances count too, since a link may have more exceptions than the key that it points to.
@@ -45,35 +49,129 @@ pub fn search<E>(
   })
 }
 
+// For each source of one target column, the sources of a later one that could go with it.
+type Partners = Map<Size, BitSet>
+
 type Search {
   from: Frozen<Table>,
   to: Frozen<Table>,
   max_exceptions: Size,
-  sources: Map<Size, List<Size>> = Map(),  // the columns that could point to each column of a key
+  sources: Map<Size, BitSet> = Map(),  // the columns that could point to each column of a key
+  partners: Map<(Size, Size), Partners> = Map(),
+  wasted_rows: Int = 0,  // about how many it has read for tries that gave no link
 }
 
 // Tries each way to give every column of the key a source of its own.
 fn Search.try_key<E>(edit self, key: Columns, report: fn(Event) fails E) {
   for column in key.columns {
-    if not @sources.has(column) { @sources[column] = @find_sources(key.table, column) }
+    if not @sources.has(column) {
+      @sources[column] = BitSet.of(@find_sources(key.table, column))
+    }
+
     if @sources[column].is_empty() { return }
   }
 
-  var unfinished: List<List<Size>> = [[]], index: Frozen<Index>? = none
+  var unfinished: List<List<Size>> = [[]], index: Frozen<Index>? = none, has_link = false
   while unfinished.pop() is some(columns) {
     if not tasks.yield_now() { fail Canceled {} }
-    if key.columns.get(columns.size) is some(next) {
-      for source in reverse @sources[next] {
-        if not columns.has(source) { unfinished.push(columns + [source]) }
+    if columns.size < key.columns.size {
+      for source in reverse @next_sources(key.columns, columns) {
+        unfinished.push(columns + [source])
       }
     } else if not @is_itself(columns, key.columns) {
       built = index else build_index(key)
       index = built
       from = Columns { table: @from, columns }
       outcome = cores.compute(() => built.link_from(from, @max_exceptions)) else fail Canceled {}
-      if outcome is some(found) { report(:found(found)) }
+      if outcome is some(found) {
+        has_link = true
+        report(:found(found))
+      } else {
+        @wasted_rows += rows_per_try + @max_exceptions
+      }
     }
   }
+
+  if index is not none and not has_link { @wasted_rows += @to.row_count }
+}
+
+// Returns the columns that could point to the key's next column, beside those chosen so far.
+fn Search.next_sources(edit self, key: [Size], chosen: [Size]) -> List<Size> {
+  next = key[chosen.size]
+  var sources = copy @sources[next]
+  for source in chosen { sources.remove(source) }
+
+  // Each pair of the key's columns takes an index, so a few tries are cheaper without them.
+  if key.size > 2 and @wasted_rows > 3 * @to.row_count {
+    for at, source in chosen {
+      pair = (key[at], next)
+      if not @partners.has(pair) { @partners[pair] = @find_partners(key[at], next) }
+      sources.retain_all(@partners[pair].get(source) else return [])
+    }
+  }
+
+  sources.list()
+}
+
+// Two columns can't both be part of a link if they have too many strays by themselves. Many keys
+// have the same pair of columns, so this saves trying the same bad pairs for each of them.
+fn Search.find_partners(self, first: Size, second: Size) -> Partners {
+  cores.compute(() => {
+    index = Index.new(Columns { table: @to, columns: [first, second] })
+    index.partners(@from, @sources[first].list(), @sources[second].list(), @max_exceptions)
+  }) else fail Canceled {}
+}
+
+fn Index.partners(
+  self,
+  from: Frozen<Table>,
+  firsts: [Size],
+  seconds: [Size],
+  allowed: Size,
+) -> Partners {
+  require @to.columns.size == 2
+  claim every first in firsts, second in seconds {
+    if stray_count(Columns { table: from, columns: [first, second] }, @to) <= allowed {
+      result.get(first) is some(partners) and partners.has(second)
+    }
+  }
+
+  var found = Partners()
+  for at, first in firsts {
+    invariant every done in firsts[..at], second in seconds {
+      if stray_count(Columns { table: from, columns: [done, second] }, @to) <= allowed {
+        found.get(done) is some(partners) and partners.has(second)
+      }
+    }
+
+    partners = @partners_of(from, first, seconds, allowed)
+    if not partners.is_empty() { found[first] = partners }
+  }
+
+  found
+}
+
+fn Index.partners_of(
+  self,
+  from: Frozen<Table>,
+  first: Size,
+  seconds: [Size],
+  allowed: Size,
+) -> BitSet {
+  require @to.columns.size == 2
+  claim every second in seconds {
+    if stray_count(Columns { table: from, columns: [first, second] }, @to) <= allowed {
+      result.has(second)
+    }
+  }
+
+  var partners = BitSet()
+  for second in seconds {
+    pair = Columns { table: from, columns: [first, second] }
+    if not @samples_too_many_strays(pair, allowed) { partners.add(second) }
+  }
+
+  partners
 }
 
 // Whether these are the same columns of one upload, through whichever views they're seen.
@@ -141,6 +239,24 @@ pub proof fn each_pair_is_a_link(from: Columns, to: Columns, allowed: Int, at: S
   spec target = Columns { table: to.table, columns: [to.columns[at]] }
   claim stray_count(source, target) <= stray_count(from, to)
   claim is_link(source, target, allowed)
+
+  prove every row in 0..from.table.row_count {
+    if is_stray(source, target, row) { is_stray(from, to, row) }
+  }
+}
+
+// The same goes for any two of its columns, so `find_partners` hides none either.
+pub proof fn two_columns_have_no_more_strays(
+  from: Columns,
+  to: Columns,
+  first: Size,
+  second: Size,
+) {
+  require first < second < from.columns.size, from.columns.size == to.columns.size
+
+  spec source = Columns { table: from.table, columns: [from.columns[first], from.columns[second]] }
+  spec target = Columns { table: to.table, columns: [to.columns[first], to.columns[second]] }
+  claim stray_count(source, target) <= stray_count(from, to)
 
   prove every row in 0..from.table.row_count {
     if is_stray(source, target, row) { is_stray(from, to, row) }
