@@ -35,9 +35,18 @@ def check_columns_of_one_range(_, client):
     assert summary(found, "columns", "to_columns", "exact") == [(["y", "z", "x"], key, True)], found
 
 
+def check_narrow_table(_, client):
+    client.upload("pay", ["ref,owner", "P1,20001", "P2,20002", "P3,20001"])
+    client.upload("cust", random_table(30_000, 120, 10))
+    found = findings(client.ask_within(10, "links pay cust"))
+    assert summary(found, "columns", "to_columns", "exact") == [(["owner"], ["id"], True)], found
+    assert client.ask("stats")[0]["computed"] < 10_000
+
+
 checks = [
     check_oldest_rows_first,
     check_columns_of_one_range,
+    check_narrow_table,
 ]
 for check in checks:
     with running_server() as server:
