@@ -1,4 +1,5 @@
 import random
+import shared_state
 import ./costs { Age }
 import ./model { Cell, Small }
 import ./pool { Groupings }
@@ -168,6 +169,39 @@ test "a search costs about the same, wherever the rows that spoil its tries are"
   from = age.apply(model.random_rows(seed, 600, 12, 4), from_column: 0)
   to: model.Rows = [["0", "0"], ["0", "1"], ["1", "1"], ["2", "2"], ["3", "3"]]
   costs.expect_alike(costs.orders_of(from).map(it => steps_of(it, to, Bounds {})))
+}
+
+// What a column of a narrow table holds, and so where it could point.
+table Kind | cell: Str {
+  digit    | "1"   // to any column
+  owner    | "45"  // only to the id, which is a key by itself
+  name     | "Ann"
+  spare    | ""
+}
+
+type Kinds = List<Kind> where 1 <= it.size <= 4
+
+test "a search groups no set that's larger than a link could be" (
+  seed: u64,
+  kinds: Kinds,
+  max_exceptions: Small,
+) {
+  set_time_limit(120s)
+  digits = model.coin_tosses(seed, 50, 6)
+  to = List.filled_by(digits.size, id => digits[id] + ["{id}"])
+  from: model.Rows = [kinds.map(kind => kind.cell)]
+  largest = max(1, kinds.count(kind => kind is :digit))
+  with Groupings = pool.new(1 << 20) {
+    from_table = Frozen.of(tables.parse("from", model.csv_of(from, kinds.size)))
+    to_table = Frozen.of(tables.parse("to", model.csv_of(to, 7)))
+    tasks.cancel_when(
+      () => search(from_table, to_table, Bounds { max_columns: 7, max_exceptions }, _ => {}),
+      pool.run_workers,
+    )
+
+    expect shared_state.read(Groupings, cache => cache.computed)
+      <= 1 + model.column_sets(6).count(set => set.size <= largest)
+  }
 }
 
 type Width = Int where 8 <= it <= 12
