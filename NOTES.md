@@ -29,7 +29,7 @@
 - Every column needs a name of its own, and every row a cell for each column. A blank line is a row of one empty cell, so it's refused in a wider table. A byte-order mark is ignored.
 - A table never changes. To replace one, drop it and upload again. Its old handles then work only if the upload is the same, byte for byte.
 - A rule may have no columns. A constant column is determined by none, and the key of a table with one row or none is empty.
-- A link has at least one column. Whenever a search may link to any one column, it sends `progress` for 1, even if the table has no rows.
+- A link has at least one column. Whenever a search may link to any one column, it sends `progress` for 1, even if the table has no rows. After that, `progress` may stop once no larger link is possible.
 - A key determines every other column, and those dependencies are reported like any others.
 - If a group has two most common values, the one that came first is taken to be right.
 - A column is never linked to itself, nor a key of several columns, even between a view and its table or two views of one table. Two uploads of the same bytes are two tables. But a link within one table may share some columns with its key, as `branch, manager` does with `branch, id`.

@@ -27,7 +27,7 @@ Targets is Notes {
 }
 
 pub fn search<E>(table: Frozen<Table>, bounds: Bounds, report: fn(Event) fails E) {
-  levels.walk<Targets>(table, bounds, judge, report)
+  levels.walk<Targets>(table, bounds, _ => true, judge, report)
 }
 
 // Whether the dependency is within the bound, and wouldn't be without any one of its columns. For

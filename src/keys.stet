@@ -13,12 +13,17 @@ pub NoNotes is Notes {
 }
 
 pub fn search<E>(table: Frozen<Table>, bounds: Bounds, report: fn(Event) fails E) {
-  levels.walk<NoNotes>(table, bounds, judge, report)
+  levels.walk<NoNotes>(table, bounds, _ => true, judge, report)
 }
 
-// Finds each key that `search` reports with these bounds, or with any lower `max_exceptions`.
-pub fn search_every_tolerance<E>(table: Frozen<Table>, bounds: Bounds, report: fn(Event) fails E) {
-  levels.walk<NoNotes>(table, bounds, judge_at_every_tolerance, report)
+// Finds each wanted key that `search` reports with these bounds, or with any lower tolerance.
+pub fn search_every_tolerance<E>(
+  table: Frozen<Table>,
+  bounds: Bounds,
+  is_wanted: pure fn([Size]) -> Bool,
+  report: fn(Event) fails E,
+) {
+  levels.walk<NoNotes>(table, bounds, is_wanted, judge_at_every_tolerance, report)
 }
 
 // Whether no two rows agree on these columns.

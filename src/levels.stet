@@ -104,10 +104,12 @@ pub spec fn Trial.has_one_table(self) -> Bool {
 }
 
 // Calls `judge` with the grouping and the subsets of each set that could give a rule with no
-// unnecessary column, and reports what it finds.
+// unnecessary column, and reports what it finds. It skips a set that isn't wanted, and so every
+// larger set that contains it.
 pub fn walk<T: Notes + Copy + Owned, E>(
   table: Frozen<Table>,
   bounds: Bounds,
+  is_wanted: pure fn([Size]) -> Bool,
   judge: pure fn(Trial<T>) -> Verdict<T>,
   report: fn(Event) fails E,
   max_open_sets: Size = default_max_open_sets,
@@ -143,7 +145,7 @@ pub fn walk<T: Notes + Copy + Owned, E>(
 
       if not tasks.yield_now() { fail Canceled {} }
       if next_base < below.sets.size and batch.size < batch_size {
-        batch.append(extensions(below, below.sets.key_at(next_base), bounds.including))
+        batch.append(extensions(below, below.sets.key_at(next_base), bounds.including, is_wanted))
         next_base += 1
         continue
       }
@@ -200,11 +202,12 @@ pub fn walk<T: Notes + Copy + Owned, E>(
 // A claim can't name the calls of `report` itself, so every finding goes through this.
 fn report_finding<E>(finding: Finding, report: fn(Event) fails E) { report(:found(finding)) }
 
-// Returns the sets that add a later column to `base`, and whose subsets are all open.
+// Returns the wanted sets that add a later column to `base`, and whose subsets are all open.
 fn extensions<T: Notes + Copy>(
   below: Level<T>,
   base: [Size],
   included: Size?,
+  is_wanted: pure fn([Size]) -> Bool,
 ) -> List<Candidate<T>> {
   claim every it in result { identical(it.scope, below.scope) }
 
@@ -220,6 +223,8 @@ fn extensions<T: Notes + Copy>(
     if scope.table.columns[column].is_unused() { continue }
 
     columns: List<Size> = base + [column]
+    if not is_wanted(columns) { continue }
+
     var subsets = List<OpenSet<T>>()
     for at in 0..columns.size {
       invariant subsets.size == at

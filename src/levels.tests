@@ -20,6 +20,7 @@ fn walk_marked_rows(
     () => walk<NoNotes>(
       table,
       Bounds { max_columns, including },
+      _ => true,
       _ => Verdict { findings: [], notes: NoNotes {} },
       event => if event is :finished_level(size) { finished.push(size) },
       max_open_sets,

@@ -8,6 +8,7 @@ import ./levels { Event }
 import ./pool { Canceled }
 import ./rules { Bounds, Columns, Exception, Finding }
 import ./scanning
+import ./sources { Sources }
 import ./tables { Table }
 import ./counting
 
@@ -22,31 +23,42 @@ pub fn search<E>(
   bounds: Bounds,
   report: fn(Event) fails E,
 ) {
-  var search = Search { from, to, max_exceptions: bounds.max_exceptions }
+  all_sources = sources.find(from, to, bounds.max_exceptions)
+  var search = Search { from, to, max_exceptions: bounds.max_exceptions, sources: all_sources }
   var has_empty_key = false
-  keys.search_every_tolerance(to, bounds, event => match event {
-    :found(found) => {
-      :key(key) = found.rule else panic("a search for keys finds only keys")
-      if key.columns.is_empty() {
-        has_empty_key = true
-      } else if key.columns.size > 1 or not has_empty_key {
-        search.try_key(key, report)
-      }
-    }
 
-    // Beside the empty key, any one column will do. So they're all tried here, in place of the
-    // level of keys with one column, which a table of one row doesn't have.
-    :finished_level(0) if has_empty_key and bounds.max_columns > 0 => {
-      report(event)
-      for column in 0..to.columns.size {
-        search.try_key(Columns { table: to, columns: [column] }, report)
+  // It looks only for keys that a link could point to. There's always a level of one column.
+  useful = Bounds { ..bounds, max_columns: min(bounds.max_columns, max(all_sources.count(), 1)) }
+  keys.search_every_tolerance(
+    to,
+    useful,
+    set => all_sources.are_enough_for(set),
+    event => match event {
+      :found(found) => {
+        :key(key) = found.rule else panic("a search for keys finds only keys")
+        if key.columns.is_empty() {
+          has_empty_key = true
+        } else if key.columns.size > 1 or not has_empty_key {
+          search.try_key(key, report)
+        }
       }
 
-      report(:finished_level(1))
-    }
-    :finished_level(1) if has_empty_key => {}
-    :finished_level(_) => report(event)
-  })
+      // Beside the empty key, any one column will do. So they're all tried here, in place of the
+      // level of keys with one column, which a table of one row doesn't have.
+      :finished_level(0) if has_empty_key and bounds.max_columns > 0 => {
+        report(event)
+        for column in 0..to.columns.size {
+          if all_sources.are_enough_for([column]) {
+            search.try_key(Columns { table: to, columns: [column] }, report)
+          }
+        }
+
+        report(:finished_level(1))
+      }
+      :finished_level(1) if has_empty_key => {}
+      :finished_level(_) => report(event)
+    },
+  )
 }
 
 // For each source of one target column, the sources of a later one that could go with it.
@@ -56,21 +68,13 @@ type Search {
   from: Frozen<Table>,
   to: Frozen<Table>,
   max_exceptions: Size,
-  sources: Map<Size, BitSet> = Map(),  // the columns that could point to each column of a key
+  sources: Sources,
   partners: Map<(Size, Size), Partners> = Map(),
   wasted_rows: Int = 0,  // about how many it has read for tries that gave no link
 }
 
 // Tries each way to give every column of the key a source of its own.
 fn Search.try_key<E>(edit self, key: Columns, report: fn(Event) fails E) {
-  for column in key.columns {
-    if not @sources.has(column) {
-      @sources[column] = BitSet.of(@find_sources(key.table, column))
-    }
-
-    if @sources[column].is_empty() { return }
-  }
-
   var unfinished: List<List<Size>> = [[]], index: Frozen<Index>? = none, has_link = false
   while unfinished.pop() is some(columns) {
     if not tasks.yield_now() { fail Canceled {} }
@@ -98,19 +102,19 @@ fn Search.try_key<E>(edit self, key: Columns, report: fn(Event) fails E) {
 // Returns the columns that could point to the key's next column, beside those chosen so far.
 fn Search.next_sources(edit self, key: [Size], chosen: [Size]) -> List<Size> {
   next = key[chosen.size]
-  var sources = copy @sources[next]
-  for source in chosen { sources.remove(source) }
+  var open = @sources.of(next)
+  for source in chosen { open.remove(source) }
 
   // Each pair of the key's columns takes an index, so a few tries are cheaper without them.
   if key.size > 2 and @wasted_rows > 3 * @to.row_count {
     for at, source in chosen {
       pair = (key[at], next)
       if not @partners.has(pair) { @partners[pair] = @find_partners(key[at], next) }
-      sources.retain_all(@partners[pair].get(source) else return [])
+      open.retain_all(@partners[pair].get(source) else return [])
     }
   }
 
-  sources.list()
+  open.list()
 }
 
 // Two columns can't both be part of a link if they have too many strays by themselves. Many keys
@@ -118,7 +122,7 @@ fn Search.next_sources(edit self, key: [Size], chosen: [Size]) -> List<Size> {
 fn Search.find_partners(self, first: Size, second: Size) -> Partners {
   cores.compute(() => {
     index = Index.new(Columns { table: @to, columns: [first, second] })
-    index.partners(@from, @sources[first].list(), @sources[second].list(), @max_exceptions)
+    index.partners(@from, @sources.of(first).list(), @sources.of(second).list(), @max_exceptions)
   }) else fail Canceled {}
 }
 
@@ -165,10 +169,12 @@ fn Index.partners_of(
     }
   }
 
+  // Reading every row of a pair that passes could cost more than the tries that it might save.
+  size = if allowed < from.row_count / 64 { 64 * (allowed + 1) } else { from.row_count }
   var partners = BitSet()
   for second in seconds {
     pair = Columns { table: from, columns: [first, second] }
-    if not @samples_too_many_strays(pair, allowed) { partners.add(second) }
+    if not @samples_too_many_strays(pair, size, allowed) { partners.add(second) }
   }
 
   partners
@@ -188,50 +194,7 @@ fn build_index(key: Columns) -> Frozen<Index> {
   cores.compute(() => Frozen.of(Index.new(key))) else fail Canceled {}
 }
 
-// A column can't be part of a link to the target unless it would be a link by itself.
-fn Search.find_sources(self, to: Frozen<Table>, target: Size) -> List<Size> {
-  spec to_set = Columns { table: to, columns: [target] }
-  claim if succeeds {
-    every column in 0..@from.columns.size {
-      if is_link(Columns { table: @from, columns: [column] }, to_set, @max_exceptions) {
-        result.has(column)
-      }
-    }
-  }
-
-  columns = List.filled_by(@from.columns.size, column => Size(column))
-  cores.compute(() => columns.filter(column => @is_source(column, to, target)))
-    else fail Canceled {}
-}
-
-fn Search.is_source(self, column: Size, to: Frozen<Table>, target: Size) -> Bool {
-  claim result == is_link(
-    Columns { table: @from, columns: [column] },
-    Columns { table: to, columns: [target] },
-    @max_exceptions,
-  )
-
-  // It has to share a value that isn't empty. If either column has few values, as an unused one
-  // does, it's quicker to look at those than to count rows until there are too many exceptions.
-  ours = @from.columns[column].texts
-  theirs = to.columns[target].texts
-  if min(ours.size, theirs.size) <= @max_exceptions + 1 and not share_a_filled_value(ours, theirs) {
-    return false
-  }
-
-  index = Index.new(Columns { table: to, columns: [target] })
-  index.link_from(Columns { table: @from, columns: [column] }, @max_exceptions) is not none
-}
-
-fn share_a_filled_value(a: Set<Text>, b: Set<Text>) -> Bool {
-  if a.size <= b.size {
-    a.any(text => text != "" and b.has(text))
-  } else {
-    b.any(text => text != "" and a.has(text))
-  }
-}
-
-// What holds of a link holds of each pair of its columns, so `find_sources` hides no link.
+// What holds of a link holds of each pair of its columns, so `sources.find` hides no link.
 pub proof fn each_pair_is_a_link(from: Columns, to: Columns, allowed: Int, at: Size) {
   require at < from.columns.size, at < to.columns.size, is_link(from, to, allowed)
 
@@ -369,21 +332,20 @@ fn Index.link_from(self, from: Columns, allowed: Size) -> Finding? {
     found.rule is :link(source, target) and identical(source, from) and identical(target, @to)
   }
 
-  // A sample only pays if it leaves out most rows.
-  is_long = 4 * sample_size(from.table.row_count, allowed) < from.table.row_count
-  if is_long and @samples_too_many_strays(from, allowed) { return none }
+  // A true link pays for the sample as well, so it's small, and only taken if it could tell much.
+  size = from.table.row_count / 8
+  if size / 8 > allowed and @samples_too_many_strays(from, size, allowed) { return none }
 
   found = try @finding_within(from, allowed)
   if from.columns.all(column => @has_filled_match(from, column)) { found } else { none }
 }
 
 // Counts the strays in a sample of the rows, which rules out most tries wherever their strays are.
-fn Index.samples_too_many_strays(self, from: Columns, allowed: Size) -> Bool {
-  proved require from.columns.size == @to.columns.size
+fn Index.samples_too_many_strays(self, from: Columns, size: Size, allowed: Size) -> Bool {
+  proved require from.columns.size == @to.columns.size, size <= from.table.row_count
   claim if result { stray_count(from, @to) > allowed }
 
   row_count = from.table.row_count
-  size = sample_size(row_count, allowed)
   var strays = Set<Int>()
   for step in 0..size {
     invariant every row in strays { 0 <= row < row_count and is_stray(from, @to, row) }
@@ -395,11 +357,6 @@ fn Index.samples_too_many_strays(self, from: Columns, allowed: Size) -> Bool {
   }
 
   false
-}
-
-// It's enough if about one row in 30 is a stray.
-fn sample_size(row_count: Size, allowed: Size) -> Size {
-  if allowed < row_count / 64 { 64 * (allowed + 1) } else { row_count }
 }
 
 fn has_no_value(from: Columns, row: Size) -> Bool {
