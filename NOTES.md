@@ -1,7 +1,7 @@
 # Notes
 
 ## Open questions about the spec
-1. A search with `including=COLUMN` "adds others until they identify a row or determine a column". If the others do that without COLUMN, the finding would break rule 3 below, so it isn't reported. Where `id` is a key, `keys t including=name` doesn't give `id, name`, and where `postcode` determines `town`, `including=name` doesn't give that `name, postcode` does. Is that what's wanted, or should rule 3 let off the named column?
+None.
 
 ## Rules that must always hold
 1. A rule called exact holds for every row that I uploaded.
@@ -18,6 +18,7 @@
 12. Every finding of a search with `including` has the column that I named.
 13. Such a search loses nothing about that column: whatever the whole search finds with it among its `columns` comes too, with the same exceptions and handle.
 14. Raising `max_exceptions` never loses a link.
+15. `including` never adds its column to a rule that could do without it.
 
 ## Other rules that a user would notice
 - The server listens on 127.0.0.1 only, with no sign-in. Everyone who can reach it shares all of its tables.

@@ -49,7 +49,7 @@ A request is a line, `TAG COMMAND ARGUMENTS`. You choose the tag, and each reply
 | `stats` | `stats`: the running calls, and how many groupings are cached, were `computed` and were `shared` |
 | `quit` | `bye` once this connection's calls have ended, and then it closes. Until then, `waiting` after each silent second |
 
-BOUNDS are `max_columns=3` and `max_exceptions=0` unless you give others. A search also sends `progress` once it has reported every rule with that many `columns`. Closing a connection cancels its calls, but after `quit` you may close your sending side.
+BOUNDS are `max_columns=3` and `max_exceptions=0` unless you give others. A search also sends `progress` once it has reported every rule with that many `columns`, and may stop sending it once no larger rule is possible. Closing a connection cancels its calls, but after `quit` you may close your sending side.
 
 A call may end with an `error`, whose `code` is `bad_request`, `bad_csv`, `too_large`, `name_taken`, `unknown_table`, `in_use`, `busy`, `full`, `shutting_down` or `internal`. An error with no `call` closes the connection, as after an unknown command, an upload that's too large or the reuse of a running call's tag.
 
@@ -128,7 +128,7 @@ A request's line may have 4,096 bytes, including a view's definition. An upload 
 
 Once tables and groupings take half of the memory limit, groupings are evicted whatever `--cache-mb` says. An upload, a view or a call that would take them past 70%, or that runs out of memory while it works, ends with `full`. An upload needs room for 24 times its size, and a view for the columns that it copies.
 
-On four cores, finding the keys or dependencies of up to three columns in 200,000 rows of 31 columns takes about 6 s.
+On four cores, finding the keys or dependencies of up to three columns in 200,000 rows of 31 columns takes about 6 s, whether the oldest or the newest rows come first. **A search of a very wide table can take a minute, however few rows it has,** since 256 columns have 2.8 million sets of three. A small search doesn't wait in line behind large ones, so it still ends within seconds on a busy server.
 
 ## How sure it is
 **Proved,** from a table in memory to the values in a reply:
@@ -138,8 +138,9 @@ On four cores, finding the keys or dependencies of up to three columns in 200,00
 - A finding's reply names its rule's tables and columns, and its `exact`, `exceptions` and `blank_rows` are the true counts.
 - A page has its rule's exceptions from its offset on, and `next` skips none. Pages and samples show those rows' own numbers and cells in the upload, for a view too.
 - No key or dependency that a search accepts, exact or near, has a column that it could do without.
+- Of the sets of columns that a search for links judges, it accepts as keys just those that `keys` would at `max_exceptions` or some lower one.
 - Of the links that a search tries, it accepts just those that are within `max_exceptions` and have each column filled in for some row with a match.
-- Two shortcuts lose no rule: giving up on a dependency or a link that has too many exceptions, and ruling out a column that can't be part of a link.
+- Two shortcuts lose no rule: giving up on a dependency or a link that has too many exceptions, even in a sample of its rows, and ruling out a column, or a pair of them, that can't be part of a link. Using what was ruled out to choose which keys and links to try is only tested.
 - A search from one column reports only findings that have that column. Looking up the column's name gives the column with exactly that name, and fails only if there's none.
 - A view has just the rows and columns that its definition keeps, in order and each once. Each cell is the uploaded one as cleaned, though the cleaning itself is only tested. The other rules here hold of a view as of any table.
 - A search gets the row grouping of the table and columns that it asked for. If one can't be made, the search doesn't end with `done`.
@@ -151,6 +152,7 @@ The cache knows a table by its name and the SHA-256 of its upload, and of its de
 
 **Only tested:**
 - That a search misses no rule and repeats none: that it tries every set of columns and every link that it should, and sends just what it accepts. This is compared with a plain model on generated tables, both directly and through the whole server.
+- That raising `max_exceptions` never loses a link.
 - That a search which is cut short in any other way doesn't end with `done`, as when it's canceled, cut off, too large, or has no memory to try a link.
 - That a search from one column loses none of the whole search's findings that have it, and how much work it saves. It's compared with the model, and line for line with the whole search.
 - The order of findings and `progress`, and that columns which are empty in every row add no tries or groupings to a search for links.
@@ -161,4 +163,5 @@ The cache knows a table by its name and the SHA-256 of its upload, and of its de
 - Reading CSV, requests and definitions, writing and reading handles, and the JSON text of replies.
 - That groupings are shared, that a search keeps its place in the cache for as long as it waits, that the work it waits for is run, and that a cancel reaches only its own call.
 - That a call, an upload or a view still gets its last reply when memory is short. If memory runs out altogether, a connection may be reset instead.
+- How long searches take: beside large ones, with the rows in another order, where columns have the same range, and from a narrow table.
 - Races between clients, the limits and timeouts, and the largest sizes.
