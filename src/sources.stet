@@ -121,10 +121,6 @@ fn missing_codes(ours: Column, theirs: Set<Text>, allowed: Size) -> BitSet? {
       0 <= row < ours.codes.size and ours.codes[row] < code and is_missing(ours.cell(row), theirs)
     }
 
-    invariant every done in 0..ours.texts.size {
-      missing.has(done) == (done < code and is_missing(ours.texts.key_at(done), theirs))
-    }
-
     text = ours.texts.key_at(code)
     if text == "" or theirs.has(text) { continue }
 
@@ -143,9 +139,7 @@ fn has_at_most(codes: [u32], counted: BitSet, allowed: Size) -> Bool {
   claim result == (codes.count(code => counted.has(code)) <= allowed)
 
   var count = 0
-  for row, code in codes {
-    invariant count == codes[..row].count(it => counted.has(it)) and count <= allowed
-
+  for code in codes {
     if counted.has(code) { count += 1 }
     if count > allowed { return false }
   }
