@@ -85,7 +85,14 @@ spec fn is_minimal(table: Table, columns: [Size], max_exceptions: Int) -> Bool {
     and every at in 0..columns.size { groupings.repeat_count(table, columns.without(at)) > allowed }
 }
 
-fn judge(trial: Trial<NoNotes>) -> Verdict<NoNotes> { judge_at(trial, trial.max_exceptions) }
+fn judge(trial: Trial<NoNotes>) -> Verdict<NoNotes> {
+  spec table = trial.grouping.table.value
+  claim if trial.has_one_table() {
+    result.findings.size == Int(is_minimal(table, trial.grouping.columns, trial.max_exceptions))
+  }
+
+  judge_at(trial, trial.max_exceptions)
+}
 
 // If any tolerance reports a set, the lowest one that allows its repeats does.
 fn judge_at_every_tolerance(trial: Trial<NoNotes>) -> Verdict<NoNotes> {

@@ -12,15 +12,31 @@ import ./tables { Column, Table }
 pub type Sources { by_target: Map<Size, BitSet> }
 
 pub fn find(from: Frozen<Table>, to: Frozen<Table>, allowed: Size) -> Sources {
+  claim if succeeds {
+    every target in 0..to.columns.size {
+      to.columns[target].is_unused()
+        or (result.by_target.get(target) is some(found)
+          and has_every_source(found, from, to, target, allowed))
+    }
+  }
+
   targets = List
     .filled_by(to.columns.size, at => Size(at))
     .filter(target => not to.columns[target].is_unused())
-  found = tasks.map(targets, max_tasks: cores.count(), target => {
-    columns = cores.compute(() => sources_of(from, to, target, allowed)) else fail Canceled {}
-    (target, columns)
-  })
+  found =
+    tasks.map(targets, max_tasks: cores.count(), target => find_for(from, to, target, allowed))
+  prove every at, columns in found { has_every_source(columns, from, to, targets[at], allowed) }
 
-  Sources { by_target: Map.of_pairs(found) }
+  var by_target = Map<Size, BitSet>()
+  for at, target in targets {
+    invariant every done in targets[..at] {
+      by_target.get(done) is some(columns) and has_every_source(columns, from, to, done, allowed)
+    }
+
+    by_target[target] = found[at]
+  }
+
+  Sources { by_target }
 }
 
 pub fn Sources.of(self, target: Size) -> BitSet { @by_target.get(target) else BitSet() }
@@ -40,11 +56,32 @@ fn Sources.count_for(self, targets: [Size]) -> Size {
   all.count()
 }
 
-fn sources_of(from: Frozen<Table>, to: Frozen<Table>, target: Size, allowed: Size) -> BitSet {
-  spec to_set = Columns { table: to, columns: [target] }
-  claim every column in 0..from.columns.size {
-    if is_link(Columns { table: from, columns: [column] }, to_set, allowed) { result.has(column) }
+spec fn has_every_source(
+  found: BitSet,
+  from: Frozen<Table>,
+  to: Frozen<Table>,
+  target: Size,
+  allowed: Int,
+) -> Bool {
+  every column in 0..from.columns.size {
+    if is_link(
+      Columns { table: from, columns: [column] },
+      Columns { table: to, columns: [target] },
+      allowed,
+    ) {
+      found.has(column)
+    }
   }
+}
+
+fn find_for(from: Frozen<Table>, to: Frozen<Table>, target: Size, allowed: Size) -> BitSet {
+  claim if succeeds { has_every_source(result, from, to, target, allowed) }
+
+  cores.compute(() => sources_of(from, to, target, allowed)) else fail Canceled {}
+}
+
+fn sources_of(from: Frozen<Table>, to: Frozen<Table>, target: Size, allowed: Size) -> BitSet {
+  claim has_every_source(result, from, to, target, allowed)
 
   var found = BitSet()
   for column in 0..from.columns.size {
