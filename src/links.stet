@@ -91,7 +91,7 @@ fn Search.try_key<E>(edit self, key: Columns, report: fn(Event) fails E) {
         has_link = true
         report(:found(found))
       } else {
-        @wasted_rows += rows_per_try + @max_exceptions
+        @wasted_rows += rows_per_try + min(@max_exceptions, @from.row_count)
       }
     }
   }

@@ -265,6 +265,13 @@ test "the links are the model's when some rows are the other table's, with the c
     == model.links(from, to, 4, max_exceptions, is_one_table: false).sorted()
 }
 
+test "the largest tolerance finds what one for every row does, though many tries fail" {
+  from = model.csv_of(model.random_rows(1, 2, 8, 3), 8)
+  to = model.csv_of(model.random_rows(2, 8, 4, 3))
+  expect links_of(from, to, Bounds { max_exceptions: Size.largest() })
+    == links_of(from, to, Bounds { max_exceptions: 8 })
+}
+
 test "allowing more exceptions never loses a link" (
   seed: u64,
   to_rows: Small,
