@@ -128,7 +128,7 @@ A request's line may have 4,096 bytes, including a view's definition. An upload 
 
 Once tables and groupings take half of the memory limit, groupings are evicted whatever `--cache-mb` says. An upload, a view or a call that would take them past 70%, or that runs out of memory while it works, ends with `full`. An upload needs room for 24 times its size, and a view for the columns that it copies.
 
-On four cores, finding the keys or dependencies of up to three columns in 200,000 rows of 31 columns takes about 6 s, whether the oldest or the newest rows come first. **A search of a very wide table can take a minute, however few rows it has,** since 256 columns have 2.8 million sets of three. A small search doesn't wait in line behind large ones, so it still ends within seconds on a busy server.
+On four cores, finding the keys or dependencies of up to three columns in 200,000 rows of 31 columns takes about 6 s, whether the oldest or the newest rows come first. **A search of a very wide table can take a minute, however few rows it has,** since 256 columns have 2.8 million sets of three. A small search doesn't wait in line behind large ones, though it shares the cores with them. Beside four searches of 1,000,000 rows, one of 1,000 rows takes under a second.
 
 ## How sure it is
 **Proved,** from a table in memory to the values in a reply:
