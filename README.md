@@ -11,7 +11,7 @@ Searches run side by side, from small sets of columns to larger ones, and share 
     stet build
     tmp/main --port 7000
 
-It listens on 127.0.0.1, has no sign-in, and keeps its tables in memory. `--cache-mb N` sets how much memory keeps groupings for later calls, which is 512 by default. The server as a whole stays within the machine's or container's memory, or within `STET_MEMORY`, as in `STET_MEMORY=8G`.
+It listens on 127.0.0.1 only, with no sign-in, so everyone who can reach it shares all of its tables. They're kept in memory and never written to disk, so a restart loses them. `--cache-mb N` sets how much memory keeps groupings for later calls, which is 512 by default. The server as a whole stays within the machine's or container's memory, or within `STET_MEMORY`, as in `STET_MEMORY=8G`.
 
 Then, in bash:
 
@@ -49,7 +49,7 @@ A request is a line, `TAG COMMAND ARGUMENTS`. You choose the tag, and each reply
 | `stats` | `stats`: the running calls, and how many groupings are cached, were `computed` and were `shared` |
 | `quit` | `bye` once this connection's calls have ended, and then it closes. Until then, `waiting` after each silent second |
 
-BOUNDS are `max_columns=3` and `max_exceptions=0` unless you give others. A search also sends `progress` once it has reported every rule with that many `columns`, and may stop sending it once no larger rule is possible. Closing a connection cancels its calls, but after `quit` you may close your sending side.
+Each search has its own BOUNDS, which are `max_columns=3` and `max_exceptions=0` unless you give others. A search also sends `progress` once it has reported every rule with that many `columns`, and may stop sending it once no larger rule is possible. Closing a connection cancels its calls, but after `quit` you may close your sending side.
 
 A call may end with an `error`, whose `code` is `bad_request`, `bad_csv`, `too_large`, `name_taken`, `unknown_table`, `in_use`, `busy`, `full`, `shutting_down` or `internal`. An error with no `call` closes the connection, as after an unknown command, an upload that's too large or the reuse of a running call's tag.
 
