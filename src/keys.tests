@@ -35,10 +35,7 @@ test "a table with two equal rows has no exact key" {
 }
 
 test "a level that takes many batches is searched whole" {
-  // Each column marks one row of three, so any two that mark different rows are a key.
-  header = List.filled_by(21, at => "c{at}").join(",")
-  rows = List.filled_by(3, row => List.filled_by(21, at => "{at % 3 == row}").join(","))
-  expect keys_of("{header}\n{rows.join("\n")}", Bounds {}).size == 3 * 7 * 7
+  expect keys_of(model.wordy_table(), Bounds {}).size == 3 * 7 * 7
 }
 
 test "the keys are the model's, smallest first" (

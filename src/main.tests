@@ -2,35 +2,21 @@
 // race can be repeated.
 import json
 import tasks
-import server/scenarios { checkpoint, close, send_sigterm, wait, write_bytes, write_bytes_until }
+import server/scenarios { checkpoint, close, send_sigterm, wait, write_bytes }
 import ./model { Cell, Position, Rows, Small, Viewed }
+import ./scenes/client {
+  ask, describe, findings_in, findings_of, groupings_made_by, handles_in, lines_of, of_call,
+  only_finding, outcome_of, outcomes, pages_of, replies_to, send, send_only, send_upload, stat,
+  upload, view,
+}
 
 fn with_server(scenario: fn()) { scenarios.run(main, settings: ["--port", "8090"], scenario) }
-
-// Sends text on the named connection, which stays open, and returns the lines that arrive.
-fn send(connection: Str, text: Str) -> List<Text> {
-  lines_of(write_bytes(connection, text, 1s).bytes())
-}
-
-fn lines_of(bytes: [u8]) -> List<Text> { bytes.utf8_lossy().lines().map(line => line) }
-
-fn upload(connection: Str, name: Str, csv: Str) -> List<Text> {
-  send(connection, "u upload {name} {csv.size}\n{csv}")
-}
-
-// Returns each line's type, or for an error its code.
-fn outcomes(lines: [Text]) -> List<Text> {
-  lines.map(line => {
-    reply = json.parse(line)
-    reply.at("code").opt_text() else reply.at("type").text()
-  })
-}
 
 // ## Tables
 
 test "every client sees an uploaded table" with scenarios {
   with_server(() => {
-    expect upload("a", "t", "id,town\n1,Leeds\n")
+    expect send_upload("a", "t", "id,town\n1,Leeds\n")
       == [`{"type":"uploaded","call":"u","name":"t","rows":1,"columns":["id","town"]}`]
     expect send("b", "7 tables\n")
       == [`{"type":"tables","call":"7","tables":[{"name":"t","rows":1,"columns":["id","town"]}]}`]
@@ -39,14 +25,15 @@ test "every client sees an uploaded table" with scenarios {
 
 test "a bad upload adds nothing, and the connection goes on" with scenarios {
   with_server(() => {
-    expect outcomes(upload("a", "t", "id,town\n1,Leeds\n2\n")) == ["bad_csv"]
+    expect outcomes(send_upload("a", "t", "id,town\n1,Leeds\n2\n")) == ["bad_csv"]
     expect send("a", "1 tables\n") == [`{"type":"tables","call":"1","tables":[]}`]
   })
 }
 
 test "of clients that upload under one name at once, just one succeeds" with scenarios {
   with_server(() => {
-    replies = simulate(only: [], () => tasks.map_index(3, i => upload("c{i}", "t", "id\n{i}\n")))
+    replies =
+      simulate(only: [], () => tasks.map_index(3, i => send_upload("c{i}", "t", "id\n{i}\n")))
     expect outcomes(replies.flatten()).sorted() == ["name_taken", "name_taken", "uploaded"]
   })
 }
@@ -56,8 +43,8 @@ test "the server holds 1,000 tables, and a drop makes room for another" with sce
     uploads = List.filled_by(1001, i => "u upload t{i} 2\na\n").join("")
     expect outcomes(send("a", uploads)) == List<Text>.filled(1000, "uploaded") + ["full"]
     expect outcomes(send("a", "1 keys t1000\n2 drop t0\n")) == ["unknown_table", "dropped"]
-    expect outcomes(upload("a", "t1000", "a\n")) == ["uploaded"]
-    expect outcomes(upload("a", "t0", "a\n")) == ["full"]
+    expect outcomes(send_upload("a", "t1000", "a\n")) == ["uploaded"]
+    expect outcomes(send_upload("a", "t0", "a\n")) == ["full"]
   })
 }
 
@@ -65,26 +52,10 @@ test "the server holds 1,000 tables, and a drop makes room for another" with sce
 
 const accounts = "id,branch\n1,a\n2,a\n3,a\n3,b\n"
 
-// It has 147 keys, whose names are far more than the network and an outbox can hold. So a search of
-// this table stays running until its client reads them.
-fn wordy_table() -> Text {
-  header = List.filled_by(21, at => "{"c".repeat(4000)}{at}").join(",")
-  rows = List.filled_by(3, row => List.filled_by(21, at => "{at % 3 == row}").join(","))
-  "{header}\n{rows.join("\n")}"
-}
-
-// Sends text, and reads nothing.
-fn send_only(connection: Str, text: Str) { _ = write_bytes_until(connection, text, 0s, _ => true) }
-
-// Returns the lines that answer one call.
-fn of_call(tag: Str, lines: [Text]) -> List<Text> {
-  lines.filter(line => line.contains("\"call\":\"{tag}\""))
-}
-
 test "keys are streamed from small to large" with scenarios {
   with_server(() => {
-    _ = upload("a", "t", accounts)
-    expect send("a", "s keys t max_exceptions=1\n") == [
+    upload("t", accounts)
+    expect ask("keys t max_exceptions=1") == [
       `{"type":"progress","call":"s","columns":0}`,
       `{"type":"key","call":"s","table":"t","columns":["id"],"exact":false,"exceptions":1,`
         + `"handle":"key/t@308c21e8e383d9b9e771b38298d1ecf9d4bfdb5b50c1489ba35f098ace28513a/0",`
@@ -102,7 +73,7 @@ test "keys are streamed from small to large" with scenarios {
 
 test "a search that can't start is refused, and the connection goes on" with scenarios {
   with_server(() => {
-    _ = upload("a", "t", accounts)
+    upload("t", accounts)
     expect outcomes(
       send("a", "1 keys other\n2 keys t depth=1\n3 keys t max_columns=-1\n4 tables\n")
     ) == ["unknown_table", "bad_request", "bad_request", "tables"]
@@ -111,11 +82,11 @@ test "a search that can't start is refused, and the connection goes on" with sce
 
 test "a search gets all of its findings while others are canceled or cut off" with scenarios {
   with_server(() => {
-    _ = upload("a", "t", accounts)
+    upload("t", accounts)
     requests = ["x keys t\ns keys t\nx cancel\n", "s keys t\n", "s keys t\nnonsense\n"]
     replies = simulate(only: [], () => tasks.map_index(3, i => send("c{i}", requests[i])))
 
-    alone = send("a", "s keys t\n")
+    alone = ask("keys t")
     expect of_call("s", replies[0]) == alone and replies[1] == alone
     expect outcomes(of_call("x", replies[0])).count(it => it is "canceled" | "done") == 1
   })
@@ -124,9 +95,9 @@ test "a search gets all of its findings while others are canceled or cut off" wi
 test "a client that stops reading holds up only its own search, which it can cancel"
     with scenarios {
   with_server(() => {
-    _ = upload("a", "t", wordy_table())
+    upload("t", model.wordy_table())
     send_only("slow", "s keys t\n")
-    expect outcomes(send("a", "s keys t\n")).count(it => it == "key") == 147
+    expect outcomes(ask("keys t")).count(it => it == "key") == 147
 
     received = outcomes(send("slow", "s cancel\n"))
     expect received.last() == "canceled" and received.count(it => it == "key") < 40
@@ -136,7 +107,7 @@ test "a client that stops reading holds up only its own search, which it can can
 
 test "a connection may run 16 calls at once" with scenarios {
   with_server(() => {
-    _ = upload("a", "t", wordy_table())
+    upload("t", model.wordy_table())
     starts = List.filled_by(17, i => "{i} keys t\n").join("")
     cancels = List.filled_by(17, i => "{i} cancel\n").join("")
     lines = send("a", starts + cancels)
@@ -147,14 +118,14 @@ test "a connection may run 16 calls at once" with scenarios {
 
 test "a running call's tag can't be used again" with scenarios {
   with_server(() => {
-    _ = upload("a", "t", wordy_table())
+    upload("t", model.wordy_table())
     expect outcomes(send("a", "s keys t\ns tables\n")).last() == "bad_request"
   })
 }
 
 test "quit waits for the connection's calls" with scenarios {
   with_server(() => {
-    _ = upload("a", "t", accounts)
+    upload("t", accounts)
     reply = write_bytes("a", "s keys t max_columns=0\nq quit\n", 1s)
     expect outcomes(lines_of(reply.bytes())) == ["progress", "done", "bye"]
     expect reply.is_closed()
@@ -163,26 +134,9 @@ test "quit waits for the connection's calls" with scenarios {
 
 // ## Exceptions
 
-// Returns the handles of the findings among these lines.
-fn handles_in(lines: [Text]) -> List<Text> {
-  lines.filter_map(line => json.parse(line).at("handle").opt_text())
-}
-
-// Follows a handle through all of its pages, and returns the numbers of each page's rows.
-fn pages_of(connection: Str, handle: Str, limit: Int) -> List<List<Int>> {
-  var found = List<List<Int>>(), offset = 0
-  loop {
-    [line] = send(connection, "p exceptions {handle} offset={offset} limit={limit}\n")
-      else panic("a page is one line")
-    page = json.parse(line)
-    found.push(page.at("rows").items().map(it => it.at("row").int()))
-    offset = page.at("next").opt_int() else return found
-  }
-}
-
 test "a handle pages through the exceptions, on any connection" with scenarios {
   with_server(() => {
-    _ = upload("a", "t", "id\n1\n2\n1\n3\n2\n2\n4\n4\n1\n")
+    upload("t", "id\n1\n2\n1\n3\n2\n2\n4\n4\n1\n")
     handle = handles_in(send("a", "s keys t max_exceptions=5\nq quit\n"))[0]
     expect pages_of("b", handle, 2) == [[3, 5], [6, 8], [9]]
     expect pages_of("b", handle, 5) == [[3, 5, 6, 8, 9]]
@@ -195,8 +149,8 @@ test "a handle pages through the exceptions, on any connection" with scenarios {
 
 test "a dependency is streamed with the rows that spoil it" with scenarios {
   with_server(() => {
-    _ = upload("a", "t", "postcode,town\nLS1,Leds\nLS1,Leeds\nLS1,Leeds\nYO1,York\nYO1,York\n")
-    lines = send("a", "s dependencies t max_exceptions=1\n")
+    upload("t", "postcode,town\nLS1,Leds\nLS1,Leeds\nLS1,Leeds\nYO1,York\nYO1,York\n")
+    lines = ask("dependencies t max_exceptions=1")
     expect outcomes(lines)
       == ["progress", "dependency", "dependency", "progress", "progress", "done"]
     expect lines[1].contains(
@@ -209,9 +163,9 @@ test "a dependency is streamed with the rows that spoil it" with scenarios {
 
 test "a link is streamed with the rows that point nowhere" with scenarios {
   with_server(() => {
-    _ = upload("a", "people", "name,id\nAnn,1\nAnn,2\nAnn,3\n")
-    _ = upload("a", "accounts", "owner\n1\n9\n\n1\n")
-    lines = send("a", "s links accounts people max_exceptions=1\n")
+    upload("people", "name,id\nAnn,1\nAnn,2\nAnn,3\n")
+    upload("accounts", "owner\n1\n9\n\n1\n")
+    lines = ask("links accounts people max_exceptions=1")
     expect outcomes(lines) == ["progress", "link", "progress", "done"]
     expect lines[1].contains(
       `"table":"accounts","columns":["owner"],"to_table":"people","to_columns":["id"]`
@@ -223,24 +177,6 @@ test "a link is streamed with the rows that point nowhere" with scenarios {
 }
 
 // ## The whole server against the model
-
-// Says what a finding's line holds, with the rows that its handle leads to. They count from 0 here.
-fn describe(line: Str) -> Text {
-  found = json.parse(line)
-  rows = pages_of("reader", found.at("handle").text(), 2).flatten().map(row => row - 1)
-  expect found.at("exceptions").int() == rows.size and found.at("exact").bool() == rows.is_empty()
-  expect found.at("sample").items().map(it => it.at("row").int() - 1) == rows.first_items(3)
-
-  from = "{found.at("table").text()}{found.at("columns").items().map(it => it.text())}"
-  match found.at("type").text() {
-    "key" => "{from} is a key but for {rows}"
-    "dependency" => "{from} determines {found.at("determines").text()} but for {rows}"
-    else => {
-      to = "{found.at("to_table").text()}{found.at("to_columns").items().map(it => it.text())}"
-      "{from} points to {to} but for {rows} and {found.at("blank_rows").int()} blanks"
-    }
-  }
-}
 
 fn names(columns: [Size]) -> List<Text> { columns.map(column => "c{column}") }
 
@@ -269,8 +205,8 @@ test "clients that search at once read the model's findings, with no cache and b
 ) with scenarios {
   (t, u) = (model.rows_of(t_cells), model.rows_of(u_cells))
   scenarios.run(main, settings: ["--port", "8090", "--cache-mb", "0"], () => {
-    _ = upload("a", "t", model.csv_of(t))
-    _ = upload("a", "u", model.csv_of(u))
+    upload("t", model.csv_of(t))
+    upload("u", model.csv_of(u))
     searches = ["keys t", "dependencies t", "links t u"].map(
       it => "s {it} max_exceptions={max_exceptions}\n"
     )
@@ -278,7 +214,7 @@ test "clients that search at once read the model's findings, with no cache and b
       tasks.map_index(3, i => of_call("s", send("c{i}", "x keys t\n{searches[i]}x cancel\n")))
     expect replies.all(lines => outcomes(lines).last() == "done")
 
-    found = replies.flatten().filter(line => line.contains(`"handle"`)).map(line => describe(line))
+    found = findings_in(replies.flatten()).map(line => describe(line))
     expect found.sorted() == expected_findings(t, u, max_exceptions).sorted()
     expect stat("running_calls") == 0 and stat("groupings") == 0
   })
@@ -286,31 +222,10 @@ test "clients that search at once read the model's findings, with no cache and b
 
 // ## Which links are reported
 
-// Takes CSV with " / " between its lines.
-fn upload_lines(name: Str, lines: Str) {
-  expect outcomes(upload("a", name, lines.replace(" / ", "\n"))) == ["uploaded"]
-}
-
-// Runs a search, and says what each of its replies holds. Rows count from 0 here too.
-fn replies_to(search: Str) -> List<Text> {
-  send("a", "s {search}\n").map(line => match outcomes([line])[0] {
-    "progress" => "progress {json.parse(line).at("columns").int()}"
-    "key" | "dependency" | "link" => describe(line)
-    else => outcomes([line])[0]
-  })
-}
-
-// The findings of a search that has to end with `done`.
-fn findings_of(search: Str) -> List<Text> {
-  replies = replies_to(search)
-  expect replies.last() == "done"
-  replies.filter(reply => reply != "done" and not reply.starts_with("progress"))
-}
-
 test "a small code list is linked to, however many exceptions are allowed" with scenarios {
   with_server(() => {
-    upload_lines("ccy", "code / GBP / EUR / USD / USD")
-    upload_lines("pay", "id,ccy / 1,GBP / 2,EUR / 3,XXX / 4,YYY / 5,ZZZ / 6,USD")
+    upload("ccy", "code / GBP / EUR / USD / USD")
+    upload("pay", "id,ccy / 1,GBP / 2,EUR / 3,XXX / 4,YYY / 5,ZZZ / 6,USD")
     link = `pay["ccy"] points to ccy["code"] but for [2, 3, 4] and 0 blanks`
     expect findings_of("links pay ccy max_exceptions=3") == [link]
     expect findings_of("links pay ccy max_exceptions=30") == [link]
@@ -322,8 +237,8 @@ test "a small code list is linked to, however many exceptions are allowed" with 
 test "a table of one row is linked to, between the progress for 0 columns and for 1"
     with scenarios {
   with_server(() => {
-    upload_lines("bank", "bic,name / B1,Main")
-    upload_lines("branch", "id,bic / 1,B1 / 2,B1")
+    upload("bank", "bic,name / B1,Main")
+    upload("branch", "id,bic / 1,B1 / 2,B1")
     link = `branch["bic"] points to bank["bic"] but for [] and 0 blanks`
     expect replies_to("links branch bank") == ["progress 0", link, "progress 1", "done"]
     expect replies_to("links branch bank max_columns=0") == ["progress 0", "done"]
@@ -332,8 +247,8 @@ test "a table of one row is linked to, between the progress for 0 columns and fo
 
 test "beside the empty key, a column that's a key too is linked to once" with scenarios {
   with_server(() => {
-    upload_lines("kinds", "code,family / A,x / B,x / C,y")
-    upload_lines("held", "kind,fam / A,x / C,y / A,x")
+    upload("kinds", "code,family / A,x / B,x / C,y")
+    upload("held", "kind,fam / A,x / C,y / A,x")
     to_code = `held["kind"] points to kinds["code"] but for [] and 0 blanks`
     to_family = `held["fam"] points to kinds["family"] but for [] and 0 blanks`
     expect findings_of("links held kinds") == [to_code]
@@ -345,7 +260,7 @@ test "beside the empty key, a column that's a key too is linked to once" with sc
 test "in a table of one row, equal columns are linked to each other but not to themselves"
     with scenarios {
   with_server(() => {
-    upload_lines("me", "a,b / 7,7")
+    upload("me", "a,b / 7,7")
     expect findings_of("links me me").sorted() == [
       `me["a"] points to me["b"] but for [] and 0 blanks`,
       `me["b"] points to me["a"] but for [] and 0 blanks`,
@@ -360,8 +275,8 @@ const both_to_both = `mv["sort", "no"] points to ac["sort", "no"] but for [2, 3]
 
 test "a link may point to a key that only a lower tolerance reports" with scenarios {
   with_server(() => {
-    upload_lines("ac", ac)
-    upload_lines("mv", mv)
+    upload("ac", ac)
+    upload("mv", mv)
     search = "links mv ac max_exceptions=2"
     expect findings_of(search) == [no_to_no, both_to_both]
     expect replies_to(search).first_items(5)
@@ -376,8 +291,8 @@ test "a link may point to a key that only a lower tolerance reports" with scenar
 
 test "such a link comes once, within max_columns, and never from the key itself" with scenarios {
   with_server(() => {
-    upload_lines("ac", ac)
-    upload_lines("mv", mv)
+    upload("ac", ac)
+    upload("mv", mv)
     sort_to_sort = `mv["sort"] points to ac["sort"] but for [] and 0 blanks`
     for higher in [5, 6, 30] {
       expect findings_of("links mv ac max_exceptions={higher}")
@@ -391,8 +306,8 @@ test "such a link comes once, within max_columns, and never from the key itself"
 
 test "no link points to columns that no tolerance reports as a key" with scenarios {
   with_server(() => {
-    upload_lines("ad", "sort,no / A,1 / A,2 / B,3 / B,4 / B,4")
-    upload_lines("mv", mv)
+    upload("ad", "sort,no / A,1 / A,2 / B,3 / B,4 / B,4")
+    upload("mv", mv)
     expect findings_of("links mv ad max_exceptions=2")
       == [`mv["no"] points to ad["no"] but for [] and 0 blanks`]
   })
@@ -400,8 +315,8 @@ test "no link points to columns that no tolerance reports as a key" with scenari
 
 test "a spare column doesn't stand in for a suffix that's often empty" with scenarios {
   with_server(() => {
-    upload_lines("accts", "sort,no,suffix / 10,1, / 10,1,A / 10,2, / 20,1,")
-    upload_lines("moves", "sort,no,suffix,spare / 10,1,A, / 20,1,, / ,,,")
+    upload("accts", "sort,no,suffix / 10,1, / 10,1,A / 10,2, / 20,1,")
+    upload("moves", "sort,no,suffix,spare / 10,1,A, / 20,1,, / ,,,")
     columns = ["sort", "no", "suffix"]
     expect findings_of("links moves accts")
       == ["moves{columns} points to accts{columns} but for [] and 1 blanks"]
@@ -410,9 +325,9 @@ test "a spare column doesn't stand in for a suffix that's often empty" with scen
 
 test "a column that's filled in only for an exception is no part of a link" with scenarios {
   with_server(() => {
-    upload_lines("parts", "no,suffix / 1, / 1,A / 2, / 2,A")
-    upload_lines("stray", "no,spare / 1, / 2, / 2,Z")
-    upload_lines("uses", "no,spare / 1, / 2, / 2,A")
+    upload("parts", "no,suffix / 1, / 1,A / 2, / 2,A")
+    upload("stray", "no,spare / 1, / 2, / 2,Z")
+    upload("uses", "no,spare / 1, / 2, / 2,A")
     expect findings_of("links stray parts max_exceptions=1").is_empty()
     expect findings_of("links uses parts max_exceptions=1")
       == [`uses["no", "spare"] points to parts["no", "suffix"] but for [] and 0 blanks`]
@@ -421,16 +336,16 @@ test "a column that's filled in only for an exception is no part of a link" with
 
 test "nor is it if the other table has that value, in a row that doesn't match" with scenarios {
   with_server(() => {
-    upload_lines("parts", "no,suffix / 1, / 1,A / 1,B / 2, / 3,")
-    upload_lines("uses", "no,spare / 1, / 2, / 2,A")
+    upload("parts", "no,suffix / 1, / 1,A / 1,B / 2, / 3,")
+    upload("uses", "no,spare / 1, / 2, / 2,A")
     expect findings_of("links uses parts max_exceptions=1").is_empty()
   })
 }
 
 test "a link's columns needn't be filled in for the same row" with scenarios {
   with_server(() => {
-    upload_lines("pairs", "x,y / 1, / ,2 / 1,2")
-    upload_lines("halves", "p,q / 1, / ,2")
+    upload("pairs", "x,y / 1, / ,2 / 1,2")
+    upload("halves", "p,q / 1, / ,2")
     expect findings_of("links halves pairs")
       == [`halves["p", "q"] points to pairs["x", "y"] but for [] and 0 blanks`]
   })
@@ -438,11 +353,9 @@ test "a link's columns needn't be filled in for the same row" with scenarios {
 
 // ## Sharing and dropping
 
-fn stat(name: Str) -> Int { json.parse(send("observer", "s stats\n")[0]).at(name).int() }
-
 test "calls of every kind that run at once make each grouping once" with scenarios {
   with_server(() => {
-    _ = upload("a", "t", accounts)
+    upload("t", accounts)
     requests = ["s keys t\n", "s dependencies t\n", "s links t t\n"]
     replies = simulate(only: [], () => tasks.map_index(3, i => send("c{i}", requests[i])))
     expect replies.all(lines => outcomes(lines).last() == "done")
@@ -453,7 +366,7 @@ test "calls of every kind that run at once make each grouping once" with scenari
 
 test "a search for links makes no grouping for a column that's empty in every row" with scenarios {
   with_server(() => {
-    upload_lines("t", "spare,id,unused,branch / ,1,,a / ,2,,a / ,3,,a / ,3,,b")
+    upload("t", "spare,id,unused,branch / ,1,,a / ,2,,a / ,3,,a / ,3,,b")
     expect findings_of("links t t").is_empty()
     expect stat("computed") == 4  // The two other columns have four sets.
   })
@@ -463,7 +376,7 @@ test "a table can't be dropped until its search ends, as it does when its client
     with scenarios {
   request = each("s keys t\n", "s links t t\n")
   with_server(() => {
-    _ = upload("a", "t", wordy_table())
+    upload("t", model.wordy_table())
     send_only("slow", request)
     wait(1s)
     expect outcomes(send("a", "d drop t\n")) == ["in_use"]
@@ -477,7 +390,7 @@ test "a table can't be dropped until its search ends, as it does when its client
 
 test "a drop that races a search either waits its turn or leaves nothing behind" with scenarios {
   with_server(() => {
-    _ = upload("a", "t", accounts)
+    upload("t", accounts)
     requests = ["s keys t\n", "d drop t\n"]
     replies = simulate(only: [], () => tasks.map_index(2, i => send("c{i}", requests[i])))
     ends = replies.map(lines => outcomes(lines).last() else "nothing").join(" ")
@@ -488,11 +401,11 @@ test "a drop that races a search either waits its turn or leaves nothing behind"
 
 test "a new table under an old name inherits no findings and no handles" with scenarios {
   with_server(() => {
-    _ = upload("a", "t", "id\n1\n2\n")
-    handle = handles_in(send("a", "s keys t\n"))[0]
+    upload("t", "id\n1\n2\n")
+    handle = handles_in(ask("keys t"))[0]
     _ = send("a", "d drop t\n")
-    _ = upload("a", "t", "id\n1\n1\n")
-    expect handles_in(send("a", "s keys t\n")).is_empty()
+    upload("t", "id\n1\n1\n")
+    expect handles_in(ask("keys t")).is_empty()
     expect outcomes(send("a", "p exceptions {handle}\n")) == ["unknown_table"]
   })
 }
@@ -500,29 +413,15 @@ test "a new table under an old name inherits no findings and no handles" with sc
 test "an old handle is refused even if the new upload's hash begins with the same 64 bits"
     with scenarios {
   with_server(() => {
-    _ = upload("a", "t", "id\nglkohhjgchpolpaj\n")
-    handle = handles_in(send("a", "s keys t\n"))[0]
+    upload("t", "id\nglkohhjgchpolpaj\n")
+    handle = handles_in(ask("keys t"))[0]
     _ = send("a", "d drop t\n")
-    _ = upload("a", "t", "id\nnlbaeihficjdgeap\n")
+    upload("t", "id\nnlbaeihficjdgeap\n")
     expect outcomes(send("a", "p exceptions {handle}\n")) == ["unknown_table"]
   })
 }
 
 // ## Views
-
-// Makes a view, and returns its number of rows.
-fn view(arguments: Str) -> Int {
-  json.parse(send("a", "v view {arguments}\n")[0]).at("rows").int()
-}
-
-fn outcome_of(request: Str) -> Text { outcomes(send("a", "r {request}\n")).join(" ") }
-
-// The line of a search's only finding.
-fn only_finding(search: Str) -> Text {
-  [line] = send("a", "s {search}\n").filter(it => it.contains(`"handle"`))
-    else panic("the search has one finding")
-  line
-}
 
 const people = "id,ni / 1, / 2,A / 3, / 4,B / 5,A / 6,"
 const with_ni = `p people {"filled":["ni"],"without":["id"]}`
@@ -530,7 +429,7 @@ const acct = "no,status,product,rate / 1,C,S,9 / 2,A,S,2 / 3,A,S,9 / 4,A,L,5 / 5
 
 test "the next request can use a view, and every client sees it listed" with scenarios {
   with_server(() => {
-    upload_lines("t", "id,town / 1,New  York / 2,Leeds")
+    upload("t", "id,town / 1,New  York / 2,Leeds")
     definition = `{ "where": {"town": ["New  York"]} }`
     lines = send("a", " 1  view\tv  t  {definition} \r\n2 keys v\n")
     expect lines[0]
@@ -546,7 +445,7 @@ test "the next request can use a view, and every client sees it listed" with sce
 
 test "a cleaned column is linked, and none to itself through a view" with scenarios {
   with_server(() => {
-    upload_lines("cust", `id,ref / 1,NULL / 2,001 / 3," NULL " / 4,"2 " / 5,09`)
+    upload("cust", `id,ref / 1,NULL / 2,001 / 3," NULL " / 4,"2 " / 5,09`)
     definition = `{"trim": ["*"], "unpad": ["ref"], "empty": {"*": ["NULL"]}}`
     expect send("a", "v view c cust {definition}\n")
       == [`{"type":"view","call":"v","name":"c","of":"cust","rows":5,"columns":["id","ref"]}`]
@@ -563,7 +462,7 @@ test "a cleaned column is linked, and none to itself through a view" with scenar
 
 test "a column is known by its place in the upload, and not by its place in a view" with scenarios {
   with_server(() => {
-    for name in ["staff", "twin"] { upload_lines(name, "manager,id / 1,1 / 1,2 / 2,3") }
+    for name in ["staff", "twin"] { upload(name, "manager,id / 1,1 / 1,2 / 2,3") }
     _ = view(`ids staff {"without":["manager"]}`)
     _ = view(`managers staff {"without":["id"]}`)
     expect findings_of("links managers ids")
@@ -576,7 +475,7 @@ test "a column is known by its place in the upload, and not by its place in a vi
 
 test "a key of several columns isn't linked to itself through a view" with scenarios {
   with_server(() => {
-    upload_lines("t", "kind,branch,no / x,a,1 / x,a,2 / x,b,1")
+    upload("t", "kind,branch,no / x,a,1 / x,a,2 / x,b,1")
     _ = view(`v t {"without":["kind"]}`)
     expect findings_of("links v t").is_empty() and findings_of("links t v").is_empty()
   })
@@ -585,7 +484,7 @@ test "a key of several columns isn't linked to itself through a view" with scena
 test "a column that's unique where it's filled in is a key of a view, and is linked to"
     with scenarios {
   with_server(() => {
-    upload_lines("people", people)
+    upload("people", people)
     expect send("a", "v view {with_ni}\n")
       == [`{"type":"view","call":"v","name":"p","of":"people","rows":3,"columns":["ni"]}`]
     expect findings_of("keys p max_exceptions=1") == [`p["ni"] is a key but for [4]`]
@@ -595,7 +494,7 @@ test "a column that's unique where it's filled in is a key of a view, and is lin
     expect key.contains(`"sample":` + rows)
     expect send("a", "e exceptions {handles_in([key])[0]}\n")[0].contains(`"rows":` + rows)
 
-    upload_lines("claims", "ni / B / A / C")
+    upload("claims", "ni / B / A / C")
     expect findings_of("links claims p max_exceptions=1")
       == [`claims["ni"] points to p["ni"] but for [2] and 0 blanks`]
     expect findings_of("links claims people max_exceptions=1").is_empty()
@@ -604,13 +503,13 @@ test "a column that's unique where it's filled in is a key of a view, and is lin
 
 test "a view may choose rows by a column that it leaves out, and may have none" with scenarios {
   with_server(() => {
-    upload_lines("acct", acct)
+    upload("acct", acct)
     expect view(`open acct {"without":["no","status"],"where":{"status":["A"]}}`) == 4
     expect findings_of("dependencies open max_exceptions=1") == [
       `open["product"] determines rate but for [2]`,
       `open["rate"] determines product but for []`,
     ]
-    expect send("a", "s dependencies open max_exceptions=1\n")[1]
+    expect ask("dependencies open max_exceptions=1")[1]
       .contains(`[{"row":3,"cells":["3","A","S","9"],"clashes_with":{"row":2,`)
 
     expect view(`none acct {"where":{"status":["Z"]}}`) == 0
@@ -620,7 +519,7 @@ test "a view may choose rows by a column that it leaves out, and may have none" 
 
 test "numbers that differ only by padding clash in a view, and not in its table" with scenarios {
   with_server(() => {
-    upload_lines("n", "v / 000 / 0 / -07 / -7 / 0A / A / 007 / 7")
+    upload("n", "v / 000 / 0 / -07 / -7 / 0A / A / 007 / 7")
     expect view(`n1 n {"unpad":["v"]}`) == 8
     expect findings_of("keys n1 max_exceptions=2") == [`n1["v"] is a key but for [1, 7]`]
     expect only_finding("keys n1 max_exceptions=2").contains(
@@ -637,7 +536,7 @@ test "a view of every row uses its table's groupings, and leaves them when it's 
     with scenarios {
   definition = each(`{"without":["status"]}`, `{"without":["status"],"filled":["rate"]}`)
   with_server(() => {
-    upload_lines("acct", acct)
+    upload("acct", acct)
     keys = findings_of("keys acct")
     computed = stat("computed")
     _ = view("slim acct {definition}")
@@ -650,7 +549,7 @@ test "a view of every row uses its table's groupings, and leaves them when it's 
 test "a table and its views that are searched at once share the columns that aren't cleaned"
     with scenarios {
   with_server(() => {
-    upload_lines("t", "code,id,branch / 0,1,a / 00,1,a / 0,2,a / 0,1,b")
+    upload("t", "code,id,branch / 0,1,a / 00,1,a / 0,2,a / 0,1,b")
     _ = view(`v t {"unpad":["code"]}`)
     _ = view(`w t {"without":["code"]}`)
     requests = ["s keys t\n", "s keys v\n", "s dependencies w\n"]
@@ -666,7 +565,7 @@ test "a table and its views that are searched at once share the columns that are
 test "a view keeps its table, and its handles work only on the same upload and definition"
     with scenarios {
   with_server(() => {
-    upload_lines("people", people)
+    upload("people", people)
     _ = view(with_ni)
     handle = handles_in([only_finding("keys p max_exceptions=1")])[0]
     expect send("a", "d drop people\n")
@@ -686,7 +585,7 @@ test "a view keeps its table, and its handles work only on the same upload and d
     expect stat("groupings") == 0
 
     // These uploads differ only in a row that the view doesn't keep.
-    upload_lines("people", "{people} / 7,")
+    upload("people", "{people} / 7,")
     _ = view(with_ni)
     expect outcome_of("exceptions {handle}") == "unknown_table"
   })
@@ -694,14 +593,14 @@ test "a view keeps its table, and its handles work only on the same upload and d
 
 test "a view that's refused makes nothing, and the connection goes on" with scenarios {
   with_server(() => {
-    upload_lines("cust", "id,ref / 1,2")
-    upload_lines("acct", acct)
+    upload("cust", "id,ref / 1,2")
+    upload("acct", acct)
     _ = view(`c cust {}`)
     listed = send("a", "t tables\n")
     expect outcome_of(`view x nope {}`) == "unknown_table"
     expect outcome_of(`view c cust {}`) == "name_taken"
     expect outcome_of(`view acct cust {}`) == "name_taken"
-    expect outcomes(upload("a", "c", "id\n")) == ["name_taken"]
+    expect outcomes(send_upload("a", "c", "id\n")) == ["name_taken"]
     for arguments in [
       `x c {}`,
       `x cust {`,
@@ -727,10 +626,10 @@ test "a view that's refused makes nothing, and the connection goes on" with scen
 
 test "views count toward the 1,000 tables" with scenarios {
   with_server(() => {
-    upload_lines("t", "a / 1")
+    upload("t", "a / 1")
     requests = List.filled_by(1000, i => "v view v{i} t \{}\n").join("")
     expect outcomes(send("a", requests)) == List<Text>.filled(999, "view") + ["full"]
-    expect outcomes(upload("a", "u", "a\n")) == ["full"]
+    expect outcomes(send_upload("a", "u", "a\n")) == ["full"]
     expect outcome_of("drop v0") == "dropped" and view(`v999 t {}`) == 1
   })
 }
@@ -743,7 +642,7 @@ test "only a call that's reading a view keeps it from being dropped" with scenar
     ("keys other", "dropped"),
   )
   with_server(() => {
-    _ = upload("a", "t", wordy_table())
+    upload("t", model.wordy_table())
     _ = view(`v t {}`)
     _ = view(`other t {}`)
     send_only("slow", "s {request}\n")
@@ -755,7 +654,7 @@ test "only a call that's reading a view keeps it from being dropped" with scenar
 test "a view that races its table's replacement is of the table that's there, or is refused"
     with scenarios {
   with_server(() => {
-    upload_lines("t", "id / 1")
+    upload("t", "id / 1")
     requests = ["v view v t \{}\n", "d drop t\nu upload t 7\nid\n1\n2\n"]
     replies = simulate(only: [], () => tasks.map_index(2, i => send("c{i}", requests[i])))
     ends = outcomes(replies.flatten()).join(" ")
@@ -820,7 +719,7 @@ test "clients that search a table and its views at once read the model's finding
   ]
 
   with_server(() => {
-    _ = upload("a", "t", model.csv_of(rows))
+    upload("t", model.csv_of(rows))
     _ = view("v t {v.text()}")
     _ = view("w t {w.text()}")
     replies = tasks.map_index(3, i => {
@@ -833,7 +732,7 @@ test "clients that search a table and its views at once read the model's finding
     for i, lines in replies {
       expect outcomes(of_call("x", lines)) == ["view", "dropped"]
       expect outcomes(lines).count(it => it == "done") == 3
-      found = lines.filter(line => line.contains(`"handle"`))
+      found = findings_in(lines)
       for line in found { expect_sample_is_as_uploaded(line, rows) }
       expect found.map(line => describe(line)).sorted()
         == subjects[i].expected_findings(subjects[(i + 1) % 3], max_exceptions).sorted()
@@ -845,26 +744,24 @@ test "clients that search a table and its views at once read the model's finding
 
 const seq = "branch,no,sort / A,1,x / A,2,x / B,1,y / B,2,y / C,1,z"
 
-fn handles_of(search: Str) -> List<Text> { handles_in(send("a", "s {search}\n")) }
-
 test "a search from one column gives the keys that have it, with their usual handles"
     with scenarios {
   with_server(() => {
-    upload_lines("seq", seq)
+    upload("seq", seq)
     by_branch = `seq["branch", "no"] is a key but for []`
     by_sort = `seq["no", "sort"] is a key but for []`
     expect findings_of("keys seq including=branch") == [by_branch]
     expect findings_of("keys seq including=sort") == [by_sort]
     expect replies_to("keys seq including=no")
       == ["progress 0", "progress 1", by_branch, by_sort, "progress 2", "done"]
-    expect handles_of("keys seq including=no") == handles_of("keys seq")
+    expect handles_in(ask("keys seq including=no")) == handles_in(ask("keys seq"))
   })
 }
 
 test "the included column counts toward max_columns, and is never the one determined"
     with scenarios {
   with_server(() => {
-    upload_lines("seq", seq)
+    upload("seq", seq)
     expect findings_of("keys seq including=no max_columns=2") == findings_of("keys seq")
     expect replies_to("keys seq max_columns=1 including=no") == ["progress 0", "progress 1", "done"]
     expect replies_to("keys seq max_columns=0 including=no") == ["progress 0", "done"]
@@ -875,23 +772,20 @@ test "the included column counts toward max_columns, and is never the one determ
 
 test "a near key from one column comes with its exception" with scenarios {
   with_server(() => {
-    upload_lines("pay", "branch,no / A,1 / A,2 / B,1 / B,2 / B,2")
+    upload("pay", "branch,no / A,1 / A,2 / B,1 / B,2 / B,2")
     expect findings_of("keys pay including=no").is_empty()
 
     search = "keys pay including=no max_exceptions=1"
     expect findings_of(search) == [`pay["branch", "no"] is a key but for [4]`]
     rows = `[{"row":5,"cells":["B","2"],"clashes_with":{"row":4,"cells":["B","2"]}}]`
     expect only_finding(search).contains(`"sample":` + rows)
-    expect send("a", "e exceptions {handles_of(search)[0]}\n")[0].contains(`"rows":` + rows)
+    expect send("a", "e exceptions {handles_in(ask(search))[0]}\n")[0].contains(`"rows":` + rows)
   })
 }
 
 test "a near dependency from one column comes with its exception" with scenarios {
   with_server(() => {
-    upload_lines(
-      "addr",
-      "post code,town / P1,Leeds / P1,Leeds / P1,Leds / P2,York / P2,York / P3,York",
-    )
+    upload("addr", "post code,town / P1,Leeds / P1,Leeds / P1,Leds / P2,York / P2,York / P3,York")
     from_code = "dependencies addr including=post%20code max_exceptions=1"
     expect findings_of(from_code) == [`addr["post code"] determines town but for [2]`]
     expect only_finding(from_code)
@@ -906,7 +800,7 @@ test "a near dependency from one column comes with its exception" with scenarios
 
 test "in an included column's name, only a % stands for something else" with scenarios {
   with_server(() => {
-    upload_lines("t", "a b,a+b,a%20b,a=b,é,* / 1,1,1,1,1,1 / 2,2,2,2,2,2")
+    upload("t", "a b,a+b,a%20b,a=b,é,* / 1,1,1,1,1,1 / 2,2,2,2,2,2")
     for (written, name) in [
       ("a%20b", "a b"),
       ("a+b", "a+b"),
@@ -923,7 +817,7 @@ test "in an included column's name, only a % stands for something else" with sce
 
 test "a search of a view starts from one of the view's own columns" with scenarios {
   with_server(() => {
-    upload_lines("seq", seq)
+    upload("seq", seq)
     _ = view(`late seq {"where":{"branch":["B","C"]},"without":["branch"]}`)
     expect findings_of("keys late including=sort") == [`late["no", "sort"] is a key but for []`]
     expect outcome_of("keys late including=branch") == "bad_request"
@@ -932,7 +826,7 @@ test "a search of a view starts from one of the view's own columns" with scenari
 
 test "a bad `including` ends only its own call" with scenarios {
   with_server(() => {
-    upload_lines("seq", seq)
+    upload("seq", seq)
     for command in ["keys", "dependencies"] {
       for bounds in [
         "including=Branch",
@@ -956,23 +850,16 @@ test "a bad `including` ends only its own call" with scenarios {
   })
 }
 
-// How many groupings a search makes.
-fn groupings_made_by(search: Str) -> Int {
-  before = stat("computed")
-  _ = findings_of(search)
-  stat("computed") - before
-}
-
-// test/full_size.py tries this with 30 columns, and with 256.
+// test/one_column.py tries this with 30 columns, and with 256.
 test "a search from one column makes fewer groupings than the whole search" with scenarios {
   csv = model.csv_of(model.coin_tosses(1, 100, 12), 12)
   with_server(() => {
-    _ = upload("a", "wide", csv)
+    upload("wide", csv)
     expect findings_of("keys wide including=c7").is_empty()
 
     // Each set of up to two other columns is grouped with c7 and without it.
     expect stat("computed") == 2 * (1 + 11 + 55)
-    _ = upload("a", "whole", csv)
+    upload("whole", csv)
     expect groupings_made_by("keys whole") == 1 + 12 + 66 + 220
   })
 }
@@ -982,7 +869,7 @@ test "a search from one column ends once that column has nothing left to show" w
   rows = model.coin_tosses(1, 50, 12)
   numbered = List.filled_by(rows.size, at => rows[at] + ["{at}"])
   with_server(() => {
-    _ = upload("a", "t", model.csv_of(numbered, 13))
+    upload("t", model.csv_of(numbered, 13))
     expect groupings_made_by("{command} t including=c12 max_columns=13") == 2
   })
 }
@@ -990,9 +877,9 @@ test "a search from one column ends once that column has nothing left to show" w
 test "a search from one column can be canceled, and one beside it misses nothing" with scenarios {
   name = "{"c".repeat(4000)}7"
   with_server(() => {
-    _ = upload("a", "t", wordy_table())
+    upload("t", model.wordy_table())
     send_only("slow", "s dependencies t including={name}\n")
-    expect outcomes(send("a", "s keys t including={name}\n")).count(it => it == "key") == 14
+    expect outcomes(ask("keys t including={name}")).count(it => it == "key") == 14
     expect outcome_of("drop t") == "in_use"
     expect outcomes(send("slow", "s cancel\n")).last() == "canceled"
   })
@@ -1009,7 +896,7 @@ test "clients that search at once from one column read just the whole search's l
     it => "{it} max_exceptions={max_exceptions}"
   )
   with_server(() => {
-    _ = upload("a", "t", model.csv_of(model.messy_rows(seed, 7)))
+    upload("t", model.csv_of(model.messy_rows(seed, 7)))
     _ = view("v t {definition.text()}")
     replies = tasks.map_index(4, i => {
       send("c{i}", "x {searches[i]}\ns {searches[i]} including={name}\nx cancel\n")
@@ -1018,10 +905,8 @@ test "clients that search at once from one column read just the whole search's l
     for i, search in searches {
       lines = of_call("s", replies[i])
       expect outcomes(lines).last() == "done"
-      expect lines.filter(line => line.contains(`"handle"`)) == send("a", "s {search}\n").filter(
-        line => line.contains(`"handle"`)
-          and json.parse(line).at("columns").items().any(it => it.text() == name)
-      )
+      expect findings_in(lines) == findings_in(ask(search))
+        .filter(line => json.parse(line).at("columns").items().any(it => it.text() == name))
     }
   })
 }
@@ -1046,18 +931,18 @@ test "a request that can't be followed closes the connection" with scenarios {
 
 test "a client that reads nothing for 55 s still gets its whole search" with scenarios {
   with_server(() => {
-    _ = upload("a", "t", wordy_table())
+    upload("t", model.wordy_table())
     send_only("slow", "s keys t\n")
     wait(55s)
     expect stat("running_calls") == 1
-    expect send("slow", "") == send("a", "s keys t\n")
+    expect send("slow", "") == ask("keys t")
   })
 }
 
 test "a client that reads nothing for 60 s is cut off, and its search isn't done" with scenarios {
   request = each("s keys t\n", "s keys t\nq quit\n")
   with_server(() => {
-    _ = upload("a", "t", wordy_table())
+    upload("t", model.wordy_table())
     send_only("slow", request)
     wait(65s)
     expect stat("running_calls") == 0
@@ -1094,7 +979,7 @@ test "a shutdown doesn't wait for an idle client" with scenarios {
 test "a shutdown doesn't wait for a search, and doesn't call it done" with scenarios {
   request = each("s keys t\n", "s keys t\nq quit\n")
   with_server(() => {
-    _ = upload("a", "t", wordy_table())
+    upload("t", model.wordy_table())
     send_only("slow", request)
     wait(1s)
     since = checkpoint()

@@ -37,6 +37,15 @@ pub fn csv_of(rows: Rows, width: Size = 4) -> Text {
   "{header}\n" + rows.map(row => "{row.join(",")}\n").join("")
 }
 
+// Each of its 21 columns marks one row of three, so any two that mark different rows are a key.
+// The names in those 147 keys are far more than the network and an outbox can hold. So a search of
+// this table stays running until its client reads them.
+pub fn wordy_table() -> Text {
+  header = List.filled_by(21, at => "{"c".repeat(4000)}{at}").join(",")
+  rows = List.filled_by(3, row => List.filled_by(21, at => "{at % 3 == row}").join(","))
+  "{header}\n{rows.join("\n")}"
+}
+
 // Every set of the columns.
 pub fn column_sets(width: Size = 4) -> List<List<Size>> {
   all = List.filled_by(width, at => Size(at))
