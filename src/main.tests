@@ -3,14 +3,17 @@
 import json
 import tasks
 import server/scenarios { checkpoint, close, send_sigterm, wait, write_bytes }
-import ./model { Cell, Position, Rows, Small, Viewed }
+import ./model
 import ./scenes/client {
-  ask, describe, findings_in, findings_of, groupings_made_by, handles_in, lines_of, of_call,
-  only_finding, outcome_of, outcomes, pages_of, replies_to, send, send_only, send_upload, stat,
-  upload, view,
+  ask, findings_of, groupings_made_by, handles_in, lines_of, of_call, only_finding, outcome_of,
+  outcomes, pages_of, replies_to, send, send_only, send_upload, stat, upload, view,
 }
 
-fn with_server(scenario: fn()) { scenarios.run(main, settings: ["--port", "8090"], scenario) }
+pub fn with_server(scene: fn()) { with_options([], scene) }
+
+pub fn with_options(options: [Str], scene: fn()) {
+  scenarios.run(main, settings: ["--port", "8090"] + options, scene)
+}
 
 // ## Tables
 
@@ -176,61 +179,17 @@ test "a link is streamed with the rows that point nowhere" with scenarios {
   })
 }
 
-// ## The whole server against the model
-
-fn names(columns: [Size]) -> List<Text> { columns.map(column => "c{column}") }
-
-// What the model expects of the table t, and of its links to u.
-fn expected_findings(t: Rows, u: Rows, max_exceptions: Int) -> List<Text> {
-  keys = model.keys(t, 3, max_exceptions).map(((key, _)) => {
-    "t{names(key)} is a key but for {model.repeats(t, key).map(it => it.0)}"
-  })
-
-  dependencies = model.dependencies(t, 3, max_exceptions).map(((from, target, rows)) => {
-    "t{names(from)} determines c{target} but for {rows.map(it => it.0)}"
-  })
-
-  links = model.links(t, u, 3, max_exceptions, is_one_table: false)
-    .map(((from, to, rows, blanks)) => {
-      "t{names(from)} points to u{names(to)} but for {rows} and {blanks} blanks"
-    })
-
-  keys + dependencies + links
-}
-
-test "clients that search at once read the model's findings, with no cache and beside a cancel" (
-  t_cells: [[Cell; 4]; 6],
-  u_cells: [[Cell; 4]; 4],
-  max_exceptions: Small,
-) with scenarios {
-  (t, u) = (model.rows_of(t_cells), model.rows_of(u_cells))
-  scenarios.run(main, settings: ["--port", "8090", "--cache-mb", "0"], () => {
-    upload("t", model.csv_of(t))
-    upload("u", model.csv_of(u))
-    searches = ["keys t", "dependencies t", "links t u"].map(
-      it => "s {it} max_exceptions={max_exceptions}\n"
-    )
-    replies =
-      tasks.map_index(3, i => of_call("s", send("c{i}", "x keys t\n{searches[i]}x cancel\n")))
-    expect replies.all(lines => outcomes(lines).last() == "done")
-
-    found = findings_in(replies.flatten()).map(line => describe(line))
-    expect found.sorted() == expected_findings(t, u, max_exceptions).sorted()
-    expect stat("running_calls") == 0 and stat("groupings") == 0
-  })
-}
-
 // ## Which links are reported
 
 test "a small code list is linked to, however many exceptions are allowed" with scenarios {
   with_server(() => {
     upload("ccy", "code / GBP / EUR / USD / USD")
     upload("pay", "id,ccy / 1,GBP / 2,EUR / 3,XXX / 4,YYY / 5,ZZZ / 6,USD")
-    link = `pay["ccy"] points to ccy["code"] but for [2, 3, 4] and 0 blanks`
+    link = `pay["ccy"] points to ccy["code"] but for [3, 4, 5] and 0 blanks`
     expect findings_of("links pay ccy max_exceptions=3") == [link]
     expect findings_of("links pay ccy max_exceptions=30") == [link]
     expect findings_of("links pay ccy max_exceptions=2").is_empty()
-    expect findings_of("keys ccy max_exceptions=3") == ["ccy[] is a key but for [1, 2, 3]"]
+    expect findings_of("keys ccy max_exceptions=3") == ["ccy[] is a key but for [2, 3, 4]"]
   })
 }
 
@@ -271,7 +230,7 @@ test "in a table of one row, equal columns are linked to each other but not to t
 const ac = "sort,no / A,1 / A,2 / A,3 / B,3 / B,4 / B,5 / B,5"
 const mv = "sort,no / A,1 / B,3 / B,1 / A,4"
 const no_to_no = `mv["no"] points to ac["no"] but for [] and 0 blanks`
-const both_to_both = `mv["sort", "no"] points to ac["sort", "no"] but for [2, 3] and 0 blanks`
+const both_to_both = `mv["sort", "no"] points to ac["sort", "no"] but for [3, 4] and 0 blanks`
 
 test "a link may point to a key that only a lower tolerance reports" with scenarios {
   with_server(() => {
@@ -285,7 +244,7 @@ test "a link may point to a key that only a lower tolerance reports" with scenar
       expect findings_of("links mv ac max_exceptions={lower}").is_empty()
     }
 
-    expect findings_of("keys ac max_exceptions=2") == [`ac["no"] is a key but for [3, 6]`]
+    expect findings_of("keys ac max_exceptions=2") == [`ac["no"] is a key but for [4, 7]`]
   })
 }
 
@@ -451,7 +410,7 @@ test "a cleaned column is linked, and none to itself through a view" with scenar
       == [`{"type":"view","call":"v","name":"c","of":"cust","rows":5,"columns":["id","ref"]}`]
     for to in ["c", "cust"] {
       expect findings_of("links c {to} max_exceptions=1")
-        == [`c["ref"] points to ` + to + `["id"] but for [4] and 2 blanks`]
+        == [`c["ref"] points to ` + to + `["id"] but for [5] and 2 blanks`]
       expect only_finding("links c {to} max_exceptions=1")
         .contains(`"sample":[{"row":5,"cells":["5","09"]}]`)
     }
@@ -487,7 +446,7 @@ test "a column that's unique where it's filled in is a key of a view, and is lin
     upload("people", people)
     expect send("a", "v view {with_ni}\n")
       == [`{"type":"view","call":"v","name":"p","of":"people","rows":3,"columns":["ni"]}`]
-    expect findings_of("keys p max_exceptions=1") == [`p["ni"] is a key but for [4]`]
+    expect findings_of("keys p max_exceptions=1") == [`p["ni"] is a key but for [5]`]
 
     key = only_finding("keys p max_exceptions=1")
     rows = `[{"row":5,"cells":["5","A"],"clashes_with":{"row":2,"cells":["2","A"]}}]`
@@ -496,7 +455,7 @@ test "a column that's unique where it's filled in is a key of a view, and is lin
 
     upload("claims", "ni / B / A / C")
     expect findings_of("links claims p max_exceptions=1")
-      == [`claims["ni"] points to p["ni"] but for [2] and 0 blanks`]
+      == [`claims["ni"] points to p["ni"] but for [3] and 0 blanks`]
     expect findings_of("links claims people max_exceptions=1").is_empty()
   })
 }
@@ -506,7 +465,7 @@ test "a view may choose rows by a column that it leaves out, and may have none" 
     upload("acct", acct)
     expect view(`open acct {"without":["no","status"],"where":{"status":["A"]}}`) == 4
     expect findings_of("dependencies open max_exceptions=1") == [
-      `open["product"] determines rate but for [2]`,
+      `open["product"] determines rate but for [3]`,
       `open["rate"] determines product but for []`,
     ]
     expect ask("dependencies open max_exceptions=1")[1]
@@ -521,7 +480,7 @@ test "numbers that differ only by padding clash in a view, and not in its table"
   with_server(() => {
     upload("n", "v / 000 / 0 / -07 / -7 / 0A / A / 007 / 7")
     expect view(`n1 n {"unpad":["v"]}`) == 8
-    expect findings_of("keys n1 max_exceptions=2") == [`n1["v"] is a key but for [1, 7]`]
+    expect findings_of("keys n1 max_exceptions=2") == [`n1["v"] is a key but for [2, 8]`]
     expect only_finding("keys n1 max_exceptions=2").contains(
       `[{"row":2,"cells":["0"],"clashes_with":{"row":1,"cells":["000"]}},`
         + `{"row":8,"cells":["7"],"clashes_with":{"row":7,"cells":["007"]}}]`
@@ -665,81 +624,6 @@ test "a view that races its table's replacement is of the table that's there, or
   })
 }
 
-// A table or a view, as the model has it.
-data Subject { name: Text, viewed: Viewed }
-
-fn Subject.set(self, columns: [Size]) -> Text {
-  "{@name}{names(columns.map(at => @viewed.columns[at]))}"
-}
-
-fn Subject.rows(self, rows: [Int]) -> List<Int> { rows.map(at => @viewed.rows[at]) }
-
-// What the model expects of one table or view, and of its links to another of the same upload.
-fn Subject.expected_findings(self, to: Subject, max_exceptions: Int) -> List<Text> {
-  Viewed { cells, columns, .. } = @viewed
-  keys = model.keys(cells, 3, max_exceptions, columns.size).map(((key, _)) => {
-    "{@set(key)} is a key but for {@rows(model.repeats(cells, key).map(it => it.0))}"
-  })
-
-  dependencies = model.dependencies(cells, 3, max_exceptions, columns.size)
-    .map(((from, target, rows)) => {
-      "{@set(from)} determines c{columns[target]} but for {@rows(rows.map(it => it.0))}"
-    })
-
-  links = model.links_between(@viewed, to.viewed, max_exceptions)
-    .map(((from, key, rows, blanks)) => {
-      "{@set(from)} points to {to.set(key)} but for {@rows(rows)} and {blanks} blanks"
-    })
-
-  keys + dependencies + links
-}
-
-fn expect_sample_is_as_uploaded(line: Str, upload: Rows) {
-  for exception in json.parse(line).at("sample").items() {
-    for shown in [exception, exception.get("clashes_with") else exception] {
-      expect shown.at("cells").items().map(it => it.text()) == upload[shown.at("row").int() - 1]
-    }
-  }
-}
-
-test "clients that search a table and its views at once read the model's findings, beside a drop" (
-  seed: u64,
-  max_exceptions: Small,
-) with scenarios {
-  set_time_limit(120s)
-  rows = model.messy_rows(seed, 7)
-  (v, w) = (model.some_definition(seed +% 1), model.some_definition(seed +% 2))
-  subjects = [
-    Subject {
-      name: "t",
-      viewed: Viewed { cells: rows, rows: [0, 1, 2, 3, 4, 5, 6], columns: [0, 1, 2, 3] },
-    },
-    Subject { name: "v", viewed: model.view(rows, v) },
-    Subject { name: "w", viewed: model.view(rows, w) },
-  ]
-
-  with_server(() => {
-    upload("t", model.csv_of(rows))
-    _ = view("v t {v.text()}")
-    _ = view("w t {w.text()}")
-    replies = tasks.map_index(3, i => {
-      (from, to) = (subjects[i].name, subjects[(i + 1) % 3].name)
-      searches = ["k keys {from}", "d dependencies {from}", "l links {from} {to}"]
-      requests = searches.map(it => "{it} max_exceptions={max_exceptions}\n").join("")
-      send("c{i}", "x view twin{i} t {v.text()}\n{requests}x drop twin{i}\n")
-    })
-
-    for i, lines in replies {
-      expect outcomes(of_call("x", lines)) == ["view", "dropped"]
-      expect outcomes(lines).count(it => it == "done") == 3
-      found = findings_in(lines)
-      for line in found { expect_sample_is_as_uploaded(line, rows) }
-      expect found.map(line => describe(line)).sorted()
-        == subjects[i].expected_findings(subjects[(i + 1) % 3], max_exceptions).sorted()
-    }
-  })
-}
-
 // ## Searches from one column
 
 const seq = "branch,no,sort / A,1,x / A,2,x / B,1,y / B,2,y / C,1,z"
@@ -776,7 +660,7 @@ test "a near key from one column comes with its exception" with scenarios {
     expect findings_of("keys pay including=no").is_empty()
 
     search = "keys pay including=no max_exceptions=1"
-    expect findings_of(search) == [`pay["branch", "no"] is a key but for [4]`]
+    expect findings_of(search) == [`pay["branch", "no"] is a key but for [5]`]
     rows = `[{"row":5,"cells":["B","2"],"clashes_with":{"row":4,"cells":["B","2"]}}]`
     expect only_finding(search).contains(`"sample":` + rows)
     expect send("a", "e exceptions {handles_in(ask(search))[0]}\n")[0].contains(`"rows":` + rows)
@@ -787,12 +671,12 @@ test "a near dependency from one column comes with its exception" with scenarios
   with_server(() => {
     upload("addr", "post code,town / P1,Leeds / P1,Leeds / P1,Leds / P2,York / P2,York / P3,York")
     from_code = "dependencies addr including=post%20code max_exceptions=1"
-    expect findings_of(from_code) == [`addr["post code"] determines town but for [2]`]
+    expect findings_of(from_code) == [`addr["post code"] determines town but for [3]`]
     expect only_finding(from_code)
       .contains(`[{"row":3,"cells":["P1","Leds"],"clashes_with":{"row":1,`)
 
     from_town = "dependencies addr including=town max_exceptions=1"
-    expect findings_of(from_town) == [`addr["town"] determines post code but for [5]`]
+    expect findings_of(from_town) == [`addr["town"] determines post code but for [6]`]
     expect only_finding(from_town)
       .contains(`[{"row":6,"cells":["P3","York"],"clashes_with":{"row":4,`)
   })
@@ -882,32 +766,6 @@ test "a search from one column can be canceled, and one beside it misses nothing
     expect outcomes(ask("keys t including={name}")).count(it => it == "key") == 14
     expect outcome_of("drop t") == "in_use"
     expect outcomes(send("slow", "s cancel\n")).last() == "canceled"
-  })
-}
-
-test "clients that search at once from one column read just the whole search's lines that have it" (
-  seed: u64,
-  max_exceptions: Small,
-  column: Position,
-) with scenarios {
-  definition = model.some_definition(seed +% 1)
-  name = if definition.without.has("c{column}") { "c3" } else { "c{column}" }
-  searches = ["keys t", "dependencies t", "keys v", "dependencies v"].map(
-    it => "{it} max_exceptions={max_exceptions}"
-  )
-  with_server(() => {
-    upload("t", model.csv_of(model.messy_rows(seed, 7)))
-    _ = view("v t {definition.text()}")
-    replies = tasks.map_index(4, i => {
-      send("c{i}", "x {searches[i]}\ns {searches[i]} including={name}\nx cancel\n")
-    })
-
-    for i, search in searches {
-      lines = of_call("s", replies[i])
-      expect outcomes(lines).last() == "done"
-      expect findings_in(lines) == findings_in(ask(search))
-        .filter(line => json.parse(line).at("columns").items().any(it => it.text() == name))
-    }
   })
 }
 

@@ -302,8 +302,15 @@ pub fn view(upload: Rows, definition: Definition) -> Viewed {
   viewed
 }
 
-// The links between two views of one upload. Their columns and rows are the views' own.
-pub fn links_between(from: Viewed, to: Viewed, max_exceptions: Int) -> List<Link> {
+// The links between two tables or views. Their columns and rows are the views' own.
+pub fn links_between(
+  from: Viewed,
+  to: Viewed,
+  max_exceptions: Int,
+  is_one_upload: Bool,
+) -> List<Link> {
   links(from.cells, to.cells, 3, max_exceptions, false, from.columns.size, to.columns.size)
-    .filter(link => link.0.map(at => from.columns[at]) != link.1.map(at => to.columns[at]))
+    .filter(link => {
+      not is_one_upload or link.0.map(at => from.columns[at]) != link.1.map(at => to.columns[at])
+    })
 }

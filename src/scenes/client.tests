@@ -1,4 +1,5 @@
 // What the scenes share: talking to the server as a client does, and reading its replies.
+// Rows are numbered from 1 throughout, as they are in replies.
 import json
 import server/scenarios { write_bytes, write_bytes_until }
 
@@ -55,12 +56,12 @@ pub fn handles_in(lines: [Text]) -> List<Text> {
   findings_in(lines).map(line => json.parse(line).at("handle").text())
 }
 
-// Says what a finding's line holds, with the rows that its handle leads to. They count from 0 here.
+// Says what a finding's line holds, with the rows that its handle leads to.
 pub fn describe(line: Str) -> Text {
   found = json.parse(line)
-  rows = pages_of("reader", found.at("handle").text(), 2).flatten().map(row => row - 1)
+  rows = pages_of("reader", found.at("handle").text(), 2).flatten()
   expect found.at("exceptions").int() == rows.size and found.at("exact").bool() == rows.is_empty()
-  expect found.at("sample").items().map(it => it.at("row").int() - 1) == rows.first_items(3)
+  expect found.at("sample").items().map(it => it.at("row").int()) == rows.first_items(3)
 
   from = "{found.at("table").text()}{found.at("columns").items().map(it => it.text())}"
   match found.at("type").text() {
