@@ -1,12 +1,13 @@
 // Each of these tests is a scene, which runs the real main on a simulated network and clock. So a
 // wait takes no time and a race can be repeated. The other scenes, and the helpers that they all
 // use, are in scenes/.
+import json
 import tasks
 import server/scenarios { checkpoint, close, send_sigterm, wait, write_bytes }
 import ./model
 import ./scenes/client {
-  ask, findings_of, handles_in, lines_of, of_call, outcomes, pages_of, send, send_only, send_upload,
-  stat, upload,
+  ask, findings_of, handles_in, lines_of, of_call, only_finding, outcome_of, outcomes, pages_of,
+  send, send_only, send_upload, stat, upload,
 }
 
 pub fn with_server(scene: fn()) { with_options([], scene) }
@@ -80,6 +81,16 @@ test "a search that can't start is refused, and the connection goes on" with sce
     expect outcomes(
       send("a", "1 keys other\n2 keys t depth=1\n3 keys t max_columns=-1\n4 tables\n")
     ) == ["unknown_table", "bad_request", "bad_request", "tables"]
+  })
+}
+
+test "a search's bounds are checked before its table, and its included column after"
+    with scenarios {
+  with_server(() => {
+    expect outcome_of("keys nope including=%zz") == "bad_request"
+    expect outcome_of("links nope nope including=n") == "bad_request"
+    expect outcome_of("keys nope including=n") == "unknown_table"
+    expect outcome_of("tables") == "tables"
   })
 }
 
@@ -161,6 +172,21 @@ test "a dependency is streamed with the rows that spoil it" with scenarios {
     )
     expect lines[1].contains(`[{"row":1,"cells":["LS1","Leds"],"clashes_with":{"row":2,`)
     expect handles_in(lines).map(handle => pages_of("a", handle, 10)) == [[[1]], [[]]]
+  })
+}
+
+test "a dependency's few exceptions count, even in the middle of a long table" with scenarios {
+  rows = List
+    .filled_by(10_000, at => at + 1)
+    .map(row => "{row % 100}," + if 5001 <= row <= 5003 { "X" } else { "T{row % 10}" })
+  with_server(() => {
+    upload("towns", "code,town\n" + rows.join("\n"))
+    expect findings_of("dependencies towns max_exceptions=2").is_empty()
+
+    search = "dependencies towns max_exceptions=3"
+    expect findings_of(search) == [`towns["code"] determines town but for [5001, 5002, 5003]`]
+    sample = json.parse(only_finding(search)).at("sample").items()
+    expect sample.map(it => it.at("clashes_with").at("row").int()) == [1, 2, 3]
   })
 }
 
@@ -263,6 +289,17 @@ test "a request that can't be followed closes the connection" with scenarios {
   with_server(() => {
     reply = write_bytes("a", "{request}\n2 tables\n", 1s)
     expect outcomes([reply.bytes().utf8_lossy()]) == [code]
+    expect reply.is_closed()
+  })
+}
+
+test "a request may have 4,096 bytes, and a longer one closes the connection" with scenarios {
+  with_server(() => {
+    expect outcomes(send("a", "t stats".pad_end(4096) + "\n")) == ["stats"]
+
+    reply = write_bytes("a", "t stats".pad_end(4097) + "\n", 1s)
+    lines = lines_of(reply.bytes())
+    expect outcomes(lines) == ["bad_request"] and not lines[0].contains(`"call"`)
     expect reply.is_closed()
   })
 }

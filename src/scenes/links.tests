@@ -1,7 +1,7 @@
 // Which links a client is sent, and in what order.
 import server/scenarios
 import /src/main { with_server }
-import ./client { findings_of, replies_to, upload }
+import ./client { ask, findings_of, replies_to, upload }
 
 test "a small code list is linked to, however many exceptions are allowed" with scenarios {
   with_server(() => {
@@ -129,5 +129,56 @@ test "a link's columns needn't be filled in for the same row" with scenarios {
     upload("halves", "p,q / 1, / ,2")
     expect findings_of("links halves pairs")
       == [`halves["p", "q"] points to pairs["x", "y"] but for [] and 0 blanks`]
+  })
+}
+
+const staff = "branch,id,manager / A,1,1 / A,2,1 / A,3,1 / B,1,2 / B,2,2 / B,3,2"
+
+test "a link within one table may share a column with its key" with scenarios {
+  with_server(() => {
+    upload("staff", staff)
+    link = `staff["branch", "manager"] points to staff["branch", "id"] but for [] and 0 blanks`
+    expect replies_to("links staff staff")
+      == ["progress 0", "progress 1", link, "progress 2", "done"]
+  })
+}
+
+test "a search to or from a table with no rows sends progress for 0 and 1" with scenarios {
+  search = each("links staff void", "links staff void max_exceptions=6", "links void staff")
+  with_server(() => {
+    upload("staff", staff)
+    upload("void", "code")
+    expect replies_to(search) == ["progress 0", "progress 1", "done"]
+  })
+}
+
+test "beside the empty key, larger links and their progress come as they do without it"
+    with scenarios {
+  with_server(() => {
+    upload("grid", "x,y / A,1 / A,2 / B,1")
+    upload("uses", "p,q / 1,A / 2,B")
+    expect replies_to("links uses grid max_exceptions=1") == [
+      "progress 0",
+      `uses["q"] points to grid["x"] but for [] and 0 blanks`,
+      `uses["p"] points to grid["y"] but for [] and 0 blanks`,
+      "progress 1",
+      `uses["q", "p"] points to grid["x", "y"] but for [2] and 0 blanks`,
+      "progress 2",
+      "done",
+    ]
+    expect ask("links uses grid max_exceptions=2") == ask("links uses grid max_exceptions=1")
+  })
+}
+
+test "a link's few exceptions count, even in the middle of a long table" with scenarios {
+  owners = List
+    .filled_by(10_000, at => at + 1)
+    .map(row => if 5001 <= row <= 5003 { "X" } else { "{row % 100}" })
+  with_server(() => {
+    upload("parent", "id\n" + List.filled_by(100, id => "{id}").join("\n"))
+    upload("child", "owner\n" + owners.join("\n"))
+    expect findings_of("links child parent max_exceptions=2").is_empty()
+    expect findings_of("links child parent max_exceptions=3")
+      == [`child["owner"] points to parent["id"] but for [5001, 5002, 5003] and 0 blanks`]
   })
 }

@@ -103,6 +103,17 @@ test "a view may choose rows by a column that it leaves out, and may have none" 
   })
 }
 
+test "in filled, where and without, * is just a column's name" with scenarios {
+  with_server(() => {
+    upload("star", "*,n / x,1 / ,2 / y,")
+    expect ask(`view sv star {"filled":["*"],"without":["*"]}`)
+      == [`{"type":"view","call":"s","name":"sv","of":"star","rows":2,"columns":["n"]}`]
+    expect findings_of("keys sv") == [`sv["n"] is a key but for []`]
+    expect ask(`view sw star {"where":{"*":["y"]}}`)
+      == [`{"type":"view","call":"s","name":"sw","of":"star","rows":1,"columns":["*","n"]}`]
+  })
+}
+
 test "numbers that differ only by padding clash in a view, and not in its table" with scenarios {
   with_server(() => {
     upload("n", "v / 000 / 0 / -07 / -7 / 0A / A / 007 / 7")
@@ -207,6 +218,17 @@ test "a view that's refused makes nothing, and the connection goes on" with scen
     not_utf8 = concat([`r view x cust {"empty":{"id":["`, [0xff], "\"]}}\n"])
     expect outcomes(lines_of(write_bytes("a", not_utf8, 1s).bytes())) == ["bad_request"]
     expect send("a", "t tables\n") == listed
+  })
+}
+
+test "a view with several faults is refused for its table, then its name, then its definition"
+    with scenarios {
+  with_server(() => {
+    for name in ["staff", "star"] { upload(name, "id / 1") }
+    expect outcome_of(`view staff nope {`) == "unknown_table"
+    expect outcome_of(`view staff star {`) == "name_taken"
+    expect outcome_of(`view fresh star {`) == "bad_request"
+    expect outcome_of("tables") == "tables"
   })
 }
 
