@@ -4,7 +4,7 @@ import shared_state { Queue, Tx, Visitor }
 import tasks
 import ./pages { Limit }
 import ./refusal { refusal }
-import ./rules { Bounds, Rule }
+import ./rules { Bounds, Query, Rule }
 import ./tables { Table }
 
 pub const max_calls = 64
@@ -18,14 +18,14 @@ pub type ClientId = Int
 pub data CallId { client: ClientId, tag: Text }
 
 pub type Task =
-  | keys(Frozen<Table>, Bounds)
-  | dependencies(Frozen<Table>, Bounds)
+  | keys(Query)
+  | dependencies(Query)
   | links(from: Frozen<Table>, to: Frozen<Table>, bounds: Bounds)
   | page(Rule, Size, Limit)
 
 fn Task.reads(self, name: Str) -> Bool {
   match self {
-    :keys(table, _) | :dependencies(table, _) => table.name == name
+    :keys(query) | :dependencies(query) => query.table.name == name
     :links(from, to, _) => from.name == name or to.name == name
     :page(:link(from, to), _, _) => from.table.name == name or to.table.name == name
     :page(rule, _, _) => rule.table().name == name

@@ -5,9 +5,9 @@ import bitset { BitSet }
 import ./counting
 import ./groupings { Grouping, Repeat }
 import ./levels { Event, Notes, Trial, Verdict }
-import ./rules { Bounds, Columns, Exception, Finding }
+import ./rules { Columns, Exception, Finding, Query }
 import ./scanning
-import ./tables { Row, Table }
+import ./tables { Row }
 import ./voting { Vote }
 
 // The columns that a larger set could still be reported to determine.
@@ -26,8 +26,8 @@ Targets is Notes {
   }
 }
 
-pub fn search<E>(table: Frozen<Table>, bounds: Bounds, report: fn(Event) fails E) {
-  levels.walk<Targets>(table, bounds, _ => true, judge, report)
+pub fn search<E>(query: Query, report: fn(Event) fails E) {
+  levels.walk<Targets>(query, _ => true, judge, report)
 }
 
 // Whether the dependency is within the bound, and wouldn't be without any one of its columns. For

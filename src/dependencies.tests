@@ -2,14 +2,15 @@ import tasks
 import ./costs { Age }
 import ./model { Cell, Position, Small }
 import ./pool { Groupings }
+import ./rules { Bounds }
 
 with Groupings = pool.new(2000)
 
-fn dependencies_of(csv: Str, bounds: Bounds) -> List<model.Dependency> {
+fn dependencies_of(csv: Str, bounds: Bounds, including: Size? = none) -> List<model.Dependency> {
   var found = List<model.Dependency>()
   table = Frozen.of(tables.parse("t", csv))
   tasks.cancel_when(
-    () => search(table, bounds, event => {
+    () => search(Query { table, bounds, including }, event => {
       if event is :found(Finding { rule: :dependency(from, target), exceptions, .. }) {
         found.push(
           (
@@ -61,7 +62,7 @@ test "the dependencies are the model's when levels take several batches" {
 
 fn steps_of(rows: model.Rows, bounds: Bounds) -> Int {
   table = Frozen.of(tables.parse("t", model.csv_of(rows, rows[0].size)))
-  costs.steps_of(() => search(table, bounds, _ => {}))
+  costs.steps_of(() => search(Query { table, bounds }, _ => {}))
 }
 
 test "a search costs about the same, wherever the rows that spoil its candidates are" (
@@ -79,8 +80,8 @@ test "a search costs about the same, wherever the rows that spoil its candidates
 
 test "an included column is neither determined, nor added to columns that could do without it" {
   csv = "postcode,town,name\nLS1,Leeds,Ann\nLS1,Leeds,Bo\nLS2,Leeds,Ann\nYO1,York,Ann\n"
-  expect dependencies_of(csv, Bounds { including: 0 }) == [([0], 1, [])]
-  expect dependencies_of(csv, Bounds { including: each(1, 2) }).is_empty()
+  expect dependencies_of(csv, Bounds {}, including: 0) == [([0], 1, [])]
+  expect dependencies_of(csv, Bounds {}, including: each(1, 2)).is_empty()
 }
 
 test "the dependencies from one column are those of the model's that have it" (
@@ -90,8 +91,8 @@ test "the dependencies from one column are those of the model's that have it" (
   column: Position,
 ) {
   rows = model.rows_of(cells)
-  bounds = Bounds { max_columns, max_exceptions, including: column }
-  expect dependencies_of(model.csv_of(rows), bounds)
+  bounds = Bounds { max_columns, max_exceptions }
+  expect dependencies_of(model.csv_of(rows), bounds, including: column)
     == model.dependencies(rows, max_columns, max_exceptions)
       .filter(((from, _, _)) => from.has(column))
       .sorted_by(((from, target, _)) => (from.size, from, target))
@@ -103,8 +104,8 @@ test "the dependencies from each column are the model's when levels take several
   all = model.dependencies(rows, 7, max_exceptions, 7)
     .sorted_by(((from, target, _)) => (from.size, from, target))
   for column in 0..7 {
-    bounds = Bounds { max_columns: 7, max_exceptions, including: column }
-    expect dependencies_of(model.csv_of(rows, 7), bounds)
+    bounds = Bounds { max_columns: 7, max_exceptions }
+    expect dependencies_of(model.csv_of(rows, 7), bounds, including: column)
       == all.filter(((from, _, _)) => from.has(column))
   }
 }

@@ -2,7 +2,7 @@
 // earlier one, which are the fewest that could be removed to make it exact.
 import ./groupings { Grouping, Repeat }
 import ./levels { Event, Notes, OpenSet, Trial, Verdict }
-import ./rules { Bounds, Columns, Exception, Finding }
+import ./rules { Bounds, Columns, Exception, Finding, Query }
 import ./tables { Table }
 
 // All that this search needs to know of a set is how many repeats it has.
@@ -12,8 +12,8 @@ pub NoNotes is Notes {
   spec fn is_true_of(self, _set: Columns, _max_exceptions: Int) -> Bool { true }
 }
 
-pub fn search<E>(table: Frozen<Table>, bounds: Bounds, report: fn(Event) fails E) {
-  levels.walk<NoNotes>(table, bounds, _ => true, judge, report)
+pub fn search<E>(query: Query, report: fn(Event) fails E) {
+  levels.walk<NoNotes>(query, _ => true, judge, report)
 }
 
 // Finds each wanted key that `search` reports with these bounds, or with any lower tolerance.
@@ -23,7 +23,7 @@ pub fn search_every_tolerance<E>(
   is_wanted: pure fn([Size]) -> Bool,
   report: fn(Event) fails E,
 ) {
-  levels.walk<NoNotes>(table, bounds, is_wanted, judge_at_every_tolerance, report)
+  levels.walk<NoNotes>(Query { table, bounds }, is_wanted, judge_at_every_tolerance, report)
 }
 
 // Whether no two rows agree on these columns.

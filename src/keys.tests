@@ -6,11 +6,11 @@ import ./pool { Groupings }
 with Groupings = pool.new(2000)
 
 // Returns each key's columns and its number of exceptions, in the order that they were reported.
-fn keys_of(csv: Str, bounds: Bounds) -> List<(List<Size>, Int)> {
+fn keys_of(csv: Str, bounds: Bounds, including: Size? = none) -> List<(List<Size>, Int)> {
   var found = List<(List<Size>, Int)>()
   table = Frozen.of(tables.parse("t", csv))
   tasks.cancel_when(
-    () => search(table, bounds, event => {
+    () => search(Query { table, bounds, including }, event => {
       if event is :found(Finding { rule: :key(key), exceptions, .. }) {
         found.push((key.columns, exceptions.size))
       }
@@ -59,18 +59,18 @@ test "the keys are the model's when levels take several batches" {
 
 test "an included column isn't added to a key that could do without it" {
   csv = "id,name\n1,Ann\n2,Ann\n3,Bo\n"
-  expect keys_of(csv, Bounds { including: 0 }) == [([0], 0)]
-  expect keys_of(csv, Bounds { including: 1 }).is_empty()
+  expect keys_of(csv, Bounds {}, including: 0) == [([0], 0)]
+  expect keys_of(csv, Bounds {}, including: 1).is_empty()
 }
 
 test "but it's added to a near key that it makes exact" {
   csv = "id,branch\n1,a\n2,a\n3,a\n3,b\n"
-  expect keys_of(csv, Bounds { max_exceptions: 1, including: 1 }) == [([0, 1], 0)]
+  expect keys_of(csv, Bounds { max_exceptions: 1 }, including: 1) == [([0, 1], 0)]
 }
 
 test "no key has a column that's constant or unused, or in a table of one row or none" {
   csv = each("a,b\nx,1\nx,2\n", "a,b\n,1\n,2\n", "a,b\n1,2\n", "a,b\n")
-  expect keys_of(csv, Bounds { including: 0 }).is_empty()
+  expect keys_of(csv, Bounds {}, including: 0).is_empty()
 }
 
 test "the keys from one column are those of the model's that have it" (
@@ -80,7 +80,7 @@ test "the keys from one column are those of the model's that have it" (
   column: Position,
 ) {
   rows = model.rows_of(cells)
-  expect keys_of(model.csv_of(rows), Bounds { max_columns, max_exceptions, including: column })
+  expect keys_of(model.csv_of(rows), Bounds { max_columns, max_exceptions }, including: column)
     == model.keys(rows, max_columns, max_exceptions)
       .filter(((key, _)) => key.has(column))
       .sorted_by(((key, _)) => (key.size, key))
@@ -91,7 +91,8 @@ test "the keys from each column are the model's when levels take several batches
   max_exceptions: Size = each(0, 2)
   all = model.keys(rows, 7, max_exceptions, 7).sorted_by(((key, _)) => (key.size, key))
   for column in 0..7 {
-    bounds = Bounds { max_columns: 7, max_exceptions, including: column }
-    expect keys_of(model.csv_of(rows, 7), bounds) == all.filter(((key, _)) => key.has(column))
+    bounds = Bounds { max_columns: 7, max_exceptions }
+    expect keys_of(model.csv_of(rows, 7), bounds, including: column)
+      == all.filter(((key, _)) => key.has(column))
   }
 }

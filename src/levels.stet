@@ -10,7 +10,7 @@ import ./groupings { Grouping, Repeat }
 import ./lanes
 import ./pool { Canceled }
 import ./refusal { refusal }
-import ./rules { Bounds, Columns, Finding }
+import ./rules { Columns, Finding, Query }
 import ./tables { Table }
 
 const default_max_open_sets = 500_000
@@ -107,8 +107,7 @@ pub spec fn Trial.has_one_table(self) -> Bool {
 // unnecessary column, and reports what it finds. It skips a set that isn't wanted, and so every
 // larger set that contains it.
 pub fn walk<T: Notes + Copy + Owned, E>(
-  table: Frozen<Table>,
-  bounds: Bounds,
+  query: Query,
   is_wanted: pure fn([Size]) -> Bool,
   judge: pure fn(Trial<T>) -> Verdict<T>,
   report: fn(Event) fails E,
@@ -119,13 +118,14 @@ pub fn walk<T: Notes + Copy + Owned, E>(
 
   // Every finding of a search from one column has that column.
   claim before report_finding(found, _) {
-    if bounds.including is some(column) { found.rule.columns().has(column) }
+    if query.including is some(column) { found.rule.columns().has(column) }
   } except [report]
 
+  Query { table, bounds, including } = query
   scope = Scope { table, max_exceptions: bounds.max_exceptions }
 
   // Sizes count the included column, so with one there's no rule of size 0.
-  first_size: Size = if bounds.including is none { 0 } else { 1 }
+  first_size: Size = if including is none { 0 } else { 1 }
   if first_size > 0 { report(:finished_level(0)) }
 
   var below = Level<T> { scope }
@@ -145,7 +145,7 @@ pub fn walk<T: Notes + Copy + Owned, E>(
 
       if not tasks.yield_now() { fail Canceled {} }
       if next_base < below.sets.size and batch.size < batch_size {
-        batch.append(extensions(below, below.sets.key_at(next_base), bounds.including, is_wanted))
+        batch.append(extensions(below, below.sets.key_at(next_base), including, is_wanted))
         next_base += 1
         continue
       }
@@ -170,20 +170,18 @@ pub fn walk<T: Notes + Copy + Owned, E>(
 
         candidate = batch[at]
         prove if open is some(set) { set.is_of(scope, candidate.columns) }
-        if bounds.including is some(column) and not candidate.columns.has(column) {
+        if including is some(column) and not candidate.columns.has(column) {
           if open is some(set) { wider.push(widen(candidate.columns, set, column, below)) }
           continue
         }
 
         prove every found in findings { found.rule.columns() == candidate.columns }
-        prove if bounds.including is some(column) {
+        prove if including is some(column) {
           every found in findings { found.rule.columns().has(column) }
         }
 
         for finding in findings { report_finding(finding, report) }
-        if size < bounds.max_columns and open is some(set) {
-          level.keep(candidate, set, bounds.including)
-        }
+        if size < bounds.max_columns and open is some(set) { level.keep(candidate, set, including) }
       }
 
       if level.sets.size > max_open_sets {

@@ -1,6 +1,7 @@
 import ./keys { NoNotes }
 import ./pool { Groupings }
 import ./refusal { Refusal }
+import ./rules { Bounds }
 
 with Groupings = pool.new(1 << 20)
 
@@ -18,8 +19,7 @@ fn walk_marked_rows(
   table = Frozen.of(tables.parse("t", marked_rows))
   tasks.cancel_when(
     () => walk<NoNotes>(
-      table,
-      Bounds { max_columns, including },
+      Query { table, bounds: Bounds { max_columns }, including },
       _ => true,
       _ => Verdict { findings: [], notes: NoNotes {} },
       event => if event is :finished_level(size) { finished.push(size) },

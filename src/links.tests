@@ -222,7 +222,7 @@ test "where columns fit singly but not in pairs, links cost a few times what the
   from = if is_one_table { to } else { model.random_rows(seed +% 1, 60, width, 12) }
   bounds = Bounds { max_exceptions }
   table = Frozen.of(tables.parse("t", model.csv_of(to, width)))
-  for_keys = costs.steps_of(() => keys.search(table, bounds, _ => {}))
+  for_keys = costs.steps_of(() => keys.search(rules.Query { table, bounds }, _ => {}))
 
   // It takes a row more to rule out a pair for each exception that's allowed.
   expect steps_of(from, to, bounds) <= (4 + max_exceptions) * for_keys

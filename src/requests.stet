@@ -2,7 +2,7 @@
 // chose, which each reply repeats.
 import ./pages { Limit }
 import ./refusal { Refusal, refusal }
-import ./rules { Bounds }
+import ./rules { Bounds, Query }
 import ./tables { Table }
 
 pub const max_line_size = 4096
@@ -20,8 +20,8 @@ pub type Command =
   | tables
   | drop(Name)
   | stats
-  | keys(Search)
-  | dependencies(Search)
+  | keys(NamedQuery)
+  | dependencies(NamedQuery)
   | links(from: Name, to: Name, bounds: Bounds)
   | exceptions(handle: Text, offset: Size, limit: Limit)
   | cancel
@@ -30,14 +30,11 @@ pub type Command =
 
 pub data Request { tag: Name, command: Command }
 
-// A search of one table, which has yet to be looked up. So its included column is still a name.
-pub type Search { pub readonly table: Name, bounds: Bounds, including: List<u8>? }
+// A query whose table and included column have yet to be looked up.
+pub type NamedQuery { pub readonly table: Name, bounds: Bounds, including: List<u8>? }
 
-pub fn Search.bounds_for(self, table: Table) -> Bounds {
-  claim if succeeds {
-    result.max_columns == @bounds.max_columns and result.max_exceptions == @bounds.max_exceptions
-  }
-
+pub fn NamedQuery.resolve(self, take table: Frozen<Table>) -> Query {
+  claim if succeeds { identical(result.table, table) and result.bounds == @bounds }
   claim if @including is some(name) {
     if succeeds {
       result.including is some(column)
@@ -48,10 +45,10 @@ pub fn Search.bounds_for(self, table: Table) -> Bounds {
     }
   }
 
-  name = @including else return @bounds
+  name = @including else return Query { table, bounds: @bounds }
   column = table.columns.find_where(it => it.name.bytes == name)
     else fail refusal(:bad_request, "{table.name} has no column {name.utf8_lossy()}")
-  Bounds { ..@bounds, including: Size(column) }
+  Query { table, bounds: @bounds, including: Size(column) }
 }
 
 pub fn parse(line: [u8]) -> Request {
@@ -98,15 +95,15 @@ fn parse_command(words: [Str]) -> Command {
 
 fn parse_call(words: [Str]) -> Command? {
   match words {
-    ["keys", name, ..] => :keys(parse_search(name, words[2..]))
-    ["dependencies", name, ..] => :dependencies(parse_search(name, words[2..]))
+    ["keys", name, ..] => :keys(parse_query(name, words[2..]))
+    ["dependencies", name, ..] => :dependencies(parse_query(name, words[2..]))
     ["links", from, to, ..] => :links(parse_name(from), parse_name(to), parse_bounds(words[3..]))
     ["exceptions", handle, ..] => parse_page(handle, words[2..])
     else => none
   }
 }
 
-fn parse_search(name: Str, words: [Str]) -> Search {
+fn parse_query(name: Str, words: [Str]) -> NamedQuery {
   table = parse_name(name)
   var including: List<u8>? = none, other_words = List<Str>()
   for word in words {
@@ -122,7 +119,7 @@ fn parse_search(name: Str, words: [Str]) -> Search {
     }
   }
 
-  Search { table, bounds: parse_bounds(other_words), including }
+  NamedQuery { table, bounds: parse_bounds(other_words), including }
 }
 
 fn parse_bounds(words: [Str]) -> Bounds {

@@ -156,10 +156,14 @@ pub spec fn Finding.lists(self, row: Int) -> Bool {
   any exception in @exceptions { exception.row == row }
 }
 
-pub data Bounds {
-  max_columns: Size = 3,
-  max_exceptions: Size = 0,
-  including: Size? = none,  // a column that each key or dependency has to have
+// Every kind of search has these.
+pub data Bounds { max_columns: Size = 3, max_exceptions: Size = 0 }
+
+// What a search for keys or dependencies is asked.
+pub data Query {
+  table: Frozen<Table>,
+  bounds: Bounds = Bounds {},
+  including: Size? = none,  // a column that each finding has to have
 }
 
 pub fn columns_of(grouping: Grouping) -> Columns {

@@ -56,8 +56,8 @@ fn run(id: CallId, task: Task) -> Reply {
   claim if succeeds and result is :done { levels.walk returned _ }
 
   match task {
-    :keys(table, bounds) => keys.search(table, bounds, event => report(id, event))
-    :dependencies(table, bounds) => dependencies.search(table, bounds, event => report(id, event))
+    :keys(query) => keys.search(query, event => report(id, event))
+    :dependencies(query) => dependencies.search(query, event => report(id, event))
     :links(from, to, bounds) => links.search(from, to, bounds, event => report(id, event))
     :page(rule, offset, limit) => return :page(page(id, rule, offset, limit))
   }

@@ -2,7 +2,7 @@ import json
 import runtime
 import sim
 import ./pool { Groupings }
-import ./rules { Bounds, Columns }
+import ./rules { Bounds, Columns, Query }
 import ./tables
 
 with Shared = state.new(), Groupings = pool.new(1 << 20)
@@ -10,9 +10,9 @@ with Shared = state.new(), Groupings = pool.new(1 << 20)
 fn tasks_of_every_kind() -> List<Task> {
   table = Frozen.of(tables.parse("t", "a,b\n1,1\n1,2\n2,1\n"))
   [
-    :keys(table, Bounds {}),
-    :dependencies(table, Bounds {}),
-    :keys(table, Bounds { including: 1 }),
+    :keys(Query { table }),
+    :dependencies(Query { table }),
+    :keys(Query { table, including: 1 }),
     :links(table, table, Bounds {}),
     :links(table, table, Bounds { max_exceptions: 2 }),  // beside the empty key
     :page(:key(Columns { table, columns: [0, 1] }), 0, 1),

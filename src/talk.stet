@@ -105,14 +105,9 @@ fn answer(edit connection: listener.Connection, id: CallId, command: Command) ->
       :dropped
     }
     :stats => :stats(stats())
-    :keys(search) => start(id, state => {
-      table = state.table(search.table)
-      :keys(table, search.bounds_for(table.value))
-    })
-    :dependencies(search) => start(id, state => {
-      table = state.table(search.table)
-      :dependencies(table, search.bounds_for(table.value))
-    })
+    :keys(query) => start(id, state => :keys(query.resolve(state.table(query.table))))
+    :dependencies(query) =>
+      start(id, state => :dependencies(query.resolve(state.table(query.table))))
     :links(from, to, bounds) =>
       start(id, state => :links(state.table(from), state.table(to), bounds))
     :exceptions(handle, offset, limit) => {
