@@ -41,7 +41,7 @@ pub fn grouping(table: Frozen<Table>, columns: [Size]) -> Frozen<Grouping> {
   if tasks.is_canceled() { fail Canceled {} }
 
   // The cache keeps such a grouping as the upload's, so it outlasts the view.
-  if table.view is some(view) and table.shares_grouping(columns) {
+  if table.view is some(view) and view.shares(columns) {
     // allow(may-not-terminate): An upload isn't a view.
     uploaded = grouping(view.upload, table.uploaded_columns(columns))
     return Frozen.of(uploaded.for_view(table, columns))

@@ -3,7 +3,7 @@ import codec
 import csv
 import sha256
 import ./refusal { refusal }
-import ./views { Source, View }
+import ./views { View }
 
 pub const max_upload_size = 64 << 20
 pub const max_rows = 2_000_000
@@ -126,48 +126,43 @@ pub fn Table.uploaded_row(self, row: Int) -> Int {
 }
 
 pub fn Table.uploaded_columns(self, columns: [Size]) -> List<Size> {
-  if @view is some(view) { columns.map(column => view.sources[column].column) } else { columns }
-}
-
-// Whether this is a view whose rows are grouped by these columns just as its upload's are.
-pub fn Table.shares_grouping(self, columns: [Size]) -> Bool {
-  @view is some(view)
-    and view.rows is none
-    and columns.all(column => view.sources[column].cleaning is none)
+  if @view is some(view) { columns.map(column => view.origins[column].column) } else { columns }
 }
 
 // Makes a table of the view's cleaned cells, kept rows and kept columns.
 pub fn of_view(name: Str, take view: View) -> Table {
   claim result.view is some(its_view) and identical(its_view, view)
-  claim result.row_count == view.row_count() and result.columns.size == view.sources.size
-  claim every at, source in view.sources {
-    result.columns[at].name == view.upload.columns.get(source.column)?.name
+  claim result.row_count == view.row_count() and result.columns.size == view.origins.size
+  claim every at, origin in view.origins {
+    result.columns[at].name == view.upload.columns.get(origin.column)?.name
       and every row in 0..result.row_count {
-        result.text(at, row) == source.text(view.upload.value, view.position_of(row))
+        result.text(at, row) == origin.text(view.upload.value, view.position_of(row))
       }
   }
 
   // An upload's version is one hash, so no upload can pass for a view.
   version = "{view.upload.version}-{hash_of(view.definition)}"
-  columns = view.sources.map(source => column_of(view, source))
+  columns = List.filled_by(view.origins.size, at => column_of(view, at))
   Table { name, version, columns, row_count: view.row_count(), view }
 }
 
-fn column_of(view: View, source: Source) -> Frozen<Column> {
-  claim result.name == view.upload.columns.get(source.column)?.name
+fn column_of(view: View, at: Size) -> Frozen<Column> {
+  require at < view.origins.size
+  claim result.name == view.upload.columns.get(view.origins[at].column)?.name
   claim result.codes.size == view.row_count()
   claim every row in 0..view.row_count() {
-    result.cell(row) == source.text(view.upload.value, view.position_of(row))
+    result.cell(row) == view.origins[at].text(view.upload.value, view.position_of(row))
   }
 
-  uploaded = view.upload.columns[source.column]
-  if view.shares(source) { return uploaded }
+  origin = view.origins[at]
+  uploaded = view.upload.columns[origin.column]
+  if view.shares([at]) { return uploaded }
 
   var column = Column { name: uploaded.name }
   for row in 0..view.row_count() {
     invariant column.codes.size == row
 
-    column.push(view.cell(source, row))
+    column.push(view.cell(origin, row))
   }
 
   Frozen.of(column)

@@ -164,11 +164,11 @@ fn upload(name: Str, csv: [u8]) -> Reply {
   })
 }
 
-fn view(name: Str, of: Str, source: [u8]) -> Reply {
+fn view(name: Str, of: Str, definition: [u8]) -> Reply {
   one_at_a_time(() => {
     table = shared_state.read(Shared, state => state.upload_for_view(name, of))
     (plan, max_bytes) = cores.compute(() => {
-      made = View(table, definitions.parse(source, table.columns.map(it => it.name)))
+      made = View(table, definitions.parse(definition, table.columns.map(it => it.name)))
       bytes = made.max_bytes()
       (made, bytes)
     }) else fail shutting_down()

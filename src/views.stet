@@ -8,12 +8,12 @@ const bytes_per_cell = 8
 const bytes_per_different_text = 128
 
 // Where one of a view's columns comes from. There's no cleaning if it would change no cell.
-pub data Source { column: Size, cleaning: Cleaning? }
+pub data Origin { column: Size, cleaning: Cleaning? }
 
 pub type View {
   pub readonly upload: Frozen<Table>,
   pub readonly definition: Text,
-  pub readonly sources: List<Source>,
+  pub readonly origins: List<Origin>,
   pub readonly rows: List<Row>?,  // the upload's rows that it keeps, unless it keeps them all
 }
   claim @row_count() <= @upload.row_count
@@ -39,22 +39,22 @@ spec fn View.has_kept_rows(self, treatments: [Treatment]) -> Bool {
 
 // Whether it has just the columns that the definition keeps, in order and each once.
 spec fn View.has_kept_columns(self, treatments: [Treatment]) -> Bool {
-  (every source in @sources {
-    source.column < treatments.size and not treatments[source.column].is_left_out
+  (every origin in @origins {
+    origin.column < treatments.size and not treatments[origin.column].is_left_out
   })
-    and (every j in 0..@sources.size, i in 0..j { @sources[i].column < @sources[j].column })
+    and (every j in 0..@origins.size, i in 0..j { @origins[i].column < @origins[j].column })
     and every column, treatment in treatments {
-      treatment.is_left_out or any source in @sources { source.column == column }
+      treatment.is_left_out or any origin in @origins { origin.column == column }
     }
 }
 
-// The text that a source has for this row of the upload.
-pub spec fn Source.text(self, upload: Table, row: Int) -> Str {
+// The text that an origin has for this row of the upload.
+pub spec fn Origin.text(self, upload: Table, row: Int) -> Str {
   uploaded = upload.text(@column, row)
   if @cleaning is some(cleaning) { cleaning.apply(uploaded) } else { uploaded }
 }
 
-spec fn Source.cleans_as(self, upload: Table, cleaning: Cleaning) -> Bool {
+spec fn Origin.cleans_as(self, upload: Table, cleaning: Cleaning) -> Bool {
   every row in 0..upload.row_count {
     @text(upload, row) == cleaning.apply(upload.text(@column, row))
   }
@@ -65,28 +65,28 @@ pub fn View.new(take upload: Frozen<Table>, definition: Definition) -> View {
   claim identical(result.upload, upload)
   claim result.has_kept_rows(definition.treatments)
   claim result.has_kept_columns(definition.treatments)
-  claim every source in result.sources {
-    source.cleans_as(upload.value, definition.treatments[source.column].cleaning)
+  claim every origin in result.origins {
+    origin.cleans_as(upload.value, definition.treatments[origin.column].cleaning)
   }
 
-  var sources = List<Source>()
+  var origins = List<Origin>()
   for column, treatment in definition.treatments {
     if not treatment.is_left_out {
-      sources.push(source_of(upload.value, column, treatment.cleaning))
+      origins.push(origin_of(upload.value, column, treatment.cleaning))
     }
   }
 
   rows = kept_rows(upload.value, definition.treatments)
-  View { upload, definition: definition.text, sources, rows }
+  View { upload, definition: definition.text, origins: origins, rows }
 }
 
-fn source_of(upload: Table, column: Size, cleaning: Cleaning) -> Source {
+fn origin_of(upload: Table, column: Size, cleaning: Cleaning) -> Origin {
   require column < upload.columns.size
   claim result.column == column and result.cleans_as(upload, cleaning)
 
   changes_a_cell = cleaning != Cleaning {}
     and upload.columns[column].texts.any(text => cleaning.apply(text) != text)
-  Source { column, cleaning: if changes_a_cell { cleaning } else { none } }
+  Origin { column, cleaning: if changes_a_cell { cleaning } else { none } }
 }
 
 spec fn are_kept_rows(upload: Table, treatments: [Treatment], rows: [Row]) -> Bool {
@@ -136,23 +136,29 @@ pub fn View.uploaded_row(self, row: Int) -> Int {
   if @rows is some(kept) { kept[row] } else { row }
 }
 
-pub fn View.cell(self, source: Source, row: Int) -> Str {
-  claim result == source.text(@upload.value, @position_of(row))
+pub fn View.cell(self, origin: Origin, row: Int) -> Str {
+  claim result == origin.text(@upload.value, @position_of(row))
 
-  uploaded = @upload.columns[source.column].cell(@uploaded_row(row))
-  if source.cleaning is some(cleaning) { cleaning.apply(uploaded) } else { uploaded }
+  uploaded = @upload.columns[origin.column].cell(@uploaded_row(row))
+  if origin.cleaning is some(cleaning) { cleaning.apply(uploaded) } else { uploaded }
 }
 
 // About the most memory that its table will take, beyond what it shares with the upload.
 pub fn View.max_bytes(self) -> Int {
-  @sources.filter(source => not @shares(source)).sum(source => {
-    texts = @upload.columns[source.column].texts
-    var bytes =
-      bytes_per_cell * @row_count() + bytes_per_different_text * min(@row_count(), texts.size)
+  var bytes = 0
+  for column, origin in @origins {
+    if @shares([column]) { continue }
+    texts = @upload.columns[origin.column].texts
+    bytes += bytes_per_cell * @row_count()
+      + bytes_per_different_text * min(@row_count(), texts.size)
     for text in texts { bytes += text.size }
-    bytes
-  })
+  }
+
+  bytes
 }
 
-// Whether the column is just as it was uploaded, so that the view needs no copy of it.
-pub fn View.shares(self, source: Source) -> Bool { @rows is none and source.cleaning is none }
+// Whether these columns of the view are just as they were uploaded, in all of the upload's rows. It
+// then needs no cells and no grouping of its own for them.
+pub fn View.shares(self, columns: [Size]) -> Bool {
+  @rows is none and columns.all(column => @origins[column].cleaning is none)
+}

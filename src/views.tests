@@ -21,6 +21,10 @@ test "a value that only a removed row has is gone from the view" {
   expect view.columns[1].is_unused()
 }
 
+test "a view that removes a row shares no grouping, even the one by no columns" {
+  expect view_of("a,b\n1,\n,x\n", `{"filled":["a"]}`).view?.shares([]) == false
+}
+
 test "a view's id depends on each byte of its upload and its definition" {
   id = view_of("a\n1\n", `{}`).id()
   expect view_of("a\n1\n", `{}`).id() == id
