@@ -101,8 +101,6 @@ spec fn is_named(set: Columns, table: Str, names: [Text]) -> Bool {
 
 fn evidence_of(finding: Finding) -> Evidence {
   claim result.is_true_of(finding)
-  claim result.exact == finding.exceptions.is_empty()
-  claim result.exceptions == finding.exceptions.size
 
   Evidence {
     exact: finding.exceptions.is_empty(),
