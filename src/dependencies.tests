@@ -1,30 +1,17 @@
-import tasks
-import ./costs { Age }
+import ./costs { Age, steps_of }
 import ./model { Cell, Position, Small }
 import ./pool { Groupings }
 import ./rules { Bounds }
+import ./searching { findings_of, table_of, table_of_rows }
 
 with Groupings = pool.new(2000)
 
 fn dependencies_of(csv: Str, bounds: Bounds, including: Size? = none) -> List<model.Dependency> {
-  var found = List<model.Dependency>()
-  table = Frozen.of(tables.parse("t", csv))
-  tasks.cancel_when(
-    () => search(Query { table, bounds, including }, event => {
-      if event is :found(Finding { rule: :dependency(from, target), exceptions, .. }) {
-        found.push(
-          (
-            from.columns,
-            target,
-            exceptions.map(it => (Int(it.row), Int(it.clashes_with else panic("no clash")))),
-          )
-        )
-      }
-    }),
-    pool.run_workers,
-  )
-
-  found
+  findings_of(:dependencies(Query { table: table_of(csv), bounds, including })).map(found => {
+    :dependency(from, target) = found.rule else panic("it isn't a dependency")
+    rows = found.exceptions.map(it => (Int(it.row), Int(it.clashes_with else panic("no clash"))))
+    (from.columns, target, rows)
+  })
 }
 
 test "the odd row out is the exception, even if it comes first" {
@@ -60,11 +47,6 @@ test "the dependencies are the model's when levels take several batches" {
       .sorted_by(((from, target, _)) => (from.size, from, target))
 }
 
-fn steps_of(rows: model.Rows, bounds: Bounds) -> Int {
-  table = Frozen.of(tables.parse("t", model.csv_of(rows, rows[0].size)))
-  costs.steps_of(() => search(Query { table, bounds }, _ => {}))
-}
-
 test "a search costs about the same, wherever the rows that spoil its candidates are" (
   seed: u64,
   age: Age,
@@ -73,7 +55,8 @@ test "a search costs about the same, wherever the rows that spoil its candidates
   set_time_limit(120s)
   rows = age.apply(model.random_rows(seed, 600, 24, 10), from_column: 4)
   bounds = Bounds { max_columns: 1, max_exceptions }
-  costs.expect_alike(costs.orders_of(rows).map(it => steps_of(it, bounds)))
+  queries = costs.orders_of(rows).map(it => Query { table: table_of_rows(it), bounds })
+  costs.expect_alike(queries.map(query => steps_of(:dependencies(query))))
 }
 
 // ## From one column

@@ -1,23 +1,16 @@
-import tasks
 import ./model { Cell, Position, Small }
 import ./pool { Groupings }
+import ./searching { findings_of, table_of }
 
 // The cache has room for only a few groupings, so some have to be made again.
 with Groupings = pool.new(2000)
 
 // Returns each key's columns and its number of exceptions, in the order that they were reported.
 fn keys_of(csv: Str, bounds: Bounds, including: Size? = none) -> List<(List<Size>, Int)> {
-  var found = List<(List<Size>, Int)>()
-  table = Frozen.of(tables.parse("t", csv))
-  tasks.cancel_when(
-    () => search(Query { table, bounds, including }, event => {
-      if event is :found(Finding { rule: :key(key), exceptions, .. }) {
-        found.push((key.columns, exceptions.size))
-      }
-    }),
-    pool.run_workers,
-  )
-  found
+  findings_of(:keys(Query { table: table_of(csv), bounds, including })).map(found => {
+    :key(key) = found.rule else panic("it isn't a key")
+    (key.columns, found.exceptions.size)
+  })
 }
 
 test "a near key doesn't hide the exact key that contains it" {

@@ -2,6 +2,7 @@ import ./keys { NoNotes }
 import ./pool { Groupings }
 import ./refusal { Refusal }
 import ./rules { Bounds }
+import ./searching { table_of, with_workers }
 
 with Groupings = pool.new(1 << 20)
 
@@ -16,16 +17,14 @@ fn walk_marked_rows(
   edit finished: List<Size>,
   including: Size? = none,
 ) {
-  table = Frozen.of(tables.parse("t", marked_rows))
-  tasks.cancel_when(
+  with_workers(
     () => walk<NoNotes>(
-      Query { table, bounds: Bounds { max_columns }, including },
+      Query { table: table_of(marked_rows), bounds: Bounds { max_columns }, including },
       _ => true,
       _ => Verdict { findings: [], notes: NoNotes {} },
       event => if event is :finished_level(size) { finished.push(size) },
       max_open_sets,
-    ),
-    pool.run_workers,
+    )
   )
 }
 

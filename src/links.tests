@@ -1,32 +1,22 @@
 import random
-import shared_state
-import ./costs { Age }
+import ./calls { Task }
+import ./costs { Age, groupings_of, steps_of, turns_of }
 import ./model { Cell, Small }
 import ./pool { Groupings }
+import ./searching { events_of, findings_of, table_of, table_of_rows, with_workers }
 
 with Groupings = pool.new(2000)
 
-// If the two are the same text, they're one table.
-fn events_of(from_csv: Str, to_csv: Str, bounds: Bounds) -> List<Event> {
-  var events = List<Event>()
-  tasks.cancel_when(
-    () => search(
-      Frozen.of(tables.parse("t", from_csv)),
-      Frozen.of(tables.parse("t", to_csv)),
-      bounds,
-      event => events.push(event),
-    ),
-    pool.run_workers,
-  )
-
-  events
+fn links_of(from_csv: Str, to_csv: Str, bounds: Bounds) -> List<model.Link> {
+  findings_of(:links(table_of(from_csv), table_of(to_csv), bounds)).map(found => {
+    :link(from, to) = found.rule else panic("it isn't a link")
+    (from.columns, to.columns, found.exceptions.map(it => Int(it.row)), found.blank_rows)
+  })
 }
 
-fn links_of(from_csv: Str, to_csv: Str, bounds: Bounds) -> List<model.Link> {
-  events_of(from_csv, to_csv, bounds).filter_map(event => {
-    :found(Finding { rule: :link(from, to), exceptions, blank_rows }) = event else return none
-    (from.columns, to.columns, exceptions.map(it => Int(it.row)), blank_rows)
-  })
+// A search between two tables, which stay two even if they have the same rows.
+fn between(from: model.Rows, to: model.Rows, bounds: Bounds) -> Task {
+  :links(table_of_rows(from, "from"), table_of_rows(to, "to"), bounds)
 }
 
 test "each row with a missing value is an exception, and an empty cell isn't" {
@@ -48,7 +38,7 @@ test "a table may point into itself, but a column isn't linked to itself" {
 }
 
 test "wherever a cancel lands, a search either fails or has reported everything" {
-  table = Frozen.of(tables.parse("t", "a,b,c,d\n1,1,1,2\n1,2,2,1\n2,1,1,1\n"))
+  table = table_of("a,b,c,d\n1,1,1,2\n1,2,2,1\n2,1,1,1\n")
   bounds = Bounds { max_exceptions: each(0, 2) }  // With 2, the table has the empty key.
   whole = events_within(table, bounds, 100_000) else panic("this search isn't canceled")
   var turns = 0, events = events_within(table, bounds, 0)
@@ -64,7 +54,7 @@ test "wherever a cancel lands, a search either fails or has reported everything"
 fn events_within(table: Frozen<Table>, bounds: Bounds, turns: Int) -> Int? {
   var events = 0
   with Groupings = pool.new(0) {
-    tasks.cancel_when(
+    with_workers(
       () => tasks.cancel_when(
         () => search(table, table, bounds, _ => {
           events += 1
@@ -73,35 +63,13 @@ fn events_within(table: Frozen<Table>, bounds: Bounds, turns: Int) -> Int? {
         () => for _ in 0..turns {
           if not tasks.yield_now() { break }
         },
-      ),
-      pool.run_workers,
+      )
     ) catch Canceled(_) {
       return none
     }
   }
 
   events
-}
-
-// Counts the turns that a search takes. It takes at least one for each link that it tries.
-fn turns_of(from: model.Rows, to: model.Rows, max_exceptions: Size) -> Int {
-  from_table = Frozen.of(tables.parse("from", model.csv_of(from, from[0].size)))
-  to_table = Frozen.of(tables.parse("to", model.csv_of(to, to[0].size)))
-  with Groupings = pool.new(1 << 20) {
-    tasks.cancel_when(
-      () => tasks.cancel_when(
-        turns_until_canceled,
-        () => search(from_table, to_table, Bounds { max_exceptions }, _ => {}),
-      ),
-      pool.run_workers,
-    )
-  }
-}
-
-fn turns_until_canceled() -> Int {
-  var turns = 0
-  while tasks.yield_now() { turns += 1 }
-  turns
 }
 
 test "empty columns cost no tries of a key that has no empty cell" (
@@ -112,7 +80,8 @@ test "empty columns cost no tries of a key that has no empty cell" (
   from = model.coin_tosses(seed, 3, 3)
   to = model.coin_tosses(seed +% 1, 4, 4)
   wider = from.map(row => row + List<Text>.filled(empty_columns, ""))
-  expect turns_of(wider, to, max_exceptions) == turns_of(from, to, max_exceptions)
+  bounds = Bounds { max_exceptions }
+  expect turns_of(between(wider, to, bounds)) == turns_of(between(from, to, bounds))
 }
 
 test "empty columns make no link and cost no tries, whatever the key holds" (
@@ -126,7 +95,7 @@ test "empty columns make no link and cost no tries, whatever the key holds" (
   bounds = Bounds { max_exceptions }
   expect links_of(model.csv_of(wider, 4 + empty_columns), model.csv_of(to), bounds)
     == links_of(model.csv_of(from), model.csv_of(to), bounds)
-  expect turns_of(wider, to, max_exceptions) == turns_of(from, to, max_exceptions)
+  expect turns_of(between(wider, to, bounds)) == turns_of(between(from, to, bounds))
 }
 
 test "empty columns in the other table make no link and cost no turns either" (
@@ -140,7 +109,7 @@ test "empty columns in the other table make no link and cost no turns either" (
   bounds = Bounds { max_exceptions }
   expect links_of(model.csv_of(from), model.csv_of(wider, 4 + empty_columns), bounds)
     == links_of(model.csv_of(from), model.csv_of(to), bounds)
-  expect turns_of(from, wider, max_exceptions) == turns_of(from, to, max_exceptions)
+  expect turns_of(between(from, wider, bounds)) == turns_of(between(from, to, bounds))
 }
 
 test "columns that point nowhere cost no tries of any key" (
@@ -152,13 +121,8 @@ test "columns that point nowhere cost no tries of any key" (
   from = model.rows_of(from_cells).map(row => row.map(cell => cell.upper_ascii()))
   to = model.rows_of(to_cells)
   twice_as_wide = from.map(row => row + row)
-  expect turns_of(twice_as_wide, to, max_exceptions) == turns_of(from, to, max_exceptions)
-}
-
-fn steps_of(from: model.Rows, to: model.Rows, bounds: Bounds) -> Int {
-  from_table = Frozen.of(tables.parse("from", model.csv_of(from, from[0].size)))
-  to_table = Frozen.of(tables.parse("to", model.csv_of(to, to[0].size)))
-  costs.steps_of(() => search(from_table, to_table, bounds, _ => {}))
+  bounds = Bounds { max_exceptions }
+  expect turns_of(between(twice_as_wide, to, bounds)) == turns_of(between(from, to, bounds))
 }
 
 test "a search doesn't read on and on to reach the rows that spoil its tries" (
@@ -168,12 +132,12 @@ test "a search doesn't read on and on to reach the rows that spoil its tries" (
   set_time_limit(120s)
   from = age.apply(model.random_rows(seed, 600, 12, 4), from_column: 0)
   to: model.Rows = [["0", "0"], ["0", "1"], ["1", "1"], ["2", "2"], ["3", "3"]]
-  steps = costs.orders_of(from).map(it => steps_of(it, to, Bounds {}))
+  steps = costs.orders_of(from).map(it => steps_of(between(it, to, Bounds {})))
   costs.expect_alike(steps[..2])
 
   // Rows in the middle take a few samples to find, but no more in a longer table.
   longer = costs.orders_of(from.flat_map(row => model.Rows.filled(4, row)))
-  expect steps_of(longer[2], to, Bounds {}) <= 2 * steps[2]
+  expect steps_of(between(longer[2], to, Bounds {})) <= 2 * steps[2]
 }
 
 // What a column of a narrow table holds, and so where it could point.
@@ -196,17 +160,8 @@ test "a search groups no set that's larger than a link could be" (
   to = List.filled_by(digits.size, id => digits[id] + ["{id}"])
   from: model.Rows = [kinds.map(kind => kind.cell)]
   largest = max(1, kinds.count(kind => kind is :digit))
-  with Groupings = pool.new(1 << 20) {
-    from_table = Frozen.of(tables.parse("from", model.csv_of(from, kinds.size)))
-    to_table = Frozen.of(tables.parse("to", model.csv_of(to, 7)))
-    tasks.cancel_when(
-      () => search(from_table, to_table, Bounds { max_columns: 7, max_exceptions }, _ => {}),
-      pool.run_workers,
-    )
-
-    expect shared_state.read(Groupings, cache => cache.computed)
-      <= 1 + model.column_sets(6).count(set => set.size <= largest)
-  }
+  expect groupings_of(between(from, to, Bounds { max_columns: 7, max_exceptions }))
+    <= 1 + model.column_sets(6).count(set => set.size <= largest)
 }
 
 type Width = Int where 8 <= it <= 12
@@ -221,11 +176,10 @@ test "where columns fit singly but not in pairs, links cost a few times what the
   to = model.random_rows(seed, 60, width, 12)
   from = if is_one_table { to } else { model.random_rows(seed +% 1, 60, width, 12) }
   bounds = Bounds { max_exceptions }
-  table = Frozen.of(tables.parse("t", model.csv_of(to, width)))
-  for_keys = costs.steps_of(() => keys.search(rules.Query { table, bounds }, _ => {}))
+  for_keys = steps_of(:keys(rules.Query { table: table_of_rows(to), bounds }))
 
   // It takes a row more to rule out a pair for each exception that's allowed.
-  expect steps_of(from, to, bounds) <= (4 + max_exceptions) * for_keys
+  expect steps_of(between(from, to, bounds)) <= (4 + max_exceptions) * for_keys
 }
 
 test "the links and their exceptions are the model's" (
@@ -292,8 +246,9 @@ test "each size gets one progress, which follows its links and comes before any 
 ) {
   from = model.csv_of(model.coin_tosses(seed, 3, 4))
   to = model.csv_of(model.coin_tosses(seed +% 1, to_rows, 4))
+  bounds = Bounds { max_columns, max_exceptions }
   var size = 0, is_finished = false
-  for event in events_of(from, to, Bounds { max_columns, max_exceptions }) {
+  for event in events_of(:links(table_of(from), table_of(to), bounds)) {
     expect size <= max_columns
     is_finished = event is :finished_level(_)
     match event {
