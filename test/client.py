@@ -1,4 +1,4 @@
-# What the scripts share: starting the built server, and talking to it.
+# What the scripts share: starting the built server, talking to it, and drawing tables.
 import contextlib
 import json
 import os
@@ -24,6 +24,13 @@ def running_server(**settings):
         server.wait()
 
 
+def run_checks(*checks, **settings):
+    # Each gets a fresh server, so that none can rely on what another left.
+    for check in checks:
+        with running_server(**settings) as server:
+            check(server, Client())
+
+
 def cpu_seconds(server):
     with open(f"/proc/{server.pid}/stat") as stat:
         user, system = stat.read().split()[13:15]
@@ -34,6 +41,10 @@ class Client:
     def __init__(self):
         self.socket = socket.create_connection(("127.0.0.1", PORT), timeout=TIMEOUT)
         self.lines = self.socket.makefile("rb")
+
+    def close(self):
+        self.lines.close()
+        self.socket.close()
 
     def send(self, line, body=b""):
         self.socket.sendall(line.encode() + b"\n" + body)
@@ -73,6 +84,20 @@ class Client:
     def view(self, name, table, **definition):
         return self.ask(f"view {name} {table} {json.dumps(definition)}")[0]
 
+    def drop(self, name):
+        return self.ask(f"drop {name}")[0]["type"] == "dropped"
+
+    def stat(self, name):
+        return self.ask("stats")[0][name]
+
+    def find(self, search):
+        return findings(self.ask(search))
+
+    def find_and_count_groupings(self, search, within=None):
+        before = self.stat("computed")
+        replies = self.ask_within(within, search) if within else self.ask(search)
+        return findings(replies), self.stat("computed") - before
+
     def exception_rows(self, finding):
         rows, offset = [], 0
         while offset is not None:
@@ -82,12 +107,29 @@ class Client:
         return rows
 
 
-def random_table(rows, columns, values, id_prefix=""):
-    rng, texts = random.Random(1), [str(n) for n in range(values)]
-    header = "id," + ",".join(f"c{n}" for n in range(columns))
-    return [header] + [
-        f"{id_prefix}{n}," + ",".join(rng.choices(texts, k=columns)) for n in range(rows)
-    ]
+def column_names(count):
+    return [f"c{n}" for n in range(count)]
+
+
+# A table is a list of lines of CSV. This one's columns are c0, c1 and so on.
+def table_of(rows):
+    lines = [",".join(row) for row in rows]
+    return [",".join(column_names(lines[0].count(",") + 1))] + lines
+
+
+# Each cell is a number from 0 up to, but not including, `values`.
+def random_rows(rows, columns, values, seed=1):
+    rng, texts = random.Random(seed), [str(n) for n in range(values)]
+    return (rng.choices(texts, k=columns) for _ in range(rows))
+
+
+def random_table(rows, columns, values, seed=1):
+    return table_of(random_rows(rows, columns, values, seed))
+
+
+def random_table_with_id(rows, columns, values, id_prefix=""):
+    header, *lines = random_table(rows, columns, values)
+    return [f"id,{header}"] + [f"{id_prefix}{n},{line}" for n, line in enumerate(lines)]
 
 
 def findings(replies):
@@ -101,6 +143,6 @@ def summary(found, *fields):
 
 def wait_until_no_calls(client):
     deadline = time.monotonic() + 20
-    while client.ask("stats")[0]["running_calls"] > 0:
+    while client.stat("running_calls") > 0:
         assert time.monotonic() < deadline, "searches outlived their connections"
         time.sleep(0.05)

@@ -1,17 +1,17 @@
 #!/usr/bin/env python3
 # Checks that searches cost about what they should, on tables that could lead them to waste work.
 # Costs are compared in CPU time, since the other scripts are running too.
-from client import Client, cpu_seconds, findings, random_table, running_server, summary
+from client import cpu_seconds, findings, random_table_with_id, run_checks, summary
 
 
 def found_and_cost(server, client, search):
     before = cpu_seconds(server)
-    found = findings(client.ask(search))
+    found = client.find(search)
     return found, cpu_seconds(server) - before
 
 
 def check_oldest_rows_first(server, client):
-    header, *rows = random_table(100_000, 30, 10)
+    header, *rows = random_table_with_id(100_000, 30, 10)
     rows[:90_000] = [",".join(row.split(",")[:11] + [""] * 20) for row in rows[:90_000]]
     costs = []
     for name, lines in [("aged", rows), ("reversed", rows[::-1])]:
@@ -23,11 +23,11 @@ def check_oldest_rows_first(server, client):
 
 
 def check_columns_of_one_range(_, client):
-    header, *rows = random_table(1000, 36, 100, id_prefix="C")
+    header, *rows = random_table_with_id(1000, 36, 100, id_prefix="C")
     client.upload("s", [header] + rows)
     assert findings(client.ask_within(10, "links s s")) == []
 
-    key = findings(client.ask("keys s"))[-1]["columns"]
+    key = client.find("keys s")[-1]["columns"]
     first, second, third = [header.split(",").index(name) for name in key]
     cells = [row.split(",") for row in rows[:200]]
     client.upload("part", ["x,y,z"] + [f"{it[third]},{it[first]},{it[second]}" for it in cells])
@@ -37,17 +37,10 @@ def check_columns_of_one_range(_, client):
 
 def check_narrow_table(_, client):
     client.upload("pay", ["ref,owner", "P1,20001", "P2,20002", "P3,20001"])
-    client.upload("cust", random_table(30_000, 120, 10))
-    found = findings(client.ask_within(10, "links pay cust"))
+    client.upload("cust", random_table_with_id(30_000, 120, 10))
+    found, made = client.find_and_count_groupings("links pay cust", within=10)
     assert summary(found, "columns", "to_columns", "exact") == [(["owner"], ["id"], True)], found
-    assert client.ask("stats")[0]["computed"] < 10_000
+    assert made < 10_000
 
 
-checks = [
-    check_oldest_rows_first,
-    check_columns_of_one_range,
-    check_narrow_table,
-]
-for check in checks:
-    with running_server() as server:
-        check(server, Client())
+run_checks(check_oldest_rows_first, check_columns_of_one_range, check_narrow_table)
