@@ -2,9 +2,13 @@
 // it, and a larger set's grouping is made by splitting the groups of a smaller one.
 import ./tables { Row, Table }
 import ./counting
+import ./voting { Vote }
 
 // A row that agrees with an earlier one. `first` is the earliest, and so stands for their group.
 pub data Repeat { row: Row, first: Row }
+
+// Whether the row differs from its group's first, in the column that has these codes.
+pub fn Repeat.differs_in(self, codes: [u32]) -> Bool { codes[@row] != codes[@first] }
 
 // Whether `first` is the earliest row that agrees with `row`.
 pub spec fn is_first_of(table: Table, columns: [Size], first: Int, row: Int) -> Bool {
@@ -40,6 +44,10 @@ pub type Grouping {
 
 pub spec fn Grouping.is_first(self, first: Int, row: Int) -> Bool {
   is_first_of(@table.value, @columns, first, row)
+}
+
+pub spec fn Grouping.vote_on(self, target: Int) -> Vote {
+  Vote { table: @table.value, columns: @columns, target }
 }
 
 // How many rows repeat an earlier one.

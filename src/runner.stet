@@ -14,6 +14,7 @@ import ./replies { Progress, Reply }
 import ./rules { Finding, Rule }
 import ./settling
 import ./state { Shared }
+import ./tallies
 
 // Runs calls until it's canceled.
 pub fn run_calls() {
@@ -87,7 +88,7 @@ fn check(rule: Rule) -> Finding {
     }
     :dependency(from, target) => {
       grouping = pool.grouping(from.table, from.columns)
-      cores.compute(() => dependencies.finding(grouping.value, target)) else fail Canceled {}
+      cores.compute(() => tallies.finding(grouping.value, target)) else fail Canceled {}
     }
     :link(from, to) => cores.compute(() => links.finding(from, to)) else fail Canceled {}
   }

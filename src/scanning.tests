@@ -11,3 +11,9 @@ test "a short sample has both ends, and some of every twentieth part" {
   expect rows.has(0) and rows.has(size - 1)
   expect Set.of(rows.map(row => row * 20 / size)).size == 20
 }
+
+test "an item is found wherever it is, and none if it isn't there" {
+  items = List.filled_by(each(0, 1, 2, 33, 100, 501), at => at)
+  for wanted in items { expect find_anywhere(items, it => it == wanted) == wanted }
+  expect find_anywhere(items, it => it < 0) is none
+}
