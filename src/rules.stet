@@ -1,7 +1,6 @@
 // What a search finds, and what has to be true of it.
 import ./counting
 import ./groupings { Grouping }
-import ./links
 import ./tables { Row, Table }
 import ./voting { Vote }
 
@@ -46,12 +45,51 @@ pub spec fn Columns.vote_on(self, target: Int) -> Vote {
   Vote { table: @table.value, columns: @columns, target }
 }
 
+// Whether some row of `to` has the same texts as this row of `from`, column for column.
+pub spec fn is_matched(from: Columns, to: Columns, row: Int) -> Bool {
+  any other in 0..to.table.row_count {
+    every at in 0..min(from.columns.size, to.columns.size) {
+      from.table.text(from.columns[at], row) == to.table.text(to.columns[at], other)
+    }
+  }
+}
+
+pub spec fn is_blank(from: Columns, row: Int) -> Bool {
+  every column in from.columns { from.table.text(column, row) == "" }
+}
+
+// A link's exceptions are its strays.
+pub spec fn is_stray(from: Columns, to: Columns, row: Int) -> Bool {
+  not is_blank(from, row) and not is_matched(from, to, row)
+}
+
+// Whether the link is within the bound, and each of its columns is filled in for some row that has
+// a match.
+pub spec fn is_link(from: Columns, to: Columns, allowed: Int) -> Bool {
+  stray_count(from, to) <= allowed
+    and every column in from.columns { is_filled_for_a_match(from, to, column) }
+}
+
+pub spec fn is_filled_for_a_match(from: Columns, to: Columns, column: Int) -> Bool {
+  any row in 0..from.table.row_count {
+    from.table.text(column, row) != "" and is_matched(from, to, row)
+  }
+}
+
+pub spec fn stray_count(from: Columns, to: Columns) -> Int {
+  range_list(0, from.table.row_count).count(row => is_stray(from, to, row))
+}
+
+pub spec fn blank_count(from: Columns) -> Int {
+  range_list(0, from.table.row_count).count(row => is_blank(from, row))
+}
+
 // Whether this row is one of the rule's exceptions.
 pub spec fn Rule.is_spoiled_by(self, row: Int) -> Bool {
   match self {
     :key(key) => any earlier in 0..row { key.table.agree(key.columns, earlier, row) }
     :dependency(from, target) => from.vote_on(target).is_outvoted(row)
-    :link(from, to) => links.is_stray(from, to, row)
+    :link(from, to) => is_stray(from, to, row)
   }
 }
 
@@ -60,7 +98,7 @@ pub spec fn Rule.exception_count(self) -> Int {
 }
 
 pub spec fn Rule.blank_count(self) -> Int {
-  if self is :link(from, _) { links.blank_count(from) } else { 0 }
+  if self is :link(from, _) { blank_count(from) } else { 0 }
 }
 
 // Whether the exception names the right row as the one that it clashes with.
@@ -139,9 +177,7 @@ pub proof fn an_exact_rule_holds_for_every_row(finding: Finding, row: Size) {
     }
   }
 
-  claim if finding.rule is :link(from, to) {
-    links.is_blank(from, row) or links.is_matched(from, to, row)
-  }
+  claim if finding.rule is :link(from, to) { is_blank(from, row) or is_matched(from, to, row) }
 
   table = finding.rule.table().value
   prove every other in 0..table.row_count { not finding.rule.is_spoiled_by(other) }

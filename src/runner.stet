@@ -4,6 +4,7 @@ import shared_state
 import tasks
 import ./calls { CallId, Task }
 import ./dependencies
+import ./indexes
 import ./keys
 import ./links
 import ./pages { Limit, Page }
@@ -90,7 +91,7 @@ fn check(rule: Rule) -> Finding {
       grouping = pool.grouping(from.table, from.columns)
       cores.compute(() => tallies.finding(grouping.value, target)) else fail Canceled {}
     }
-    :link(from, to) => cores.compute(() => links.finding(from, to)) else fail Canceled {}
+    :link(from, to) => cores.compute(() => indexes.finding(from, to)) else fail Canceled {}
   }
 }
 

@@ -4,9 +4,8 @@ import bitset { BitSet }
 import cores
 import tasks
 import ./counting
-import ./links { is_link, is_matched, is_stray }
 import ./pool { Canceled }
-import ./rules { Columns }
+import ./rules { Columns, is_link, is_matched, is_stray, stray_count }
 import ./tables { Column, Table }
 
 pub type Sources { by_target: Map<Size, BitSet> }
@@ -56,6 +55,20 @@ fn Sources.count_for(self, targets: [Size]) -> Size {
   all.count()
 }
 
+// Each column of a link is a link to its own target, so `find` hides no link.
+pub proof fn each_source_is_a_link(from: Columns, to: Columns, allowed: Int, at: Size) {
+  require at < from.columns.size, at < to.columns.size, is_link(from, to, allowed)
+
+  spec source = Columns { table: from.table, columns: [from.columns[at]] }
+  spec target = Columns { table: to.table, columns: [to.columns[at]] }
+  claim stray_count(source, target) <= stray_count(from, to)
+  claim is_link(source, target, allowed)
+
+  prove every row in 0..from.table.row_count {
+    if is_stray(source, target, row) { is_stray(from, to, row) }
+  }
+}
+
 spec fn has_every_source(
   found: BitSet,
   from: Frozen<Table>,
@@ -91,7 +104,7 @@ fn sources_of(from: Frozen<Table>, to: Frozen<Table>, target: Size, allowed: Siz
   found
 }
 
-// Every pair of columns is tried, so this looks up each text once, and not once for each row.
+// Every column is tried on every target, so this looks up each text once, and not for each row.
 fn is_source(
   from: Frozen<Table>,
   column: Size,
