@@ -2,7 +2,7 @@
 // earlier one, which are the fewest that could be removed to make it exact.
 import ./groupings { Grouping, Repeat }
 import ./levels { Event, Notes, OpenSet, Trial, Verdict }
-import ./rules { Bounds, Columns, Exception, Finding, Query }
+import ./rules { Columns, Exception, Finding, Query }
 import ./tables { Table }
 
 // All that this search needs to know of a set is how many repeats it has.
@@ -16,14 +16,34 @@ pub fn search<E>(query: Query, report: fn(Event) fails E) {
   levels.walk<NoNotes>(query, _ => true, judge, report)
 }
 
-// Finds each wanted key that `search` reports with these bounds, or with any lower tolerance.
+// Finds each wanted key that `search` reports for this query, or with any lower tolerance. It
+// reports no key and no level of fewer than `min_columns`.
 pub fn search_every_tolerance<E>(
-  table: Frozen<Table>,
-  bounds: Bounds,
+  query: Query,
+  min_columns: Size,
   is_wanted: pure fn([Size]) -> Bool,
   report: fn(Event) fails E,
 ) {
-  levels.walk<NoNotes>(Query { table, bounds }, is_wanted, judge_at_every_tolerance, report)
+  levels.walk<NoNotes>(query, is_wanted, judge_at_every_tolerance, event => {
+    size = match event {
+      :found(found) => key_of(found).columns.size
+      :finished_level(columns) => columns
+    }
+
+    if size >= min_columns { report(event) }
+  })
+}
+
+pub fn key_of(found: Finding) -> read Columns {
+  :key(key) = found.rule else panic("a search for keys finds only keys")
+  key
+}
+
+// Whether `search` reports the key of no columns. Every row but the first is its exception.
+pub fn has_empty_key(table: Table, max_exceptions: Size) -> Bool {
+  claim result == is_minimal(table, [], max_exceptions)
+
+  table.row_count - 1 <= max_exceptions
 }
 
 // Whether no two rows agree on these columns.

@@ -1,5 +1,6 @@
 import ./model { Cell, Position, Small }
 import ./pool { Groupings }
+import ./rules { Bounds }
 import ./searching { findings_of, table_of }
 
 // The cache has room for only a few groupings, so some have to be made again.
@@ -7,10 +8,8 @@ with Groupings = pool.new(2000)
 
 // Returns each key's columns and its number of exceptions, in the order that they were reported.
 fn keys_of(csv: Str, bounds: Bounds, including: Size? = none) -> List<(List<Size>, Int)> {
-  findings_of(:keys(Query { table: table_of(csv), bounds, including })).map(found => {
-    :key(key) = found.rule else panic("it isn't a key")
-    (key.columns, found.exceptions.size)
-  })
+  findings_of(:keys(Query { table: table_of(csv), bounds, including }))
+    .map(found => (key_of(found).columns, found.exceptions.size))
 }
 
 test "a near key doesn't hide the exact key that contains it" {

@@ -1,5 +1,6 @@
-// Finds the columns of one table whose values point to a key of another, or of the same one. A
-// link's exceptions are the rows whose values no row of the other table has.
+// Finds the columns of one table whose values point to a key of another, or of the same one. This
+// chooses which links to try, from what sources.stet and pairs.stet leave. indexes.stet checks
+// each.
 import cores
 import tasks
 import ./indexes { Index }
@@ -7,72 +8,70 @@ import ./keys
 import ./levels { Event }
 import ./pairs { PairFilter }
 import ./pool { Canceled }
-import ./rules { Bounds, Columns }
+import ./rules { Bounds, Columns, Query }
 import ./sources { Sources }
 import ./tables { Table }
 
-// Tries each key of `to` as it's found, so links also come from small to large. The keys of lower
-// tolerances count too, since a link may have more exceptions than the key that it points to.
 pub fn search<E>(
   from: Frozen<Table>,
   to: Frozen<Table>,
   bounds: Bounds,
   report: fn(Event) fails E,
 ) {
-  all_sources = sources.find(from, to, bounds.max_exceptions)
-  var linker = Linker(from, to, bounds.max_exceptions, all_sources)
-  var has_empty_key = false
-
-  // It looks only for keys that a link could point to. There's always a level of one column.
-  useful = Bounds { ..bounds, max_columns: min(bounds.max_columns, max(all_sources.count(), 1)) }
-  keys.search_every_tolerance(
+  var linker = Linker {
+    from,
     to,
-    useful,
-    set => all_sources.are_enough_for(set),
-    event => match event {
-      :found(found) => {
-        :key(key) = found.rule else panic("a search for keys finds only keys")
-        if key.columns.is_empty() {
-          has_empty_key = true
-        } else if key.columns.size > 1 or not has_empty_key {
-          linker.try_key(key, report)
-        }
-      }
+    bounds,
+    sources: sources.find(from, to, bounds.max_exceptions),
+    pair_filter: PairFilter(from, to, bounds.max_exceptions),
+  }
 
-      // Beside the empty key, any one column will do. So they're all tried here, in place of the
-      // level of keys with one column, which a table of one row doesn't have.
-      :finished_level(0) if has_empty_key and bounds.max_columns > 0 => {
-        report(event)
-        for column in 0..to.columns.size {
-          if all_sources.are_enough_for([column]) {
-            linker.try_key(Columns { table: to, columns: [column] }, report)
-          }
-        }
+  report(:finished_level(0))  // A link has at least one column.
 
-        report(:finished_level(1))
-      }
-      :finished_level(1) if has_empty_key => {}
-      :finished_level(_) => report(event)
-    },
-  )
+  // Beside the empty key, a link may point to any one column. Only more than one have to be a key.
+  if bounds.max_columns > 0 and keys.has_empty_key(to.value, bounds.max_exceptions) {
+    linker.try_single_columns(report)
+    linker.try_keys(min_columns: 2, report)
+  } else {
+    linker.try_keys(min_columns: 1, report)
+  }
 }
 
-// Tries the links to one key after another.
+// What a search needs to try the links to one set of columns after another.
 type Linker {
   from: Frozen<Table>,
   to: Frozen<Table>,
-  max_exceptions: Size,
+  bounds: Bounds,
   sources: Sources,
   pair_filter: PairFilter,
 }
 
-fn Linker.new(
-  take from: Frozen<Table>,
-  take to: Frozen<Table>,
-  max_exceptions: Size,
-  take sources: Sources,
-) -> Linker {
-  Linker { from, to, max_exceptions, sources, pair_filter: PairFilter(from, to, max_exceptions) }
+fn Linker.try_single_columns<E>(edit self, report: fn(Event) fails E) {
+  for column in 0..@to.columns.size {
+    if @sources.are_enough_for([column]) {
+      @try_key(Columns { table: @to, columns: [column] }, report)
+    }
+  }
+
+  report(:finished_level(1))
+}
+
+// Tries each key as it's found, so links also come from small to large. The keys of lower
+// tolerances count too, since a link may have more exceptions than the key that it points to.
+fn Linker.try_keys<E>(edit self, min_columns: Size, report: fn(Event) fails E) {
+  // It looks only for keys that a link could point to. There's always a level of one column.
+  all_sources = copy @sources
+  max_columns = min(@bounds.max_columns, max(all_sources.count(), 1))
+  query = Query { table: @to, bounds: Bounds { ..@bounds, max_columns } }
+  keys.search_every_tolerance(
+    query,
+    min_columns,
+    set => all_sources.are_enough_for(set),
+    event => match event {
+      :found(found) => @try_key(keys.key_of(found), report)
+      :finished_level(_) => report(event)
+    },
+  )
 }
 
 // Tries each way to give every column of the key a source of its own.
@@ -88,7 +87,8 @@ fn Linker.try_key<E>(edit self, key: Columns, report: fn(Event) fails E) {
       built = index else indexes.build(key)
       index = built
       from = Columns { table: @from, columns }
-      outcome = cores.compute(() => built.link_from(from, @max_exceptions)) else fail Canceled {}
+      outcome = cores.compute(() => built.link_from(from, @bounds.max_exceptions))
+        else fail Canceled {}
       if outcome is some(found) {
         has_link = true
         report(:found(found))

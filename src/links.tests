@@ -176,7 +176,7 @@ test "where columns fit singly but not in pairs, links cost a few times what the
   to = model.random_rows(seed, 60, width, 12)
   from = if is_one_table { to } else { model.random_rows(seed +% 1, 60, width, 12) }
   bounds = Bounds { max_exceptions }
-  for_keys = steps_of(:keys(rules.Query { table: table_of_rows(to), bounds }))
+  for_keys = steps_of(:keys(Query { table: table_of_rows(to), bounds }))
 
   // It takes a row more to rule out a pair for each exception that's allowed.
   expect steps_of(between(from, to, bounds)) <= (4 + max_exceptions) * for_keys
