@@ -18,15 +18,15 @@ const default_max_open_sets = 500_000
 
 pub type Event = found(Finding) | finished_level(Size)
 
-// What stays the same throughout a walk, and what it remembers of a set depends on.
+// All that a walk remembers of a set is about this table and this tolerance.
 data Scope { table: Frozen<Table>, max_exceptions: Size }
 
 data Limits { max_columns: Size, max_open_sets: Size }
 
 // The open sets of one size, by their columns.
 //
-// A level and a candidate each carry the walk's scope, since a type's claim sees only its own
-// fields. The claims and invariants about `identical` scopes just say that it's always that one.
+// The proofs make a level and a candidate each carry the walk's scope, since a type's claim sees
+// only its own fields. The claims about `identical` scopes just say that it's always the same one.
 type Level<T: Notes> { scope: Scope, sets: Map<List<Size>, OpenSet<T>> = Map() }
   claim every columns, set in @sets { set.is_of(@scope, columns) }
 
@@ -86,11 +86,7 @@ fn visit_level<T: Notes + Copy + Owned, E>(
 
   var level = Level<T> { scope: candidates.below.scope }
   while candidates.next_batch(is_wanted) is some(batch) {
-    invariant identical(level.scope, candidates.below.scope)
-
     for at, visited in visit_in_turn(batch, candidates.below, judge) {
-      invariant identical(level.scope, candidates.below.scope)
-
       report_findings(visited.findings, report)
       if size < limits.max_columns and visited.open is some(set) {
         level.keep(batch[at].columns, set)
@@ -120,5 +116,6 @@ fn report_findings<E>(findings: [Finding], report: fn(Event) fails E) {
   for finding in findings { report_finding(finding, report) }
 }
 
-// A claim can't name the calls of `report` itself, so every finding goes through this.
+// This is here for `walk`'s proof. A claim can't name the calls of `report` itself, so every
+// finding has to go through a function that it can name.
 fn report_finding<E>(finding: Finding, report: fn(Event) fails E) { report(:found(finding)) }

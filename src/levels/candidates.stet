@@ -72,8 +72,6 @@ fn extensions<T: Notes + Copy>(
   var found = List<Candidate<T>>()
   start = if base.last() is some(last) { last + 1 } else { 0 }
   for column in start..scope.table.columns.size {
-    invariant every it in found { identical(it.scope, scope) }
-
     // It would split no group, and it takes no grouping to see that.
     if scope.table.columns[column].is_unused() { continue }
 

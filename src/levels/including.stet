@@ -15,8 +15,6 @@ fn walk_including<T: Notes + Copy + Owned, E>(
 
   var candidates = Candidates<T>.first(scope), below = Level<T> { scope }
   for size in 1..=limits.max_columns {
-    invariant identical(below.scope, candidates.below.scope)
-
     (level, bases) =
       visit_level_including(column, size, edit candidates, below, limits, is_wanted, judge, report)
     report(:finished_level(size))
@@ -46,14 +44,9 @@ fn visit_level_including<T: Notes + Copy + Owned, E>(
   scope = below.scope
   var level = Level<T> { scope }, bases = Level<T> { scope }
   while candidates.next_batch(set => not set.has(column) and is_wanted(set)) is some(batch) {
-    invariant identical(candidates.below.scope, scope)
-    invariant identical(level.scope, scope) and identical(bases.scope, scope)
-
     visits = visit_in_turn(batch, candidates.below, judge)
     candidates.put_first(second_visits(batch, visits, column, below))
     for at, visited in visits {
-      invariant identical(level.scope, scope) and identical(bases.scope, scope)
-
       Candidate { columns, subsets, .. } = batch[at]
       place = columns.find(column) else continue  // A first visit reports nothing.
       report_findings(visited.findings, report)
@@ -85,8 +78,6 @@ fn second_visits<T: Notes + Copy>(
 
   var wider = List<Candidate<T>>()
   for at, visited in visits {
-    invariant every it in wider { identical(it.scope, below.scope) }
-
     if not batch[at].columns.has(column) and visited.open is some(set) {
       wider.push(widen(batch[at].columns, set, column, below))
     }
