@@ -1,19 +1,23 @@
 # Hidden Rules in Tables
-A TCP server that finds the rules nobody wrote down. Upload sample rows as CSV, and it searches for:
+This is a TCP server for anyone who has inherited tables whose rules nobody wrote down. You upload sample rows as CSV, and it searches them for three kinds of rule:
 
-- **keys:** columns that identify a row
-- **dependencies:** columns that determine another
-- **links:** columns whose values point to a key of another table, or of the same one
+- A **key** is a set of columns that identifies a row.
+- A **dependency** is a set of columns that determines another column.
+- A **link** is a set of columns whose values point to a key of another table, or of the same one.
+
+Real data is seldom clean, so you can give a search a tolerance, `max_exceptions`. It then also finds the rules that hold for all but that many rows, and shows you those rows.
 
 Searches run side by side, from small sets of columns to larger ones, and share their row groupings. Each finding is sent as it's found, with the first rows that spoil it and a handle for the rest. If padding, placeholders or old rows hide a rule, search a [view](#views) that cleans and narrows the table. If you have a column in mind, [start from it](#starting-from-one-column).
 
 ## Running it
+Build the server and start it:
+
     stet build
     tmp/main --port 7000
 
 It listens on 127.0.0.1 only, with no sign-in, so everyone who can reach it shares all of its tables. They're kept in memory and never written to disk, so a restart loses them. `--cache-mb N` sets how much memory keeps groupings for later calls, which is 512 by default. The server as a whole stays within the machine's or container's memory, or within `STET_MEMORY`, as in `STET_MEMORY=8G`.
 
-Then, in bash:
+Then paste this into bash, in another terminal. It uploads two tables, asks for the keys of `accounts`, and looks for its links to `people`. The later examples use its `upload` function too.
 
 ```bash
 exec 3<>/dev/tcp/127.0.0.1/7000
@@ -37,7 +41,7 @@ A request is a line, `TAG COMMAND ARGUMENTS`. You choose the tag, and each reply
 
 | Command | Replies, by `type` |
 |-|-|
-| `upload NAME SIZE`, then SIZE bytes of CSV | `uploaded`. The CSV is UTF-8, and its first row names the columns |
+| `upload NAME SIZE`, then SIZE bytes of CSV | `uploaded`, with its `name`, `rows` and `columns`. The CSV is UTF-8, and its first row names the columns |
 | `view NAME TABLE DEFINITION` | `view`, with its `name`, the table that it's `of`, and its `rows` and `columns` |
 | `tables` | `tables`, with each one's columns and number of rows. A view also has `of` and its `definition` |
 | `drop NAME` | `dropped`. It's refused while a call is reading that table or view, and while a table has views |
@@ -46,7 +50,7 @@ A request is a line, `TAG COMMAND ARGUMENTS`. You choose the tag, and each reply
 | `links FROM TO [BOUNDS]` | a `link` for each, and then `done` |
 | `exceptions HANDLE [offset=0] [limit=100]` | `page`, with `total`, `rows` and, if there are more, the `next` offset |
 | `cancel`, with a running call's tag | none of its own. That call ends with `canceled`, unless it ends first |
-| `stats` | `stats`: the running calls, and how many groupings are cached, were `computed` and were `shared` |
+| `stats` | `stats`: the `running_calls`, the cache's `groupings` and `cached_bytes`, and how many groupings were `computed` and were `shared` |
 | `quit` | `bye` once this connection's calls have ended, and then it closes. Until then, `waiting` after each silent second |
 
 Each search has its own BOUNDS, which are `max_columns=3` and `max_exceptions=0` unless you give others. A search also sends `progress` once it has reported every rule with that many `columns`, and may stop sending it once no larger rule is possible. Closing a connection cancels its calls, but after `quit` you may close your sending side.
@@ -54,7 +58,7 @@ Each search has its own BOUNDS, which are `max_columns=3` and `max_exceptions=0`
 A call may end with an `error`, whose `code` is `bad_request`, `bad_csv`, `too_large`, `name_taken`, `unknown_table`, `in_use`, `busy`, `full`, `shutting_down` or `internal`. An error with no `call` closes the connection, as after an unknown command, an upload that's too large or the reuse of a running call's tag.
 
 ### Findings
-A finding is `exact` if it has no `exceptions`. Its `sample` has the first three, or fewer if the rows are very long. Rows are numbered from 1, not counting the header.
+A finding names its `table` and `columns`. A dependency also has the column that it `determines`, and a link has its `to_table` and `to_columns`. A finding is `exact` if it has no `exceptions`. Its `sample` has the first three, or fewer if the rows are very long. Rows are numbered from 1, not counting the header.
 
 | Rule | Its exceptions | `clashes_with` |
 |-|-|-|
@@ -64,11 +68,11 @@ A finding is `exact` if it has no `exceptions`. Its `sample` has the first three
 
 An exact key or dependency is reported if it wouldn't be exact without any one of its columns. A near one is reported if, without any one of them, it would have more than `max_exceptions`.
 
-A link may point to any key that `keys TO` reports with the same `max_columns`, at the search's `max_exceptions` or any lower one. If that includes the empty key, as it does when TO has at most `max_exceptions` + 1 rows, it may also point to any one column of TO. Each link is judged by the search's own `max_exceptions`, and comes once. So **raising `max_exceptions` never loses a link:** one to `sort, no` is still found when `no` alone passes for a key.
+A link may point to any key that `keys TO` reports with the same `max_columns`, at the search's `max_exceptions` or any lower one. If that includes the empty key, as it does when TO has at most `max_exceptions` + 1 rows, it may also point to any one column of TO. No column or key is linked to itself. Each link is judged by the search's own `max_exceptions`, and comes once. So **raising `max_exceptions` never loses a link:** one to `sort, no` is still found when `no` alone passes for a key.
 
 A link is reported only if each of its columns is filled in for some row that has a match, though not always the same row. A row whose link columns are all empty is one of the `blank_rows`. In any other, an empty cell matches an empty cell of the key, as an optional suffix would. A sample can't tell a spare column from a real one that it never fills in, so **a link through such a column isn't found.** Upload some rows that use it.
 
-A handle works on any connection, for as long as its tables are there. Each page counts the exceptions afresh, which can take a second on the largest tables, so use `limit=1000` to read many.
+A handle works on any connection, for as long as its tables are there. Each page counts the exceptions afresh, which can take a few tenths of a second on the largest tables, so use `limit=1000` to read many.
 
 ### Starting from one column
 `keys` and `dependencies` take `including=COLUMN`, anywhere among their bounds, on a table or a view:
@@ -128,40 +132,35 @@ A request's line may have 4,096 bytes, including a view's definition. An upload 
 
 Once tables and groupings take half of the memory limit, groupings are evicted whatever `--cache-mb` says. An upload, a view or a call that would take them past 70%, or that runs out of memory while it works, ends with `full`. An upload needs room for 24 times its size, and a view for the columns that it copies.
 
-On four cores, finding the keys or dependencies of up to three columns in 200,000 rows of 31 columns takes about 6 s, whether the oldest or the newest rows come first. **A search of a very wide table can take a minute, however few rows it has,** since 256 columns have 2.8 million sets of three. A small search doesn't wait in line behind large ones, though it shares the cores with them. Beside four searches of 1,000,000 rows, one of 1,000 rows takes under a second.
+## How long it takes
+These times are from four cores, with the default bounds unless others are given.
+
+Finding the keys or the dependencies of 200,000 rows with 31 columns takes about 4 s, and it hardly matters whether the oldest or the newest rows come first. **A search of a very wide table can take a minute or more, however few rows it has,** since 256 columns have 2.8 million sets of three.
+
+**A high tolerance costs time, and brings links that hold only by chance.** On a table `s` of 1,000 rows, with 36 columns of 100 random values, `links s s` takes under a second. It takes about 2 s at `max_exceptions=20`, and from 10 to 20 s at `max_exceptions=100`, depending on the machine. A tolerance near a table's row count can give thousands of links, or far more. At 1,000, that table has 1,260 links of one column, and nearly 800,000 of two.
+
+A small search doesn't wait in line behind large ones, but it shares the cores with them. Searching 1,000 rows with 31 columns takes under half a second alone, and under a second beside four searches for the keys of 1,000,000 rows. Beside those heavy searches for links at `max_exceptions=100`, it takes about 1 s if there are four, 2 to 4 s if there are 16, and 13 to 20 s if there are 60.
 
 ## How sure it is
-**Proved,** from a table in memory to the values in a reply:
-- A rule called exact holds for every row. For a link, that's every row that isn't blank.
-- A finding's exceptions are exactly the rows described above, in order and each once, and each `clashes_with` is the right row.
-- A dependency's exceptions are as few as they could be: it holds without them, and wouldn't without any fewer rows.
-- A finding's reply names its rule's tables and columns, and its `exact`, `exceptions` and `blank_rows` are the true counts.
-- A page has its rule's exceptions from its offset on, and `next` skips none. Pages and samples show those rows' own numbers and cells in the upload, for a view too.
-- No key or dependency that a search accepts, exact or near, has a column that it could do without.
-- Of the sets of columns that a search for links judges, it accepts as keys just those that `keys` would at `max_exceptions` or some lower one.
-- Of the links that a search tries, it accepts just those that are within `max_exceptions` and have each column filled in for some row with a match.
-- Two shortcuts lose no rule: giving up on a dependency or a link that has too many exceptions, even in a sample of its rows, and ruling out a column, or a pair of them, that can't be part of a link. Using what was ruled out to choose which keys and links to try is only tested.
-- A search from one column reports only findings that have that column. Looking up the column's name gives the column with exactly that name, and fails only if there's none.
-- A view has just the rows and columns that its definition keeps, in order and each once. Each cell is the uploaded one as cleaned, though the cleaning itself is only tested. The other rules here hold of a view as of any table.
-- A search gets the row grouping of the table and columns that it asked for. If one can't be made, the search doesn't end with `done`.
-- While a search has its place in the cache, the work that it waits for isn't discarded when another search leaves, the cache is full or a table is dropped.
+### What's proved
+The proofs go from a table in the server's memory to the values in a reply, and hold for a view as for any table.
 
-The cache knows a table by its name and the SHA-256 of its upload, and of its definition if it's a view. The proofs about keys, dependencies and groupings assume that this tells any two tables apart. That the hashes cover those bytes is only tested.
+- **A rule called exact holds for every row.** For a link, that's every row that isn't blank.
+- **A finding's exceptions are right.** They're just the rows described under [Findings](#findings), in order and each once, with the right `clashes_with`. A dependency couldn't be made exact by removing fewer rows.
+- **A finding and its pages say what was found.** The names and counts are true, paging skips no exception, and each row has the number and cells that you uploaded.
+- **A search accepts a key or a dependency only if it needs all of its columns.**
+- **A search accepts each link that it tries just when it should:** when it's within your tolerance, and each of its columns is filled in for a row that has a match.
+- **Giving up early is safe.** When the check of a dependency or a link stops short, that rule does have too many exceptions.
+- **A search with `including` reports only findings that have its column.**
+- **A view has just the rows and columns that its definition keeps.**
+- **A search gets the row groupings of its own table and columns,** though they're shared, and doesn't end with `done` if one can't be made. While a search is listed as waiting for a grouping, no other search's cancel, no full cache and no dropped table discards it.
 
-**Checked on every call** as well: an exact key needs all of its columns. Before one is sent, the server confirms for each column that two rows agree on all of the key's other columns. And before a view uses one of its table's groupings, the server confirms that the two have the same rows in those columns.
+The proofs about keys, dependencies and shared work assume that a table's name, with the SHA-256 of its upload and of any definition, tells it from every other. The server also checks two things each time: that an exact key needs all of its columns, and that a view has its table's rows before it uses one of that table's groupings.
 
-**Only tested:**
-- That a search misses no rule and repeats none: that it tries every set of columns and every link that it should, and sends just what it accepts. This is compared with a plain model on generated tables, both directly and through the whole server.
-- That raising `max_exceptions` never loses a link.
-- That a search which is cut short in any other way doesn't end with `done`, as when it's canceled, cut off, too large, or has no memory to try a link.
-- That a search from one column loses none of the whole search's findings that have it, and how much work it saves. It's compared with the model, and line for line with the whole search.
-- The order of findings and `progress`, and that columns which are empty in every row add no tries or groupings to a search for links.
-- That a request's tables, bounds, included column, handle and offset are the ones that reach its search or page.
-- That `trim`, `unpad` and `empty` do as described, in order and to the right columns. One part is proved: unpadding a cell removes a number's leading zeros, keeps at least one digit, and changes nothing else. Views and their findings are compared with the model too.
-- That no column is linked to itself.
-- That making, searching or dropping a view changes no answer about its table or another view, and when a drop is refused.
-- Reading CSV, requests and definitions, writing and reading handles, and the JSON text of replies.
-- That groupings are shared, that a search keeps its place in the cache for as long as it waits, that the work it waits for is run, and that a cancel reaches only its own call.
-- That a call, an upload or a view still gets its last reply when memory is short. If memory runs out altogether, a connection may be reset instead.
-- How long searches take: beside large ones, with the rows in another order, where columns have the same range, and from a narrow table.
-- Races between clients, the limits and timeouts, and the largest sizes.
+### What's only tested
+- **That a search misses no rule and repeats none.** It has to consider every rule that it should, and send just those that it accepts, in order and with `progress`. The tests compare it with a slow, plain model on generated tables. They also check that raising `max_exceptions` never loses a link, that `including` loses no finding, and that no column is linked to itself.
+- **Reading what you send, and writing the replies' text.** That covers CSV, requests, definitions, handles and hashes, and that a request reaches its search or page as you wrote it.
+- **That a view cleans its cells as described,** and that making, searching or dropping one changes no other answer.
+- **What happens when calls overlap or are cut short.** Searches share their groupings, stay listed while they wait, and get what they wait for. A cancel reaches only its own call, a table that's in use can't be dropped, and a search that's canceled, cut off, too large or short of memory doesn't end with `done`.
+- **That a request still gets its last reply when memory is short.** If memory runs out altogether, a connection may be reset instead.
+- **The limits, the timeouts and the largest sizes,** and that searches waste no time on the awkward tables that we know of.
