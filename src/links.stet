@@ -1,6 +1,6 @@
 // Finds the columns of one table whose values point to a key of another, or of the same one. This
-// chooses which links to try, from what sources.stet and pairs.stet leave. indexes.stet checks
-// each.
+// file chooses which links to try, among those that sources.stet and pairs.stet haven't ruled out,
+// and indexes.stet checks each one.
 import cores
 import tasks
 import ./indexes { Index }
@@ -28,7 +28,7 @@ pub fn search<E>(
 
   report(:finished_level(0))  // A link has at least one column.
 
-  // Beside the empty key, a link may point to any one column. Only more than one have to be a key.
+  // Beside the empty key, a link may point to any one column. A larger set has to be a key.
   if bounds.max_columns > 0 and keys.has_empty_key(to.value, bounds.max_exceptions) {
     linker.try_single_columns(report)
     linker.try_keys(min_columns: 2, report)

@@ -16,9 +16,9 @@ const rows_per_try = 16
 // starts only once tries have wasted as many rows as those would read.
 const pairs_in_smallest_key = 3
 
-// Reading every row for two sources that pass could cost more than the tries that it might save. A
-// sample of this many rows for each stray that it has to find catches most that stray in more than
-// one row of that many. Any others are left to their tries.
+// Reading every row for two sources that pass could cost more than the tries that it might save, so
+// it reads this many rows for each stray that it has to find. Sources that don't belong together
+// usually have strays far more often than that. Any that get through just fail their tries.
 const sampled_rows_per_stray = 64
 
 // For each source of a pair's first column, the sources of its second that could go with it.
